@@ -1,0 +1,60 @@
+// Chooses where the next potato comes from.
+import ./cuts { Cut, Layer, Part, Spot }
+
+pub const max_bins = 40
+pub const layers_in_bin = 3
+
+pub type Tonnes = Decimal(1)
+pub type Load = Tonnes where 0.1 <= it <= 100_000, "Enter a weight from 0.1 to 100,000."
+pub data Bin { name: Text, tonnes: Load }
+
+pub fn is_sampled(part: Part, cuts: [Cut]) -> Bool { cuts.any(cut => cut.part == part) }
+
+// Lists a lot's parts bin by bin, from the top down.
+pub fn parts(bin_count: Size) -> List<Part> {
+  claim result.size == bin_count * layers_in_bin
+  claim every part: Part { result.has(part) == (part.bin < bin_count) }
+
+  var found = List<Part>()
+  for bin in 0..bin_count {
+    found.push(Part { bin, layer: :top })
+    found.push(Part { bin, layer: :middle })
+    found.push(Part { bin, layer: :bottom })
+  }
+
+  found
+}
+
+pub fn unsampled(bin_count: Size, cuts: [Cut]) -> List<Part> {
+  claim every part: Part {
+    result.has(part) == (part.bin < bin_count and every cut in cuts { cut.part != part })
+  }
+
+  parts(bin_count).filter(part => not is_sampled(part, cuts))
+}
+
+fn taken_from(bin: Size, cuts: [Cut]) -> Size { cuts.count(cut => cut.part.bin == bin) }
+
+// The test treats the lot as one heap, so each bin has to give potatoes in proportion to its
+// weight. To save walking, a stop at a bin takes one from each layer. Stops are shared out as seats
+// are by the Sainte-Laguë method, which favors neither large bins nor small ones.
+pub fn next_in_turn(bins: [Bin], cuts: [Cut]) -> Part {
+  require bins.size > 0
+  claim result.bin < bins.size
+
+  var chosen: Size = 0, highest = 0.0
+  for position, bin in bins {
+    stops = taken_from(position, cuts) / layers_in_bin
+    priority = F64(bin.tonnes.units) / F64(2 * stops + 1)
+    if priority > highest { (chosen, highest) = (position, priority) }
+  }
+
+  Part { bin: chosen, layer: Layer.all[taken_from(chosen, cuts) % layers_in_bin] }
+}
+
+// Each part starts at a different spot from its neighbors. A stride of 4 then visits all 9 spots
+// before it repeats one.
+pub fn next_spot(part: Part, cuts: [Cut]) -> Spot {
+  visits = cuts.count(cut => cut.part == part)
+  Spot.all[(7 + 2 * part.bin + 5 * Int(part.layer) + 4 * visits) % Spot.all.size]
+}
