@@ -14,6 +14,7 @@ pub fn is_sampled(part: Part, cuts: [Cut]) -> Bool { cuts.any(cut => cut.part ==
 pub fn parts(bin_count: Size) -> List<Part> {
   claim result.size == bin_count * layers_in_bin
   claim every part: Part { result.has(part) == (part.bin < bin_count) }
+  claim every part: Part { result.count(other => other == part) <= 1 }
 
   var found = List<Part>()
   for bin in 0..bin_count {
@@ -31,6 +32,24 @@ pub fn unsampled(bin_count: Size, cuts: [Cut]) -> List<Part> {
   }
 
   parts(bin_count).filter(part => not is_sampled(part, cuts))
+}
+
+// One more cut takes its own part off the unsampled list, and no other.
+pub proof fn one_cut_samples_one_part(among: [Part], before: [Cut], after: [Cut], cut: Cut) {
+  require after == before + [cut]
+
+  spec newly_sampled = if is_sampled(cut.part, before) {
+    0
+  } else {
+    among.count(other => other == cut.part)
+  }
+
+  claim among.count(part => not is_sampled(part, after))
+    == among.count(part => not is_sampled(part, before)) - newly_sampled
+
+  if among.size > 0 {
+    one_cut_samples_one_part(among[..among.size - 1], before, after, cut)
+  }
 }
 
 fn taken_from(bin: Size, cuts: [Cut]) -> Size { cuts.count(cut => cut.part.bin == bin) }

@@ -1,0 +1,129 @@
+// One lot's test, from its first cut to its verdict. The brief's three rules are claimed here.
+import ./cuts { Cut, Finding, Layer, Part, Spot, Tally, tally }
+import ./plan { Limit, Plan, Zone, max_limit }
+import ./queue { Bin, layers_in_bin, max_bins }
+
+pub type Verdict = keep | ship | undecided
+pub data Place { part: Part, spot: Spot }
+
+pub type Inspection {
+  pub readonly plan: Plan,
+  pub readonly bins: List<Bin>,
+  pub readonly cuts: List<Cut>,
+}
+  claim 1 <= @bins.size <= max_bins and @bins.size * layers_in_bin <= @plan.limit
+  claim every cut in @cuts { cut.part.bin < @bins.size }
+  // The limit is never passed, and always leaves room for the parts that haven't been sampled.
+  claim @cuts.size + queue.unsampled(@bins.size, @cuts).size <= @plan.limit
+
+pub fn Inspection.new(plan: Plan, take bins: List<Bin>) -> Inspection {
+  require 1 <= bins.size <= max_bins and bins.size * layers_in_bin <= plan.limit
+
+  Inspection { plan, bins, cuts: [] }
+}
+
+pub fn Inspection.counts(self) -> Tally {
+  claim every finding: Finding {
+    result.count(finding) == @cuts.count(cut => cut.finding == finding)
+  }
+
+  tally(@cuts)
+}
+
+pub fn Inspection.counts_in(self, bin: Size) -> Tally {
+  claim every finding: Finding {
+    result.count(finding) == @cuts.count(cut => cut.part.bin == bin and cut.finding == finding)
+  }
+
+  tally(@cuts.filter(cut => cut.part.bin == bin))
+}
+
+pub fn Inspection.unsampled(self) -> List<Part> { queue.unsampled(@bins.size, @cuts) }
+
+// A bruise isn't rot, so it weighs the same as a sound potato.
+pub fn Inspection.zone(self) -> Zone {
+  (scale, counts) = (@plan.scale(), @counts())
+  scale.zone(scale.evidence(counts.rotten, counts.sound + counts.bruised))
+}
+
+// Returns none while more potatoes are needed.
+pub fn Inspection.verdict(self) -> Verdict? {
+  // No lot is cleared until every part of it has been sampled.
+  claim (result == some(:keep))
+    == (@zone() == :keep and every part: Part {
+      if part.bin < @bins.size {
+        any cut in @cuts { cut.part == part }
+      }
+    })
+
+  claim (result == some(:ship)) == (@zone() == :ship)
+
+  // Reaching the limit between the lines is undecided, and nothing else is.
+  claim (result == some(:undecided)) == (@cuts.size == @plan.limit and @zone() == :between)
+  claim if result is none { @cuts.size < @plan.limit }
+
+  // Whatever the plan, no lot is shipped without rot, or kept when rot is all that was found.
+  claim if result == some(:ship) { @counts().rotten > 0 }
+  claim if result == some(:keep) { @counts().rotten < @cuts.size }
+
+  match @zone() {
+    :ship => :ship
+    :keep => if @unsampled().is_empty() { :keep } else { none }
+    :between => if @cuts.size == @plan.limit { :undecided } else { none }
+  }
+}
+
+// The parts that have been missed go to the front of the queue once they're all that holds up a
+// verdict, or once the limit has only just enough room for them.
+pub fn Inspection.next_place(self) -> Place? {
+  claim (result is none) == (@verdict() is not none)
+
+  if @verdict() is not none { return none }
+  missed = @unsampled()
+  is_urgent = @zone() == :keep or @cuts.size + missed.size == @plan.limit
+  part = if is_urgent and missed.size > 0 { missed[0] } else { queue.next_in_turn(@bins, @cuts) }
+  Place { part, spot: queue.next_spot(part, @cuts) }
+}
+
+// Records what was found at the next place. After a verdict, it does nothing.
+pub fn Inspection.record(edit self, finding: Finding) {
+  claim match old @next_place() {
+    some(place) => @cuts == old @cuts + [Cut { part: place.part, spot: place.spot, finding }]
+    none => @cuts == old @cuts
+  }
+
+  claim @plan == old @plan and @bins == old @bins
+
+  place = @next_place() else return
+  cut = Cut { part: place.part, spot: place.spot, finding }
+  spec before = @cuts
+  @cuts.push(cut)
+  proof queue.one_cut_samples_one_part(queue.parts(@bins.size), before, @cuts, cut)
+}
+
+pub fn Inspection.undo(edit self) {
+  claim @cuts == (old @cuts)[..max(0, old @cuts.size - 1)]
+  claim @plan == old @plan and @bins == old @bins
+
+  spec before = @cuts
+  cut = @cuts.pop() else return
+  proof queue.one_cut_samples_one_part(queue.parts(@bins.size), @cuts, before, cut)
+}
+
+pub fn Inspection.start_over(edit self) { @cuts.clear() }
+
+// The lines don't depend on the limit, so an undecided test can fairly go on from where it stopped.
+pub fn Inspection.raise_limit(edit self, limit: Limit) {
+  claim @cuts == old @cuts and @zone() == old @zone()
+
+  @plan.limit = max(@plan.limit, limit)
+}
+
+// Returns how many more potatoes like this one, in a row, would end the test, and how it would end.
+pub fn Inspection.run_of(self, finding: Finding) -> (Int, Verdict) {
+  var imagined = copy self
+  loop {
+    if imagined.verdict() is some(verdict) { return (imagined.cuts.size - @cuts.size, verdict) }
+    imagined.record(finding)
+  }
+}

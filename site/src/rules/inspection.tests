@@ -1,0 +1,61 @@
+import ./helpers { inspected }
+import ./plan { usual_plan }
+import ./queue { Load }
+
+test "a clean lot is kept at the 31st potato, and bruises don't count against it" {
+  expect inspected([5, 5], ".".repeat(30)).verdict() is none
+  expect inspected([5, 5], ".".repeat(31)).verdict() == :keep
+  expect inspected([5, 5], "b".repeat(31)).verdict() == :keep
+}
+
+test "rot ships a lot at once, and later cuts are refused" {
+  lot = inspected([5, 5], "rrr...")
+  expect lot.verdict() == :ship and lot.cuts.size == 3 and lot.next_place() is none
+}
+
+test "a small bin holds up a keep until all its layers are sampled" {
+  var lot = inspected([500, 1], ".".repeat(31))
+  expect lot.zone() == :keep
+  for layer in Layer.all {
+    expect lot.next_place()?.part == Part { bin: 1, layer }
+    lot.record(:sound)
+  }
+
+  expect lot.verdict() == :keep
+}
+
+test "rot in the last part takes a lot back from the keep line" {
+  lot = inspected([500, 1], ".".repeat(33) + "r")
+  expect lot.zone() == :between and lot.verdict() is none
+}
+
+test "the last cuts before the limit go to the parts that were missed" {
+  lot = inspected([500, 1], ".".repeat(10), plan: Plan { ..usual_plan, limit: 10 })
+  expect lot.counts_in(1).total() == 3 and lot.verdict() == :undecided
+}
+
+test "a line that's reached on the last cut gives its verdict" {
+  expect inspected([5], ".".repeat(31), plan: Plan { ..usual_plan, limit: 31 }).verdict() == :keep
+  expect inspected([5], "rrr", plan: Plan { ..usual_plan, limit: 3 }).verdict() == :ship
+}
+
+test "an undecided lot goes on when its limit is raised" {
+  var lot = inspected([5], ".".repeat(30), plan: Plan { ..usual_plan, limit: 30 })
+  expect lot.verdict() == :undecided
+  lot.raise_limit(50)
+  expect lot.run_of(:sound) == (1, :keep)
+  expect lot.run_of(:rotten) == (5, :ship)
+}
+
+test "an undo puts everything back as it was" (first: Load, second: Load, findings: List<Finding>) {
+  var lot = inspected([first, second], "")
+  for finding in findings {
+    if lot.verdict() is not none { return }
+    before = lot
+    lot.record(finding)
+    expect lot.counts().count(finding) == before.counts().count(finding) + 1
+    lot.undo()
+    expect lot == before
+    lot.record(finding)
+  }
+}
