@@ -1,0 +1,49 @@
+import ./helpers { inspected }
+import ./plan { Plan, usual_plan }
+import ./shed { Shed }
+
+fn order_of(shed: Shed) -> List<Text> {
+  shipping_order(shed.lots).map(it => "{it.lot_name}, {it.bin.name}: {it.urgency().name}")
+}
+
+test "lots leave by verdict, then by rot, then by bruising, and unfinished ones wait" {
+  var shed = Shed()
+  _ = shed.add("Clean", inspected([5], ".".repeat(31)))
+  _ = shed.add("Bruised", inspected([5], "b" + ".".repeat(30)))
+  _ = shed.add("Touched", inspected([5], "r" + ".".repeat(45)))
+  _ = shed.add("Unfinished", inspected([5], "rr"))
+  _ = shed.add("Unsure", inspected([5], "...", plan: Plan { ..usual_plan, limit: 3 }))
+  _ = shed.add("Bad", inspected([5], "....rrr"))
+  _ = shed.add("Worse", inspected([5], "rrr"))
+  expect order_of(shed) == [
+    "Worse, Bin 1: now",
+    "Bad, Bin 1: now",
+    "Unsure, Bin 1: watch",
+    "Touched, Bin 1: hold",
+    "Bruised, Bin 1: hold",
+    "Clean, Bin 1: hold",
+  ]
+}
+
+test "a bin that wasn't reached leaves before one that was found clean" {
+  var shed = Shed()
+  _ = shed.add("A", inspected([5, 5, 5], "...rrr"))
+  expect order_of(shed) == ["A, Bin 2: now", "A, Bin 3: now", "A, Bin 1: now"]
+}
+
+test "a rot cluster in a kept lot leaves ahead of an undecided lot" {
+  var shed = Shed()
+  _ = shed.add("Unsure", inspected([5], "r..", plan: Plan { ..usual_plan, limit: 3 }))
+
+  // The small bin's first stop is the sixth, which takes the 16th to 18th potatoes.
+  _ = shed.add("Kept", inspected([100, 10], ".".repeat(15) + "rr" + ".".repeat(60)))
+  expect order_of(shed) == ["Kept, Bin 2: early", "Unsure, Bin 1: watch", "Kept, Bin 1: hold"]
+}
+
+test "a removed lot leaves the order, and its id isn't used again" {
+  var shed = Shed()
+  first = shed.add("A", inspected([5], "rrr"))
+  shed.remove(first)
+  expect order_of(shed).is_empty()
+  expect shed.add("B", inspected([5], "")) != first
+}
