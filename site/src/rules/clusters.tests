@@ -1,5 +1,5 @@
 import random
-import ./helpers { inspected }
+import ./example { inspected }
 
 test "Fisher's lady tasting tea gets three cups or more 17 times in 70" {
   expect chance_by_luck(Share { found: 3, of: 4 }, Share { found: 1, of: 4 })

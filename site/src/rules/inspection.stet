@@ -1,4 +1,5 @@
 // One lot's test, from its first cut to its verdict. The brief's three rules are claimed here.
+import json { Json }
 import ./cuts { Cut, Finding, Layer, Part, Spot, Tally, tally }
 import ./plan { Limit, Plan, Zone, max_limit }
 import ./queue { Bin, layers_in_bin, max_bins }
@@ -16,11 +17,15 @@ pub type Inspection {
   // The limit is never passed, and always leaves room for the parts that haven't been sampled.
   claim @cuts.size + queue.unsampled(@bins.size, @cuts).size <= @plan.limit
 
+pub Inspection is Json
+
 pub fn Inspection.new(plan: Plan, take bins: List<Bin>) -> Inspection {
   require 1 <= bins.size <= max_bins and bins.size * layers_in_bin <= plan.limit
 
   Inspection { plan, bins, cuts: [] }
 }
+
+pub fn Inspection.tonnes(self) -> queue.Tonnes { @bins.sum(bin => bin.tonnes) }
 
 pub fn Inspection.counts(self) -> Tally {
   claim every finding: Finding {

@@ -1,4 +1,4 @@
-import ./helpers { inspected }
+import ./example { inspected }
 import ./plan { usual_plan }
 import ./queue { Load }
 

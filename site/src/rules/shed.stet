@@ -1,9 +1,11 @@
 // All of a grower's lots.
+import json { Json }
 import ./inspection { Inspection }
 
 pub data Lot { key id: Int, name: Text, inspection: Inspection }
 
 pub type Shed { pub readonly lots: List<Lot> = [], next_id: Int = 1 }
+pub Shed is Json
 
 pub fn Shed.new() -> Shed { Shed {} }
 

@@ -1,4 +1,4 @@
-import ./helpers { inspected }
+import ./example { inspected }
 import ./plan { Plan, usual_plan }
 import ./shed { Shed }
 

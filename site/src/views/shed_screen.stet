@@ -1,0 +1,73 @@
+// The first screen, which lists the lots, or explains the page while there are none.
+import ../rules/cuts { Finding }
+import ../rules/shed { Lot }
+import ../saved
+import ./potato { Potato }
+import ./words
+
+pub view ShedScreen() {
+  <title>"One More Potato"</title>
+  if saved.lots.is_empty() {
+    <Welcome/>
+  } else {
+    finished = saved.lots.count(lot => lot.inspection.verdict() is not none)
+    <div class="heading">
+      <hgroup>
+        <h1>"Your shed"</h1>
+        <p>"{finished} of {saved.lots.size.with_noun("lot", "lots")} finished"</p>
+      </hgroup>
+    </div>
+    <div class="lots">
+      for lot in saved.lots { <LotCard lot={lot}/> }
+    </div>
+  }
+}
+
+view Welcome() {
+  <div class="welcome">
+    <div class="specimens">
+      for finding in Finding.all {
+        <figure><Potato finding={finding}/><figcaption>{finding.label}</figcaption></figure>
+      }
+    </div>
+    <h1>"Stop cutting as soon as you know."</h1>
+    <p>
+      "Every potato you cut is one you can't sell. This page weighs the evidence after each one, "
+      "and tells you when it's enough to keep a lot in storage or send it out early."
+    </p>
+    <div class="row">
+      <button on.click={saved.add_examples()}>"Try an example shed"</button>
+    </div>
+  </div>
+  <ol class="steps">
+    <li class="panel">
+      <h2>"Describe a lot"</h2>
+      <p>"List its bins, and say how much rot you can live with and how much you can't."</p>
+    </li>
+    <li class="panel">
+      <h2>"Cut where it says"</h2>
+      <p>"It names a bin, a layer and a spot. You tap what you find inside."</p>
+    </li>
+    <li class="panel">
+      <h2>"Load in order"</h2>
+      <p>
+        "You get a verdict for each lot, the bins where trouble gathers, and what to ship first."
+      </p>
+    </li>
+  </ol>
+}
+
+view LotCard(lot: Lot) {
+  verdict = lot.inspection.verdict()
+
+  <article class="panel lot {words.tone(verdict)}">
+    <div class="heading">
+      <h2>{lot.name}</h2>
+      <span class="tag">{words.status(verdict)}</span>
+    </div>
+    <p class="note">"{words.size_of(lot.inspection)} · {words.rot_found(lot.inspection)}"</p>
+    <div class="tray">
+      for i, cut in lot.inspection.cuts key i { <Potato finding={cut.finding}/> }
+    </div>
+  </article>
+}
