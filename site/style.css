@@ -10,6 +10,7 @@
   --paper: light-dark(#f6efe1, #191511);
   --panel: light-dark(#fffdf8, #241e18);
   --line: light-dark(#e2d5bd, #43382c);
+  --secondary: light-dark(#f3e9d6, #352c23);
   --soil: #33241a;
   --gold: #f3bd3e;
 
@@ -20,9 +21,12 @@
 }
 
 body { background: var(--paper) }
+h1, h2, h3, p, figure { margin: 0 }
 h1, h2, h3 { font-family: var(--font-heading); letter-spacing: -0.01em; overflow-wrap: anywhere }
 h1 { font-size: clamp(1.6rem, 4vw, 2.2rem); line-height: 1.1 }
 h2 { font-size: 1.3rem }
+
+button:not([class], [role]), .button:not(.primary) { box-shadow: inset 0 0 0 1px var(--line) }
 
 .panel {
   display: flex;

@@ -19,3 +19,7 @@ main {
   padding: clamp(0.8rem, 2vw, 1.5rem) 0.9rem 3rem;
   outline: none;
 }
+
+nav { display: flex }
+nav a { padding: 0.5rem clamp(0.5rem, 2vw, 0.9rem); border-radius: 8px; font-weight: 600 }
+nav a:hover, nav a[aria-current] { background: #ffffff1c }

@@ -1,17 +1,48 @@
+import widgets/toasts
 import ./saved
+import ./screens
+import ./views/lot_screen { LotScreen }
 import ./views/potato { Potato }
 import ./views/shed_screen { ShedScreen }
+
+// Only the query string changes between screens, so the router doesn't do this by itself.
+task start_each_screen_at_its_top {
+  restart on screens.current
+
+  Window.focus("screen")
+  Window.scroll_to("top")
+}
 
 view Page() {
   <header id="top" class="screen-only">
     <a class="name" href="/"><Potato finding={:sound}/>"One More Potato"</a>
+    <nav>
+      <a href="/" aria-current={if screens.current == :shed { "page" }}>
+        "Shed"
+      </a>
+    </nav>
   </header>
-  <main>
+  <main id="screen" tabindex="-1">
     if saved.is_unreadable {
       <p class="alert warning" role="alert">
         "The lots that were saved in this browser couldn't be read."
       </p>
     }
-    <ShedScreen/>
+    match screens.current {
+      :shed => <ShedScreen/>
+      :lot(id) => if saved.lot(id) is some(lot) {
+        <LotScreen key={id} lot={lot}/>
+      } else {
+        <NoSuchLot/>
+      }
+    }
   </main>
+  <toasts.ToastList/>
+}
+
+view NoSuchLot() {
+  <h1>"That lot isn't in this shed"</h1>
+  <p>
+    "It may have been deleted, or saved in another browser. " <a href="/">"Back to the shed"</a>
+  </p>
 }

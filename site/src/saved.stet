@@ -1,7 +1,10 @@
 // The shed as it's kept in this browser. Every change to it goes through this file.
 import storage
+import widgets/toasts
+import ./rules/cuts { Finding }
 import ./rules/example
-import ./rules/shed { Shed }
+import ./rules/plan { Limit }
+import ./rules/shed { Lot, Shed }
 
 live slot = storage.slot("shed", Shed(), area: :unsent)
 
@@ -9,3 +12,29 @@ pub live lots = @slot.value.lots
 pub live is_unreadable = @slot.is_unreadable
 
 pub fn add_examples() { @slot.change(it => example.add_to(edit it)) }
+
+pub fn lot(id: Int) -> Lot? { @lots.first_where(it => it.id == id) }
+
+// A tap is about the lot as it was on screen. If another tab has moved it on, the tap would be
+// recorded against the wrong place, so it's dropped and the grower is told.
+fn change(seen: Lot, make_change: pure fn(edit Lot)) {
+  was_made = @slot.change(it => {
+    if edit it.lot(seen.id) is some(latest) and latest == seen {
+      make_change(edit latest)
+      return true
+    }
+
+    false
+  })
+
+  if not was_made {
+    toasts.show(
+      "This lot had just changed, so nothing was done. Check it and try again.",
+      kind: :warning,
+    )
+  }
+}
+
+pub fn record(seen: Lot, finding: Finding) { change(seen, it => it.inspection.record(finding)) }
+pub fn undo(seen: Lot) { change(seen, it => it.inspection.undo()) }
+pub fn raise_limit(seen: Lot, limit: Limit) { change(seen, it => it.inspection.raise_limit(limit)) }

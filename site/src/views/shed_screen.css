@@ -18,3 +18,8 @@ figcaption { color: var(--muted-foreground); font: italic 1.1rem var(--font-head
 .lots { grid-template-columns: repeat(auto-fill, minmax(min(24rem, 100%), 1fr)) }
 .lot { position: relative; gap: 0.5rem }
 .tray { --size: 1.5rem; display: flex; flex-wrap: wrap; gap: 3px; margin-top: 0.3rem }
+.lot:hover { border-color: var(--tone) }
+.lot a { color: inherit; text-decoration: none }
+
+/* The link covers its whole card. */
+.lot a::after { content: ""; position: absolute; inset: 0 }

@@ -62,7 +62,7 @@ view LotCard(lot: Lot) {
 
   <article class="panel lot {words.tone(verdict)}">
     <div class="heading">
-      <h2>{lot.name}</h2>
+      <h2><a href="/?lot={lot.id}">{lot.name}</a></h2>
       <span class="tag">{words.status(verdict)}</span>
     </div>
     <p class="note">"{words.size_of(lot.inspection)} · {words.rot_found(lot.inspection)}"</p>

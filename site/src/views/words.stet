@@ -1,4 +1,5 @@
 // Wording that several screens share.
+import ../rules/cuts { Part, Spot }
 import ../rules/inspection { Inspection, Verdict }
 import ../rules/plan { Percent }
 import ../rules/queue { Tonnes }
@@ -33,4 +34,23 @@ pub fn size_of(lot: Inspection) -> Text {
 pub fn rot_found(lot: Inspection) -> Text {
   if lot.cuts.is_empty() { return "Nothing cut yet" }
   "{lot.counts().rotten} rotten in {potatoes(lot.cuts.size)}"
+}
+
+pub fn place(lot: Inspection, part: Part, spot: Spot) -> Text {
+  "{lot.bins[part.bin].name}, {part.layer.name} layer, {spot.words}"
+}
+
+pub table advice(verdict: Verdict) -> Str {
+  :keep      => "Keep it in storage"
+  :ship      => "Ship it early"
+  :undecided => "Undecided"
+}
+
+pub fn reason(lot: Inspection, verdict: Verdict) -> Text {
+  (good, bad) = (rate(lot.plan.acceptable), rate(lot.plan.unacceptable))
+  match verdict {
+    :keep => "Every part was sampled, and {rot_found(lot)} points to {good} rot rather than {bad}."
+    :ship => "Finding {rot_found(lot)} points to {bad} rot rather than {good}."
+    :undecided => "The limit is reached, and {rot_found(lot)} can't tell {good} rot from {bad}."
+  }
 }

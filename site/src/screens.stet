@@ -1,0 +1,13 @@
+// Each screen's address is a query string, so a reload works on any host that serves plain files.
+import router
+
+pub type Screen = shed | lot(Int)
+
+pub live current = screen_at_address()
+
+fn id_in_address(name: Str) -> Int? { (try router.query(name)).to_int() }
+
+fn screen_at_address() -> Screen {
+  if id_in_address("lot") is some(id) { return :lot(id) }
+  :shed
+}

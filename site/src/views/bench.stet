@@ -1,0 +1,88 @@
+// Names the next place, takes the finding, and announces the verdict.
+import icons { Icon }
+import ../rules/cuts { Finding }
+import ../rules/inspection { Inspection, Place, Verdict }
+import ../rules/plan { max_limit }
+import ../rules/shed { Lot }
+import ../saved
+import ./potato { Potato }
+import ./words
+
+const extra_cuts = 20
+
+pub view Bench(lot: Lot) {
+  verdict = lot.inspection.verdict()
+
+  <section class="panel bench" aria-label="Cutting bench">
+    <div class="stage" aria-live="polite">
+      if lot.inspection.next_place() is some(place) {
+        <NextPlace lot={lot.inspection} place={place}/>
+      }
+      if verdict is some(reached) { <Outcome lot={lot} verdict={reached}/> }
+    </div>
+    // These stay after a verdict, so that one tap too many doesn't land on something else.
+    <div class="findings">
+      for finding in Finding.all {
+        <button
+          class="finding {finding.name}"
+          aria-label={finding.label}
+          aria-describedby="count-{finding.name}"
+          disabled={verdict is not none}
+          on.click={saved.record(lot, finding)}
+        >
+          <Potato finding={finding}/>
+          <span>{finding.label}</span>
+          <span class="count" id="count-{finding.name}">
+            "{lot.inspection.counts().count(finding)}"
+          </span>
+        </button>
+      }
+    </div>
+    <LastCut lot={lot}/>
+  </section>
+}
+
+view NextPlace(lot: Inspection, place: Place) {
+  <div class="place">
+    <p class="eyebrow">"Take potato {lot.cuts.size + 1} from"</p>
+    <h2>{lot.bins[place.part.bin].name}</h2>
+    <p class="layer">"{place.part.layer.label} layer"</p>
+    <p class="spot">{place.spot.words}</p>
+  </div>
+}
+
+view Outcome(lot: Lot, verdict: Verdict) {
+  limit = lot.inspection.plan.limit
+  extra = min(extra_cuts, max_limit - limit)
+
+  <div class="outcome {words.tone(verdict)}">
+    <p class="eyebrow">"Put the knife down"</p>
+    <h2>{words.advice(verdict)}</h2>
+    <p class="reason">{words.reason(lot.inspection, verdict)}</p>
+    <div class="row">
+      if verdict == :undecided and extra > 0 {
+        <button on.click={saved.raise_limit(lot, limit + extra)}>"Allow {extra} more"</button>
+      }
+      if saved.lots.first_where(other => other.inspection.verdict() is none) is some(next) {
+        <a class="button" href="/?lot={next.id}">"Next lot"</a>
+      }
+    </div>
+  </div>
+}
+
+view LastCut(lot: Lot) {
+  cuts = lot.inspection.cuts
+
+  <div class="last">
+    <p class="note">
+      if cuts.last() is some(cut) {
+        "Potato {cuts.size} was {cut.finding.name}: {words.place(lot.inspection, cut.part, cut.spot)}."
+      } else {
+        "Take the first one you touch, without looking. If it has both a bruise and rot, it's rotten."
+      }
+    </p>
+    <button disabled={cuts.is_empty()} on.click={saved.undo(lot)}>
+      <Icon name={icons.undo_2}/>"Undo"
+    </button>
+  </div>
+}

@@ -1,0 +1,65 @@
+import test_tabs { css, open_tab }
+import ../helpers { click_times, open_lot }
+import ../rules/example { inspected }
+import ../rules/plan { Plan, usual_plan }
+
+with test_tabs
+
+test "each tap is counted and moves to the next place, and Undo goes back" {
+  tab = open_lot(inspected([5, 5], ""))
+  expect tab.is_disabled("Undo")
+  expect tab.texts(css(".place > *"))
+    == ["Take potato 1 from", "Bin 1", "Top layer", "front center"]
+  for label in ["Sound", "Bruised", "Sound", "Bruised", "Sound", "Rotten"] { tab.click(label) }
+  expect tab.texts(css(".count")) == ["3", "2", "1"]
+  expect tab.is_visible("Potato 6 was rotten: Bin 2, bottom layer, back center.")
+
+  tab.reload()
+  tab.click("Undo")
+  expect tab.texts(css(".count")) == ["3", "2", "0"]
+  expect tab.texts(css(".place > *"))
+    == ["Take potato 6 from", "Bin 2", "Bottom layer", "back center"]
+}
+
+test "a clean lot is kept" {
+  tab = open_lot(inspected([5, 5], ".".repeat(30)))
+  tab.click("Sound")
+  expect tab.is_visible("Keep it in storage") and not tab.is_visible("Allow 20 more")
+  expect tab.is_visible(
+    "Every part was sampled, and 0 rotten in 31 potatoes points to 3% rot rather than 12%."
+  )
+}
+
+test "a verdict stops the cutting, and Undo takes it back" {
+  tab = open_lot(inspected([5, 5], "."))
+  click_times(tab, "Rotten", 3)
+  expect tab.is_visible("Ship it early") and tab.is_disabled("Sound")
+  expect tab.is_visible("Finding 3 rotten in 4 potatoes points to 12% rot rather than 3%.")
+  tab.click("Undo")
+  expect not tab.is_visible("Ship it early") and not tab.is_disabled("Sound")
+}
+
+test "the limit is reported as undecided, and can be raised" {
+  tab = open_lot(inspected([5], ".....", plan: Plan { ..usual_plan, limit: 6 }))
+  tab.click("Rotten")
+  expect tab.texts(css(".outcome h2")) == ["Undecided"]
+  tab.click("Allow 20 more")
+  click_times(tab, "Sound", 20)
+  expect tab.is_visible(
+    "The limit is reached, and 1 rotten in 26 potatoes can't tell 3% rot from 12%."
+  )
+}
+
+test "two tabs work on the same lot" {
+  first = open_lot(inspected([5, 5], ""))
+  second = open_tab("/?lot=1")
+  first.click("Sound")
+  second.click("Rotten")
+  first.click("Bruised")
+  second.click("Undo")
+  for tab in [first, second] { expect tab.texts(css(".count")) == ["1", "0", "1"] }
+}
+
+test "a link to a lot that isn't there says so" {
+  expect open_tab("/?lot=7").is_visible("That lot isn't in this shed")
+}
