@@ -5,6 +5,7 @@ import ../rules/inspection { Inspection, Place, Verdict }
 import ../rules/plan { max_limit }
 import ../rules/shed { Lot }
 import ../saved
+import ./crate { Crate }
 import ./potato { Potato }
 import ./words
 
@@ -49,6 +50,7 @@ view NextPlace(lot: Inspection, place: Place) {
     <p class="layer">"{place.part.layer.label} layer"</p>
     <p class="spot">{place.spot.words}</p>
   </div>
+  <Crate layer={place.part.layer} spot={place.spot}/>
 }
 
 view Outcome(lot: Lot, verdict: Verdict) {

@@ -1,6 +1,7 @@
 // The screen where one lot is inspected.
 import ../rules/shed { Lot }
 import ./bench { Bench }
+import ./bin_map { BinMap }
 import ./words
 
 pub view LotScreen(lot: Lot) {
@@ -19,4 +20,5 @@ pub view LotScreen(lot: Lot) {
   <div class="work">
     <Bench lot={lot}/>
   </div>
+  <BinMap lot={lot.inspection}/>
 }

@@ -1,0 +1,60 @@
+// Every part of a lot, with the potatoes that came from it.
+import ../rules/clusters { cluster_in }
+import ../rules/cuts { Layer, Part }
+import ../rules/inspection { Inspection }
+import ../rules/queue { layers_in_bin }
+import ./potato { Potato }
+import ./words
+
+pub view BinMap(lot: Inspection) {
+  part_count = lot.bins.size * layers_in_bin
+  next = lot.next_place()?.part
+
+  <section class="panel">
+    <div class="heading">
+      <h2>"Bins"</h2>
+      <p class="note">"{part_count - lot.unsampled().size} of {part_count} parts sampled"</p>
+    </div>
+    <div class="bins">
+      for position, bin in lot.bins key position {
+        <div class="bin">
+          <div class="heading">
+            <h3>{bin.name}</h3><span class="note">{words.weight(bin.tonnes)}</span>
+          </div>
+          <div class="layers">
+            for layer in Layer.all {
+              part = Part { bin: position, layer }
+              <Shelf lot={lot} part={part} is_next={next == part}/>
+            }
+          </div>
+          // Looking for clusters after every cut would turn up many that are only luck.
+          if next is none and cluster_in(lot, position) is some(cluster) {
+            <span class="tag tone-{cluster.trouble.name}">{cluster.trouble.label}</span>
+          }
+        </div>
+      }
+    </div>
+  </section>
+}
+
+view Shelf(lot: Inspection, part: Part, is_next: Bool) {
+  taken = lot.cuts.filter(cut => cut.part == part)
+  found = if taken.is_empty() {
+    "not sampled"
+  } else {
+    taken.map(cut => cut.finding.name).join(", ")
+  }
+
+  <div
+    class="shelf"
+    class.unsampled={taken.is_empty()}
+    class.next={is_next}
+    role="img"
+    aria-label="{lot.bins[part.bin].name}, {part.layer.name}: {found}"
+  >
+    <span class="level">{part.layer.name}</span>
+    <span class="taken">
+      for i, cut in taken key i { <Potato finding={cut.finding}/> }
+    </span>
+  </div>
+}
