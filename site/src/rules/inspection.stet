@@ -51,6 +51,18 @@ pub fn Inspection.zone(self) -> Zone {
   scale.zone(scale.evidence(counts.rotten, counts.sound + counts.bruised))
 }
 
+// Returns the evidence before any cut, and then after each one.
+pub fn Inspection.trail(self) -> List<Int> {
+  scale = @plan.scale()
+  var trail: List<Int> = [0], rotten = 0
+  for i, cut in @cuts {
+    if cut.finding == :rotten { rotten += 1 }
+    trail.push(scale.evidence(rotten, i + 1 - rotten))
+  }
+
+  trail
+}
+
 // Returns none while more potatoes are needed.
 pub fn Inspection.verdict(self) -> Verdict? {
   // No lot is cleared until every part of it has been sampled.

@@ -2,6 +2,7 @@
 import ../rules/shed { Lot }
 import ./bench { Bench }
 import ./bin_map { BinMap }
+import ./evidence { Evidence }
 import ./words
 
 pub view LotScreen(lot: Lot) {
@@ -19,6 +20,7 @@ pub view LotScreen(lot: Lot) {
   </div>
   <div class="work">
     <Bench lot={lot}/>
+    <Evidence lot={lot.inspection}/>
   </div>
   <BinMap lot={lot.inspection}/>
 }

@@ -1,0 +1,36 @@
+import test_tabs { css }
+import ../helpers { click_times, open_lot }
+import ../rules/example { inspected }
+
+with test_tabs
+
+// The lines are at ±2.944, which the chart puts at 135 ∓ 95. The three cuts take the evidence to
+// -0.097, 1.289 and 1.191, and the frame is 60 cuts long, so they're 8.2 apart.
+test "the chart plots each cut between the lines" {
+  tab = open_lot(inspected([5, 5], ".rb"))
+  expect tab.attribute(css(".tone-ship line"), "y1") == "40"
+  expect tab.attribute(css(".tone-keep line"), "y1") == "230"
+  expect tab.attribute(css(".trail"), "points") == "14,135 22.2,138.1 30.4,93.4 38.6,96.6"
+  expect tab.attribute(css(".dot.rotten"), "cy") == "93.4"
+  expect tab.attribute(css(".dot.bruised"), "cx") == "38.6"
+  expect tab.is_visible("3 cut, of at most 90")
+}
+
+test "the outlook comes true" {
+  tab = open_lot(inspected([5, 5], ".rb"))
+  expect tab.texts(css(".outlook dd")) == ["Keep after 43 more", "Ship after 2 more"]
+  click_times(tab, "Sound", 42)
+  expect tab.is_visible("Keep after one more potato")
+  tab.click("Sound")
+  expect tab.is_visible("Keep it in storage")
+}
+
+test "a lot that's past the keep line says why it isn't cleared" {
+  tab = open_lot(inspected([500, 1], ".".repeat(32)))
+  expect tab.is_visible(
+    "The keep line is reached, but the lot isn't cleared with 2 parts still to sample."
+  )
+  expect not tab.is_visible("Keep it in storage")
+  click_times(tab, "Sound", 2)
+  expect tab.is_visible("Keep it in storage") and tab.is_visible("6 of 6 parts sampled")
+}
