@@ -1,0 +1,111 @@
+// A lot while it's being typed in, when any of its numbers may be missing.
+import unicode
+import ./inspection { Inspection }
+import ./plan { Limit, Plan, Rate, Risk, usual_plan }
+import ./queue { Bin, Load, layers_in_bin, max_bins }
+import ./shed { Lot }
+
+pub data DraftBin { key id: Int, name: Text, tonnes: Load? }
+
+pub data Draft {
+  name: Text,
+  bins: List<DraftBin>,
+  acceptable: Rate?,
+  unacceptable: Rate?,
+  ship_risk: Risk?,
+  keep_risk: Risk?,
+  limit: Limit?,
+}
+
+pub data Problem { message: Text }
+
+pub fn Draft.of(name: Str, bins: [Bin], plan: Plan) -> Draft {
+  Draft {
+    name,
+    bins: List.filled_by(bins.size, id => DraftBin {
+      id,
+      name: bins[id].name,
+      tonnes: bins[id].tonnes,
+    }),
+    acceptable: plan.acceptable,
+    unacceptable: plan.unacceptable,
+    ship_risk: plan.ship_risk,
+    keep_risk: plan.keep_risk,
+    limit: plan.limit,
+  }
+}
+
+// A grower mostly holds all her lots to one standard, so a new lot starts with the last one's plan.
+pub fn Draft.after(lots: [Lot]) -> Draft {
+  bins = [1, 2, 3].map(number => Bin { name: "Bin {number}", tonnes: 20 })
+  Draft.of("", bins, lots.last()?.inspection.plan else usual_plan)
+}
+
+// Counts on from the number that ends a name, so that "Box 17" is followed by "Box 18".
+fn name_after(name: Str) -> Text {
+  var end = name.size
+  while end > 0 and name.size - end < 6 and name[end - 1].is_digit() { end -= 1 }
+
+  number = name[end..].to_int() else return "Bin 1"
+  "{name[..end]}{(number + 1).zero_pad(name.size - end)}"
+}
+
+pub fn Draft.add_bin(edit self) {
+  var name = name_after(@bins.last()?.name else "")
+  while @bins.any(bin => bin.name == name) { name = name_after(name) }
+
+  @bins.push(DraftBin { id: (@bins.last()?.id else 0) + 1, name, tonnes: @bins.last()?.tonnes })
+}
+
+fn given<T: Copy>(value: T?, message: Str) -> T { value else fail Problem { message } }
+
+pub fn Draft.plan(self) -> Plan {
+  acceptable = given(@acceptable, "Enter an acceptable rate of rot, from 0.1% to 50%.")
+  unacceptable = given(@unacceptable, "Enter an unacceptable rate of rot, from 0.1% to 50%.")
+  if acceptable >= unacceptable {
+    fail Problem { message: "The unacceptable rate has to be higher than the acceptable one." }
+  }
+
+  ship_risk = given(@ship_risk, "Enter a risk of shipping a good lot, from 1% to 25%.")
+  keep_risk = given(@keep_risk, "Enter a risk of keeping a bad lot, from 1% to 25%.")
+  limit = given(@limit, "Enter a sample limit, from 3 to 500.")
+  parts = @bins.size * layers_in_bin
+  if limit < parts {
+    fail Problem {
+      message: "The sample limit has to be at least {parts}, to reach every layer of every bin.",
+    }
+  }
+
+  Plan { acceptable, unacceptable, ship_risk, keep_risk, limit }
+}
+
+fn Draft.checked_bins(self) -> List<Bin> {
+  if not (1 <= @bins.size <= max_bins) {
+    fail Problem { message: "A lot needs 1 to {max_bins} bins." }
+  }
+
+  var bins = List<Bin>()
+  for bin in @bins {
+    name = unicode.trim(bin.name)
+    if name.is_empty() { fail Problem { message: "Give every bin a name." } }
+    if bins.any(other => unicode.name_key(other.name) == unicode.name_key(name)) {
+      fail Problem { message: "Two bins are called {name}." }
+    }
+
+    bins.push(Bin { name, tonnes: given(bin.tonnes, "Enter the tonnes in {name}.") })
+  }
+
+  bins
+}
+
+// Returns the lot's name and its inspection, or fails with the first thing to mend.
+pub fn Draft.finish(self, others: [Lot]) -> (Text, Inspection) {
+  name = unicode.trim(@name)
+  if name.is_empty() { fail Problem { message: "Give the lot a name." } }
+  if others.any(other => unicode.name_key(other.name) == unicode.name_key(name)) {
+    fail Problem { message: "There's already a lot called {name}." }
+  }
+
+  bins = @checked_bins()
+  (name, Inspection(@plan(), bins))
+}
