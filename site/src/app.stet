@@ -1,6 +1,7 @@
 import widgets/toasts
 import ./saved
 import ./screens
+import ./views/lot_form { LotForm }
 import ./views/lot_screen { LotScreen }
 import ./views/potato { Potato }
 import ./views/shed_screen { ShedScreen }
@@ -30,6 +31,13 @@ view Page() {
     }
     match screens.current {
       :shed => <ShedScreen/>
+      :new_lot => <LotForm key="new" existing={none}/>
+      :edit_lot(id) => if saved.lot(id) is some(lot) {
+        // A first cut in another tab locks the bins, so the form has to start again from them.
+        <LotForm key={(id, lot.inspection.cuts.is_empty())} existing={lot}/>
+      } else {
+        <NoSuchLot/>
+      }
       :lot(id) => if saved.lot(id) is some(lot) {
         <LotScreen key={id} lot={lot}/>
       } else {

@@ -3,6 +3,7 @@ import storage
 import widgets/toasts
 import ./rules/cuts { Finding }
 import ./rules/example
+import ./rules/inspection { Inspection }
 import ./rules/plan { Limit }
 import ./rules/shed { Lot, Shed }
 
@@ -11,6 +12,7 @@ live slot = storage.slot("shed", Shed(), area: :unsent)
 pub live lots = @slot.value.lots
 pub live is_unreadable = @slot.is_unreadable
 
+pub fn add(name: Str, fresh: Inspection) -> Int { @slot.change(it => it.add(name, fresh)) }
 pub fn add_examples() { @slot.change(it => example.add_to(edit it)) }
 
 pub fn lot(id: Int) -> Lot? { @lots.first_where(it => it.id == id) }
@@ -38,3 +40,10 @@ fn change(seen: Lot, make_change: pure fn(edit Lot)) {
 pub fn record(seen: Lot, finding: Finding) { change(seen, it => it.inspection.record(finding)) }
 pub fn undo(seen: Lot) { change(seen, it => it.inspection.undo()) }
 pub fn raise_limit(seen: Lot, limit: Limit) { change(seen, it => it.inspection.raise_limit(limit)) }
+
+pub fn revise(seen: Lot, name: Str, fresh: Inspection) {
+  change(seen, it => {
+    it.name = name
+    it.inspection.revise(fresh)
+  })
+}

@@ -109,3 +109,8 @@ pub fn Draft.finish(self, others: [Lot]) -> (Text, Inspection) {
   bins = @checked_bins()
   (name, Inspection(@plan(), bins))
 }
+
+pub fn Draft.problem(self, others: [Lot]) -> Text? {
+  _ = @finish(others) catch found { return found.message }
+  none
+}

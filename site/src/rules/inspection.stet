@@ -129,6 +129,18 @@ pub fn Inspection.undo(edit self) {
 
 pub fn Inspection.start_over(edit self) { @cuts.clear() }
 
+// Takes the bins and the plan of `fresh`. Once cutting has begun, it takes only the bins' names.
+pub fn Inspection.revise(edit self, fresh: Inspection) {
+  claim @cuts == old @cuts
+  claim if @cuts.size > 0 { @plan == old @plan and @bins.size == old @bins.size }
+
+  if @cuts.is_empty() {
+    (@plan, @bins) = (fresh.plan, fresh.bins)
+  } else if fresh.bins.map(bin => bin.tonnes) == @bins.map(bin => bin.tonnes) {
+    @bins = fresh.bins
+  }
+}
+
 // The lines don't depend on the limit, so an undecided test can fairly go on from where it stopped.
 pub fn Inspection.raise_limit(edit self, limit: Limit) {
   claim @cuts == old @cuts and @zone() == old @zone()

@@ -1,4 +1,5 @@
 // The first screen, which lists the lots, or explains the page while there are none.
+import icons { Icon }
 import ../rules/cuts { Finding }
 import ../rules/shed { Lot }
 import ../saved
@@ -16,6 +17,7 @@ pub view ShedScreen() {
         <h1>"Your shed"</h1>
         <p>"{finished} of {saved.lots.size.with_noun("lot", "lots")} finished"</p>
       </hgroup>
+      <a class="button primary" href="/?show=new"><Icon name={icons.plus}/>"Add a lot"</a>
     </div>
     <div class="lots">
       for lot in saved.lots { <LotCard lot={lot}/> }
@@ -36,6 +38,7 @@ view Welcome() {
       "and tells you when it's enough to keep a lot in storage or send it out early."
     </p>
     <div class="row">
+      <a class="button primary" href="/?show=new">"Add your first lot"</a>
       <button on.click={saved.add_examples()}>"Try an example shed"</button>
     </div>
   </div>

@@ -1,0 +1,136 @@
+// The form for adding a lot, or for changing one.
+import icons { Icon }
+import router
+import ../rules/draft { Draft }
+import ../rules/queue { max_bins }
+import ../rules/shed { Lot }
+import ../saved
+
+fn first_draft(existing: Lot?) -> Draft {
+  lot = existing else return Draft.after(saved.lots)
+  Draft.of(lot.name, lot.inspection.bins, lot.inspection.plan)
+}
+
+pub view LotForm(existing: Lot?) {
+  var untouched = first_draft(existing)
+  var entry = @untouched
+  var has_tried = false
+  live others = saved.lots.filter(lot => lot.id != existing?.id)
+  live is_locked = existing is some(lot) and not lot.inspection.cuts.is_empty()
+
+  task protect_typing {
+    run while @entry != @untouched
+
+    await router.ask_before_leaving("Leave without saving this lot?")
+  }
+
+  fn save() {
+    @has_tried = true
+    (name, inspection) = @entry.finish(@others) catch _ { return }
+    id = if existing is some(lot) {
+      saved.revise(lot, name, inspection)
+      lot.id
+    } else {
+      saved.add(name, inspection)
+    }
+
+    router.replace("/?lot={id}")
+  }
+
+  title = if existing is none { "New lot" } else { "Edit lot" }
+
+  <title>"{title} · One More Potato"</title>
+  <h1>{title}</h1>
+  if @is_locked {
+    <p class="alert">
+      "Cutting has begun, so only names can change. A test isn't fair if its terms move partway "
+      "through. To change them, start the lot over."
+    </p>
+  }
+  <form on.submit={save()}>
+    <BinFields entry={edit @entry} is_locked={@is_locked}/>
+    <PlanFields entry={edit @entry} is_locked={@is_locked}/>
+    <footer>
+      if @has_tried and @entry.problem(@others) is some(message) {
+        <p class="alert danger" role="alert">{message}</p>
+      }
+      <button class="primary">
+        if existing is none { "Start cutting" } else { "Save" }
+      </button>
+      if existing is some(lot) {
+        <a class="button" href="/?lot={lot.id}">"Cancel"</a>
+      } else {
+        <a class="button" href="/">"Cancel"</a>
+      }
+    </footer>
+  </form>
+}
+
+view BinFields(edit entry: Draft, is_locked: Bool) {
+  <section class="panel">
+    <h2>"What's in storage"</h2>
+    <label>
+      "Lot name"
+      <input value={edit @entry.name} maxlength="60" placeholder="Field and variety"/>
+    </label>
+    <div class="bins" tabindex="-1">
+      <div class="bin captions" aria-hidden="true"><span>"Bin"</span><span>"Tonnes"</span></div>
+      for i, bin in @entry.bins {
+        <div class="bin">
+          <input aria-label="Name of bin {i + 1}" maxlength="24" value={edit @entry.bins[i].name}/>
+          <input
+            aria-label="Tonnes in bin {i + 1}"
+            inputmode="decimal"
+            disabled={is_locked}
+            value={edit @entry.bins[i].tonnes}
+          />
+          <button
+            type="button"
+            class="ghost icon"
+            aria-label="Remove bin {i + 1}"
+            disabled={is_locked or @entry.bins.size == 1}
+            on.click={@entry.bins.retain(other => other.id != bin.id)}
+          >
+            <Icon name={icons.x}/>
+          </button>
+        </div>
+      }
+    </div>
+    <button
+      type="button"
+      disabled={is_locked or @entry.bins.size >= max_bins}
+      on.click={@entry.add_bin()}
+    >
+      <Icon name={icons.plus}/>"Add a bin"
+    </button>
+    <p class="note">
+      "A rough weight will do. Heavier bins give more of the samples. A lot can have up to {max_bins} bins, "
+      "so enter a stack of small boxes as one."
+    </p>
+  </section>
+}
+
+view PlanFields(edit entry: Draft, is_locked: Bool) {
+  <section class="panel">
+    <h2>"Where you draw the line"</h2>
+    <fieldset disabled={is_locked} aria-label="Rates of rot">
+      <label>
+        "Acceptable rot (%)" <input inputmode="decimal" value={edit @entry.acceptable}/>
+      </label>
+      <label>
+        "Unacceptable rot (%)" <input inputmode="decimal" value={edit @entry.unacceptable}/>
+      </label>
+    </fieldset>
+    <fieldset disabled={is_locked} aria-label="Risks and limit">
+      <label>
+        "Risk of shipping a good lot (%)" <input inputmode="numeric" value={edit @entry.ship_risk}/>
+      </label>
+      <label>
+        "Risk of keeping a bad lot (%)" <input inputmode="numeric" value={edit @entry.keep_risk}/>
+      </label>
+      <label>
+        "Sample limit (potatoes)" <input inputmode="numeric" value={edit @entry.limit}/>
+      </label>
+    </fieldset>
+  </section>
+}

@@ -1,0 +1,79 @@
+import test_tabs { css, open_tab }
+import ../helpers { click_times, open_lot }
+import ../rules/example { inspected }
+
+with test_tabs
+
+// The keep line is at ln(99/20) / ln(97.5/80) = 8.1 potatoes, and the ship line at
+// ln(80/1) / ln(20/2.5) = 2.1.
+test "a grower enters her bins and rates, and the test goes by them" {
+  tab = open_tab("/")
+  tab.click("Add your first lot")
+  tab.type("Lot name", " Hill Field ")
+  tab.type("Name of bin 3", "Box 17")
+  tab.type("Tonnes in bin 3", "32.5")
+  tab.click("Add a bin")
+  tab.click("Remove bin 1")
+  tab.type("Acceptable rot (%)", "2.5")
+  tab.type("Unacceptable rot (%)", "20")
+  tab.type("Risk of shipping a good lot (%)", "1")
+  tab.type("Risk of keeping a bad lot (%)", "20")
+  tab.type("Sample limit (potatoes)", "50")
+  tab.click("Start cutting")
+
+  expect tab.texts(css("h1")) == ["Hill Field"]
+  expect tab.is_visible("3 bins · 85 t · 2.5% rot is acceptable, 20% is not")
+  expect tab.texts(css(".bin h3")) == ["Bin 2", "Box 17", "Box 18"]
+  expect tab.texts(css(".outlook dd")) == ["Keep after 9 more", "Ship after 3 more"]
+  expect tab.is_visible("0 cut, of at most 50")
+
+  tab.click("Shed")
+  tab.click("Add a lot")
+  expect tab.value("Acceptable rot (%)") == "2.5"
+}
+
+test "each mistake is named, and nothing is saved until they're mended" {
+  tab = open_lot(inspected([5], ""))
+  tab.visit("/?show=new")
+  tab.click("Start cutting")
+  expect tab.is_visible("Give the lot a name.")
+  tab.type("Lot name", "north")
+  expect tab.is_visible("There's already a lot called north.")
+  tab.type("Lot name", "South")
+  tab.type("Name of bin 2", "bin 1")
+  expect tab.is_visible("Two bins are called bin 1.")
+  tab.type("Name of bin 2", "Door")
+  tab.type("Tonnes in bin 2", "")
+  expect tab.is_visible("Enter the tonnes in Door.")
+  tab.type("Tonnes in bin 2", "4")
+  tab.type("Acceptable rot (%)", "12")
+  tab.click("Start cutting")
+  expect tab.is_visible("The unacceptable rate has to be higher than the acceptable one.")
+  expect open_tab("/").texts(css(".lot h2")) == ["North"]
+
+  tab.type("Acceptable rot (%)", "2")
+  tab.double_click("Start cutting")
+  expect open_tab("/").texts(css(".lot h2")) == ["North", "South"]
+}
+
+test "anything can be edited before the first cut" {
+  tab = open_lot(inspected([5], ""))
+  tab.visit("/?edit=1")
+  click_times(tab, "Add a bin", 2)
+  tab.type("Unacceptable rot (%)", "10")
+  tab.click("Save")
+  expect tab.is_visible("3 bins · 15 t · 3% rot is acceptable, 10% is not")
+}
+
+test "after the first cut only names can be edited, even if another tab made it" {
+  cutting = open_lot(inspected([5, 5], ""))
+  tab = open_tab("/?edit=1")
+  tab.click("Remove bin 1")
+  cutting.click("Rotten")
+  expect tab.is_disabled("Acceptable rot (%)") and tab.is_disabled("Remove bin 2")
+  tab.type("Lot name", "North End")
+  tab.type("Name of bin 1", "Door")
+  tab.click("Save")
+  expect tab.texts(css("h1, .bin h3")) == ["North End", "Door", "Bin 2"]
+  expect tab.texts(css(".count")) == ["0", "0", "1"]
+}
