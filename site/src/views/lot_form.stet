@@ -2,9 +2,11 @@
 import icons { Icon }
 import router
 import ../rules/draft { Draft }
-import ../rules/queue { max_bins }
+import ../rules/plan { Plan }
+import ../rules/queue { layers_in_bin, max_bins }
 import ../rules/shed { Lot }
 import ../saved
+import ./forecast { Forecast }
 
 fn first_draft(existing: Lot?) -> Draft {
   lot = existing else return Draft.after(saved.lots)
@@ -110,6 +112,10 @@ view BinFields(edit entry: Draft, is_locked: Bool) {
   </section>
 }
 
+fn plan_so_far(entry: Draft) -> Plan? {
+  entry.plan() catch _ { return none }
+}
+
 view PlanFields(edit entry: Draft, is_locked: Bool) {
   <section class="panel">
     <h2>"Where you draw the line"</h2>
@@ -132,5 +138,13 @@ view PlanFields(edit entry: Draft, is_locked: Bool) {
         "Sample limit (potatoes)" <input inputmode="numeric" value={edit @entry.limit}/>
       </label>
     </fieldset>
+    if plan_so_far(@entry) is some(terms) {
+      <Forecast terms={terms} part_count={@entry.bins.size * layers_in_bin}/>
+    } else {
+      <p class="note">
+        "To see how this would turn out, fill in each figure. The unacceptable rate has to be the higher, "
+        "and the limit at least {@entry.bins.size * layers_in_bin}."
+      </p>
+    }
   </section>
 }

@@ -1,0 +1,45 @@
+import ./example { inspected }
+import ./inspection { Inspection }
+import ./plan { fraction, usual_plan }
+
+// Plays out a real inspection for every sequence of findings.
+fn play_out(lot: Inspection, rate: F64, chance: F64, edit total: Odds) {
+  if lot.verdict() is some(verdict) {
+    match verdict {
+      :keep => total.keep += chance
+      :ship => total.ship += chance
+      :undecided => total.undecided += chance
+    }
+
+    total.mean_cuts += chance * F64(lot.cuts.size)
+    return
+  }
+
+  var sound = copy lot, rotten = copy lot
+  sound.record(:sound)
+  rotten.record(:rotten)
+  play_out(sound, rate, chance * (1.0 - rate), edit total)
+  play_out(rotten, rate, chance * rate, edit total)
+}
+
+test "the odds are those of real inspections" {
+  terms = Plan { acceptable: 10, unacceptable: 40, ship_risk: 5, keep_risk: 20, limit: 11 }
+  rate = each(0.0, 0.1, 0.4)
+  var played = Odds {}
+  play_out(inspected([5, 5], "", plan: terms), rate, 1.0, edit played)
+  odds = odds_at(rate, terms, 6)
+  expect odds.keep.is_near(played.keep, 1e-9) and odds.ship.is_near(played.ship, 1e-9)
+  expect odds.undecided.is_near(played.undecided, 1e-9)
+  expect odds.mean_cuts.is_near(played.mean_cuts, 1e-9)
+}
+
+test "a lot with no rot is always kept, once every part is sampled" {
+  expect odds_at(0.0, usual_plan, 9) == Odds { keep: 1.0, mean_cuts: 31.0 }
+  expect odds_at(0.0, usual_plan, 45) == Odds { keep: 1.0, mean_cuts: 45.0 }
+}
+
+test "wrong verdicts stay within Wald's bounds" (terms: Plan, part_count: u8) {
+  (alpha, beta) = (F64(terms.ship_risk) / 100.0, F64(terms.keep_risk) / 100.0)
+  expect odds_at(fraction(terms.acceptable), terms, part_count).ship <= alpha / (1.0 - beta)
+  expect odds_at(fraction(terms.unacceptable), terms, part_count).keep <= beta / (1.0 - alpha)
+}
