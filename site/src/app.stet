@@ -4,6 +4,7 @@ import ./screens
 import ./views/lot_form { LotForm }
 import ./views/lot_screen { LotScreen }
 import ./views/potato { Potato }
+import ./views/report_screen { ReportScreen }
 import ./views/shed_screen { ShedScreen }
 
 // Only the query string changes between screens, so the router doesn't do this by itself.
@@ -21,6 +22,9 @@ view Page() {
       <a href="/" aria-current={if screens.current == :shed { "page" }}>
         "Shed"
       </a>
+      <a href="/?show=report" aria-current={if screens.current == :report { "page" }}>
+        "Report"
+      </a>
     </nav>
   </header>
   <main id="screen" tabindex="-1">
@@ -31,6 +35,7 @@ view Page() {
     }
     match screens.current {
       :shed => <ShedScreen/>
+      :report => <ReportScreen/>
       :new_lot => <LotForm key="new" existing={none}/>
       :edit_lot(id) => if saved.lot(id) is some(lot) {
         // A first cut in another tab locks the bins, so the form has to start again from them.

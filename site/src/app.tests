@@ -11,7 +11,7 @@ test "the example shed has a lot with each outcome, and is there after a reload"
   expect tab.texts(css(".lot .note")) == [
     "6 bins · 120 t · 1 rotten in 13 potatoes",
     "4 bins · 72 t · 4 rotten in 21 potatoes",
-    "3 bins · 72 t · 0 rotten in 31 potatoes",
+    "3 bins · 90 t · 0 rotten in 31 potatoes",
     "2 bins · 24 t · 3 rotten in 40 potatoes",
   ]
 }

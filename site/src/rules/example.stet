@@ -33,7 +33,7 @@ pub fn add_to(edit store: Shed) {
   )
   _ = store.add(
     "Stony Field Desiree",
-    inspected([24, 24, 24], "... b.b ... ... .bb ... .b. b.. ... ... .", first_bin: 11),
+    inspected([30, 30, 30], "... b.b ... ... .bb ... .b. b.. ... ... .", first_bin: 11),
   )
   _ = store.add(
     "Church Piece Charlotte",

@@ -66,7 +66,9 @@ view Outcome(lot: Lot, verdict: Verdict) {
         <button on.click={saved.raise_limit(lot, limit + extra)}>"Allow {extra} more"</button>
       }
       if saved.lots.first_where(other => other.inspection.verdict() is none) is some(next) {
-        <a class="button" href="/?lot={next.id}">"Next lot"</a>
+        <a class="button primary" href="/?lot={next.id}">"Next lot"</a>
+      } else {
+        <a class="button primary" href="/?show=report">"See the report"</a>
       }
     </div>
   </div>

@@ -1,0 +1,114 @@
+// The end of the job: a verdict for each lot, the bins with clustered trouble, and what to ship
+// first.
+import icons { Icon }
+import locale
+import ../rules/clusters { Cluster }
+import ../rules/inspection { Verdict }
+import ../rules/shed { Lot }
+import ../rules/shipping { Shipment, Urgency, shipping_order }
+import ../saved
+import ./order_table { OrderTable }
+import ./potato { Potato }
+import ./words
+
+pub view ReportScreen() {
+  live order = shipping_order(saved.lots)
+  live unfinished = saved.lots.filter(lot => lot.inspection.verdict() is none)
+
+  <title>"Report · One More Potato"</title>
+  <div class="heading">
+    <hgroup>
+      <h1>"Shed report"</h1>
+      <p>"{words.potatoes(saved.lots.sum(lot => lot.inspection.cuts.size))} cut"</p>
+    </hgroup>
+    <button class="primary screen-only" disabled={@order.is_empty()} on.click={Window.print()}>
+      <Icon name={icons.printer}/>"Print"
+    </button>
+  </div>
+  if @unfinished.first() is some(next) {
+    <p class="alert warning">
+      <span>
+        "Not finished, and so not in this report: {locale.list(@unfinished.map(lot => lot.name))}. "
+        <a class="screen-only" href="/?lot={next.id}">"Carry on cutting"</a>
+      </span>
+    </p>
+  }
+  if @order.is_empty() {
+    <p class="panel empty">"The report fills in as each lot reaches its verdict."</p>
+  } else {
+    <Totals order={@order}/>
+    <div class="pair">
+      <section class="panel">
+        <h2>"Verdicts"</h2>
+        for lot in saved.lots {
+          if lot.inspection.verdict() is some(verdict) { <LotVerdict lot={lot} verdict={verdict}/> }
+        }
+      </section>
+      <Clusters order={@order}/>
+    </div>
+    <OrderTable order={@order}/>
+  }
+}
+
+view Totals(order: [Shipment]) {
+  <dl class="totals">
+    for urgency in Urgency.all {
+      bins = order.filter(shipment => shipment.urgency() == urgency)
+      if bins.is_empty() { continue }
+      <div class="panel tone-{urgency.name}">
+        <dt>{urgency.label}</dt>
+        <dd>{words.weight(bins.sum(shipment => shipment.bin.tonnes))}</dd>
+      </div>
+    }
+  </dl>
+}
+
+view LotVerdict(lot: Lot, verdict: Verdict) {
+  <article class="verdict {words.tone(verdict)}">
+    <div class="heading">
+      <h3><a href="/?lot={lot.id}">{lot.name}</a></h3>
+      <span class="tag">{words.status(verdict)}</span>
+    </div>
+    <p class="note">{words.reason(lot.inspection, verdict)}</p>
+  </article>
+}
+
+fn luck(chance: F64) -> Text {
+  if chance < 0.001 {
+    "less than 1 time in 1,000"
+  } else {
+    "about 1 time in {(1.0 / chance).to_fixed(0)}"
+  }
+}
+
+fn describe(cluster: Cluster) -> Text {
+  (here, elsewhere) = (cluster.here, cluster.elsewhere)
+  "{here.found} of {here.of} were {cluster.trouble.adjective}, "
+    + "against {elsewhere.found} of {elsewhere.of} in the rest of the lot. "
+    + "Luck alone would do that to this bin {luck(cluster.chance)}."
+}
+
+view Clusters(order: [Shipment]) {
+  <section class="panel">
+    <h2>"Clustered trouble"</h2>
+    for i, shipment in order key i {
+      cluster = shipment.cluster else continue
+      <article class="cluster tone-{cluster.trouble.name}">
+        <Potato finding={if cluster.trouble == :bruising { :bruised } else { :rotten }}/>
+        <div>
+          <div class="heading">
+            <h3>"{shipment.bin.name}, {shipment.lot_name}"</h3>
+            <span class="tag">{cluster.trouble.label}</span>
+          </div>
+          <p class="note">{describe(cluster)}</p>
+        </div>
+      </article>
+    }
+    if order.all(shipment => shipment.cluster is none) {
+      <p>"No bin stands out from the rest of its lot."</p>
+    }
+    <p class="note caution">
+      "A few cuts from each bin can miss a pocket of rot, so keep an eye out for wet patches and smells."
+    </p>
+  </section>
+}

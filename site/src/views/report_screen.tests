@@ -1,0 +1,56 @@
+import test_tabs { css, open_tab }
+import ../helpers { open_lot }
+import ../rules/example { inspected }
+
+with test_tabs
+
+// By hand, the chances are C(6,4) / C(21,4) = 15 / 5,985, and (252 × 21 + 210) / C(31,6).
+test "the report gives the example's totals, verdicts and clusters" {
+  tab = open_tab("/")
+  tab.click("Try an example shed")
+  tab.click("Report")
+  expect tab.is_visible("105 potatoes cut")
+  expect tab.has_text(css(".warning"), "not in this report: Long Acre Maris Piper.")
+  expect tab.texts(css(".totals dt, .totals dd"))
+    == ["Ship now", "72 t", "Watch", "24 t", "Hold", "90 t"]
+  expect tab.texts(css(".verdict h3, .verdict .tag")) == [
+    "Wet Corner King Edward",
+    "Ship",
+    "Stony Field Desiree",
+    "Keep",
+    "Church Piece Charlotte",
+    "Undecided",
+  ]
+  expect tab.texts(css(".cluster h3"))
+    == ["Bin 9, Wet Corner King Edward", "Bin 12, Stony Field Desiree"]
+  expect tab.texts(css(".cluster p")) == [
+    "4 of 6 were rotten, against 0 of 15 in the rest of the lot. "
+      + "Luck alone would do that to this bin about 1 time in 399.",
+    "5 of 10 were bruised, against 1 of 21 in the rest of the lot. "
+      + "Luck alone would do that to this bin about 1 time in 134.",
+  ]
+  expect tab.texts(css("tbody strong")).join(", ")
+    == "1. Bin 9, 2. Bin 8, 3. Bin 7, 4. Bin 10, 5. Bin 14, 6. Bin 15, 7. Bin 12, 8. Bin 11, 9. Bin 13"
+}
+
+test "each line of the order has its own bin's figures" {
+  tab = open_lot(inspected([6, 5.5, 5], "... rbr .b. ... r"))
+  tab.click("Report")
+  expect tab.texts(css("tbody td")).filter(text => text != "").chunks(6).map(row => row.join(" | "))
+    == [
+      "1. Bin 2 | Ship now | North | 5.5 t | 3 rotten, 1 bruised of 4 | Too much rot in the lot; rot cluster here",
+      "2. Bin 3 | Ship now | North | 5 t | 1 bruised of 3 | Too much rot in the lot",
+      "3. Bin 1 | Ship now | North | 6 t | 6 sound of 6 | Too much rot in the lot",
+    ]
+}
+
+test "an undo takes a lot back out of the report" {
+  tab = open_lot(inspected([5, 5], "rrr"))
+  tab.click("See the report")
+  expect tab.is_visible("Not sampled")
+  expect tab.is_visible("No bin stands out from the rest of its lot.")
+  tab.back()
+  tab.click("Undo")
+  tab.click("Report")
+  expect tab.is_visible("The report fills in as each lot reaches its verdict.")
+}
