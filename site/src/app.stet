@@ -1,3 +1,4 @@
+import widgets/dialog
 import widgets/toasts
 import ./saved
 import ./screens
@@ -50,6 +51,7 @@ view Page() {
       }
     }
   </main>
+  <dialog.ConfirmDialog/>
   <toasts.ToastList/>
 }
 

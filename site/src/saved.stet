@@ -15,6 +15,12 @@ pub live is_unreadable = @slot.is_unreadable
 pub fn add(name: Str, fresh: Inspection) -> Int { @slot.change(it => it.add(name, fresh)) }
 pub fn add_examples() { @slot.change(it => example.add_to(edit it)) }
 
+pub fn remove(ids: [Int]) {
+  @slot.change(it => {
+    for id in ids { it.remove(id) }
+  })
+}
+
 pub fn lot(id: Int) -> Lot? { @lots.first_where(it => it.id == id) }
 
 // A tap is about the lot as it was on screen. If another tab has moved it on, the tap would be
@@ -39,6 +45,7 @@ fn change(seen: Lot, make_change: pure fn(edit Lot)) {
 
 pub fn record(seen: Lot, finding: Finding) { change(seen, it => it.inspection.record(finding)) }
 pub fn undo(seen: Lot) { change(seen, it => it.inspection.undo()) }
+pub fn start_over(seen: Lot) { change(seen, it => it.inspection.start_over()) }
 pub fn raise_limit(seen: Lot, limit: Limit) { change(seen, it => it.inspection.raise_limit(limit)) }
 
 pub fn revise(seen: Lot, name: Str, fresh: Inspection) {

@@ -3,6 +3,7 @@ import ../rules/shed { Lot }
 import ./bench { Bench }
 import ./bin_map { BinMap }
 import ./evidence { Evidence }
+import ./lot_menu { LotMenu }
 import ./words
 
 pub view LotScreen(lot: Lot) {
@@ -17,6 +18,7 @@ pub view LotScreen(lot: Lot) {
         "{words.rate(plan.unacceptable)} is not"
       </p>
     </hgroup>
+    <LotMenu lot={lot}/>
   </div>
   <div class="work">
     <Bench lot={lot}/>

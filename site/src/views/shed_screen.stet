@@ -1,10 +1,21 @@
 // The first screen, which lists the lots, or explains the page while there are none.
 import icons { Icon }
+import widgets/dialog
 import ../rules/cuts { Finding }
 import ../rules/shed { Lot }
 import ../saved
 import ./potato { Potato }
 import ./words
+
+action empty_shed() {
+  skip if running
+
+  ids = saved.lots.map(lot => lot.id)
+  detail = "Every lot, with its bins and its cuts, will be gone for good."
+  if await dialog.confirm("Empty the shed?", detail, accept: "Delete all", is_destructive: true) {
+    saved.remove(ids)
+  }
+}
 
 pub view ShedScreen() {
   <title>"One More Potato"</title>
@@ -21,6 +32,10 @@ pub view ShedScreen() {
     </div>
     <div class="lots">
       for lot in saved.lots { <LotCard lot={lot}/> }
+    </div>
+    <div class="heading">
+      <p class="note">"Your lots are saved in this browser, and nowhere else."</p>
+      <button class="ghost" on.click={empty_shed()}>"Empty the shed"</button>
     </div>
   }
 }

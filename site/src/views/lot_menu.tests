@@ -1,0 +1,50 @@
+import test_tabs { BrowserTab, css, open_tab }
+import ../helpers { open_lot }
+import ../rules/example { inspected }
+
+with test_tabs
+
+fn choose(tab: BrowserTab, item: Str) {
+  tab.click("Lot options")
+  tab.click(item)
+}
+
+test "starting over asks first" {
+  tab = open_lot(inspected([5], ".br"))
+  choose(tab, "Start over")
+  tab.click("Cancel")
+  expect tab.texts(css(".count")) == ["1", "1", "1"]
+  choose(tab, "Start over")
+  tab.click("Erase the cuts")
+  expect tab.texts(css(".count")) == ["0", "0", "0"]
+}
+
+test "a cut that another tab makes during the question isn't erased" {
+  tab = open_lot(inspected([5], "."))
+  choose(tab, "Start over")
+  open_tab("/?lot=1").click("Rotten")
+  tab.click("Erase the cuts")
+  expect tab.has_text(css(".toast"), "This lot had just changed")
+  expect tab.texts(css(".count")) == ["1", "0", "1"]
+}
+
+test "one lot can be deleted, and then all the rest" {
+  tab = open_tab("/")
+  tab.click("Try an example shed")
+  tab.click("Wet Corner King Edward")
+  choose(tab, "Delete lot")
+  tab.click("Delete")
+  expect tab.is_visible("2 of 3 lots finished") and not tab.is_visible("Wet Corner King Edward")
+  tab.click("Empty the shed")
+  tab.click("Delete all")
+  expect tab.is_visible("Add your first lot")
+}
+
+test "the download has a row for each cut" {
+  tab = open_lot(inspected([5], ".r"))
+  choose(tab, "Download the cuts")
+  [file] = tab.downloads() else panic("there should be one download")
+  expect file.name == "North.csv"
+  expect file.body.utf8_lossy().replace(`"`, "").lines()[1..]
+    == ["North,1,Bin 1,top,front center,sound", "North,2,Bin 1,middle,left side,rotten"]
+}
