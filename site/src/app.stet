@@ -1,5 +1,6 @@
 import widgets/dialog
 import widgets/toasts
+import ./keys
 import ./saved
 import ./screens
 import ./views/lot_form { LotForm }
@@ -17,6 +18,22 @@ task start_each_screen_at_its_top {
 }
 
 view Page() {
+  <div on.keydown={keys.press(event)}>
+    <TopBar/>
+    <main id="screen" tabindex="-1">
+      if saved.is_unreadable {
+        <p class="alert warning" role="alert">
+          "The lots that were saved in this browser couldn't be read."
+        </p>
+      }
+      <CurrentScreen/>
+    </main>
+    <dialog.ConfirmDialog/>
+    <toasts.ToastList/>
+  </div>
+}
+
+view TopBar() {
   <header id="top" class="screen-only">
     <a class="name" href="/"><Potato finding={:sound}/>"One More Potato"</a>
     <nav>
@@ -28,31 +45,25 @@ view Page() {
       </a>
     </nav>
   </header>
-  <main id="screen" tabindex="-1">
-    if saved.is_unreadable {
-      <p class="alert warning" role="alert">
-        "The lots that were saved in this browser couldn't be read."
-      </p>
+}
+
+view CurrentScreen() {
+  match screens.current {
+    :shed => <ShedScreen/>
+    :report => <ReportScreen/>
+    :new_lot => <LotForm key="new" existing={none}/>
+    :edit_lot(id) => if saved.lot(id) is some(lot) {
+      // A first cut in another tab locks the bins, so the form has to start again from them.
+      <LotForm key={(id, lot.inspection.cuts.is_empty())} existing={lot}/>
+    } else {
+      <NoSuchLot/>
     }
-    match screens.current {
-      :shed => <ShedScreen/>
-      :report => <ReportScreen/>
-      :new_lot => <LotForm key="new" existing={none}/>
-      :edit_lot(id) => if saved.lot(id) is some(lot) {
-        // A first cut in another tab locks the bins, so the form has to start again from them.
-        <LotForm key={(id, lot.inspection.cuts.is_empty())} existing={lot}/>
-      } else {
-        <NoSuchLot/>
-      }
-      :lot(id) => if saved.lot(id) is some(lot) {
-        <LotScreen key={id} lot={lot}/>
-      } else {
-        <NoSuchLot/>
-      }
+    :lot(id) => if saved.lot(id) is some(lot) {
+      <LotScreen key={id} lot={lot}/>
+    } else {
+      <NoSuchLot/>
     }
-  </main>
-  <dialog.ConfirmDialog/>
-  <toasts.ToastList/>
+  }
 }
 
 view NoSuchLot() {

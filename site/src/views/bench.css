@@ -61,6 +61,12 @@
 .last button { flex: none; min-height: 2.75rem; touch-action: manipulation }
 .last p { overflow-wrap: anywhere }
 
+.keys { display: none; gap: 1rem }
+
+@media (hover: hover) and (min-width: 54rem) {
+  .keys { display: flex }
+}
+
 @media (prefers-reduced-motion: no-preference) {
   .outcome h2 { animation: stamp 0.22s ease-in }
 }

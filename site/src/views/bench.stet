@@ -1,5 +1,7 @@
 // Names the next place, takes the finding, and announces the verdict.
 import icons { Icon }
+import widgets/shortcuts
+import ../keys
 import ../rules/cuts { Finding }
 import ../rules/inspection { Inspection, Place, Verdict }
 import ../rules/plan { max_limit }
@@ -40,6 +42,11 @@ pub view Bench(lot: Lot) {
       }
     </div>
     <LastCut lot={lot}/>
+    <p class="keys note">
+      for command in keys.commands key command.label {
+        <span><shortcuts.KeyCaps keys={command.keys}/>" {command.label}"</span>
+      }
+    </p>
   </section>
 }
 
