@@ -11,6 +11,7 @@
   --panel: light-dark(#fffdf8, #241e18);
   --line: light-dark(#e2d5bd, #43382c);
   --secondary: light-dark(#f3e9d6, #352c23);
+  --background: var(--panel);
   --soil: #33241a;
   --gold: #f3bd3e;
 
@@ -20,7 +21,7 @@
   --bruise: light-dark(#5c4f9c, #b5a9f0);
 }
 
-body { background: var(--paper) }
+html, body { background: var(--paper) }
 h1, h2, h3, p, figure { margin: 0 }
 h1, h2, h3 { font-family: var(--font-heading); letter-spacing: -0.01em; overflow-wrap: anywhere }
 h1 { font-size: clamp(1.6rem, 4vw, 2.2rem); line-height: 1.1 }
@@ -39,6 +40,8 @@ button:not([class], [role]), .button:not(.primary) { box-shadow: inset 0 0 0 1px
   background: var(--panel);
 }
 
+.heading > * { min-width: 0 }
+.alert { overflow-wrap: anywhere }
 .heading { display: flex; flex-wrap: wrap; align-items: center; justify-content: space-between; gap: 0.5rem 1rem }
 .note { color: var(--muted-foreground); font-size: 0.875rem }
 
@@ -61,7 +64,8 @@ button:not([class], [role]), .button:not(.primary) { box-shadow: inset 0 0 0 1px
 }
 
 @media print {
-  body { background: none }
+  html, body { background: none }
   .panel { break-inside: avoid; print-color-adjust: exact }
-  .screen-only { display: none }
+  .panel.order { break-inside: auto }
+  .screen-only { display: none !important }
 }

@@ -1,4 +1,6 @@
 import test_tabs { css, open_tab }
+import ./helpers { open_lot }
+import ./rules/example { inspected }
 
 with test_tabs
 
@@ -14,4 +16,31 @@ test "the example shed has a lot with each outcome, and is there after a reload"
     "3 bins · 90 t · 0 rotten in 31 potatoes",
     "2 bins · 24 t · 3 rotten in 40 potatoes",
   ]
+}
+
+test "every screen fits a phone" {
+  tab = open_tab("/")
+  tab.resize(360, 700)
+  expect not tab.overflows_horizontally(css("html"))
+  tab.click("Try an example shed")
+  for address in ["/", "/?lot=1", "/?lot=2", "/?edit=1", "/?show=new", "/?show=report"] {
+    tab.visit(address)
+    expect not tab.overflows_horizontally(css("html"))
+  }
+}
+
+test "on a phone the buttons are in view, and stay put when the verdict comes" {
+  tab = open_lot(inspected([5], ".".repeat(30)))
+  tab.resize(360, 700)
+  before = tab.bounding_box("Sound")
+  expect before.y + before.height < 700.0
+  tab.click("Sound")
+  expect tab.is_visible("Keep it in storage") and tab.bounding_box("Sound") == before
+}
+
+test "random use breaks nothing" {
+  set_time_limit(120s)
+  tab = open_lot(inspected([5, 50], ".r"))
+  tab.visit(each("/?lot=1", "/?show=new"))
+  tab.run_random_steps(60)
 }

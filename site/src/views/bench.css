@@ -1,8 +1,18 @@
-.stage { display: flex; flex: 1; align-items: center; justify-content: space-between; gap: 0.5rem; min-height: 15rem }
+/* The place and the verdict take the same room, so the buttons stay under the thumb. */
+.stage {
+  --stage-height: 16rem;
+  display: flex;
+  align-items: center;
+  justify-content: space-between;
+  gap: 0.5rem;
+  min-height: var(--stage-height);
+}
+
 .eyebrow { color: var(--muted-foreground); font-size: 0.75rem; font-weight: 700; letter-spacing: 0.06em; text-transform: uppercase }
 
 .place { flex: 1; min-width: 0 }
 .place h2 { margin-block: 0.3rem 0.6rem; font-size: clamp(2rem, 5vw, 3rem); line-height: 1 }
+.place h2.long { font-size: 1.5rem }
 .layer, .spot { font-size: clamp(1.25rem, 3vw, 1.6rem); line-height: 1.25 }
 .layer { font-weight: 700 }
 
@@ -50,6 +60,7 @@
   user-select: none;
 }
 
+.finding:disabled { border-color: transparent; opacity: 0.75 }
 .finding:hover:enabled { border-color: var(--edge) }
 .finding:active:enabled { translate: 0 2px }
 .sound { --edge: #c79a22 }
@@ -62,6 +73,10 @@
 .last p { overflow-wrap: anywhere }
 
 .keys { display: none; gap: 1rem }
+
+@media (min-width: 54rem) {
+  .stage { --stage-height: 19rem }
+}
 
 @media (hover: hover) and (min-width: 54rem) {
   .keys { display: flex }

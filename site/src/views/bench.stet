@@ -51,9 +51,11 @@ pub view Bench(lot: Lot) {
 }
 
 view NextPlace(lot: Inspection, place: Place) {
+  name = lot.bins[place.part.bin].name
+
   <div class="place">
     <p class="eyebrow">"Take potato {lot.cuts.size + 1} from"</p>
-    <h2>{lot.bins[place.part.bin].name}</h2>
+    <h2 class.long={name.char_count() > 8}>{name}</h2>
     <p class="layer">"{place.part.layer.label} layer"</p>
     <p class="spot">{place.spot.words}</p>
   </div>

@@ -1,5 +1,4 @@
 .bins { display: grid; grid-template-columns: repeat(auto-fit, minmax(9rem, 1fr)); gap: 1rem }
-.bin { max-width: 22rem }
 .bin .heading { gap: 0 0.5rem }
 h3 { font-size: 1rem }
 .tag { margin-top: 0.4rem }

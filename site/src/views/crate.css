@@ -1,4 +1,4 @@
-.crate { flex: none; width: 54%; max-width: 17rem }
+.crate { flex: none; width: 54%; height: var(--stage-height) }
 .tray { opacity: 0.3; transition: opacity 0.2s }
 .tray.chosen { opacity: 1 }
 .inside { fill: #4c321c }

@@ -4,7 +4,7 @@ import ../rules/inspection { Inspection }
 import ./words
 
 const width = 520.0
-const height = 270.0
+const height = 330.0
 const margin = 14.0
 
 // The chart shows `length` cuts, and evidence from `lowest` to `highest`.
@@ -72,7 +72,7 @@ view Ending(lot: Inspection, finding: Finding, condition: Str) {
   </div>
 }
 
-pub view Chart(lot: Inspection) {
+view Chart(lot: Inspection) {
   (scale, trail, now) = (lot.plan.scale(), lot.trail(), lot.cuts.size)
   (cuts_ahead, _) = lot.run_of(:sound)
   frame = frame_for(lot, trail, cuts_ahead)

@@ -4,14 +4,14 @@ import ../rules/example { inspected }
 
 with test_tabs
 
-// The lines are at ±2.944, which the chart puts at 135 ∓ 95. The three cuts take the evidence to
+// The lines are at ±2.944, which the chart puts at 165 ∓ 125. The three cuts take the evidence to
 // -0.097, 1.289 and 1.191, and the frame is 60 cuts long, so they're 8.2 apart.
 test "the chart plots each cut between the lines" {
   tab = open_lot(inspected([5, 5], ".rb"))
   expect tab.attribute(css(".tone-ship line"), "y1") == "40"
-  expect tab.attribute(css(".tone-keep line"), "y1") == "230"
-  expect tab.attribute(css(".trail"), "points") == "14,135 22.2,138.1 30.4,93.4 38.6,96.6"
-  expect tab.attribute(css(".dot.rotten"), "cy") == "93.4"
+  expect tab.attribute(css(".tone-keep line"), "y1") == "290"
+  expect tab.attribute(css(".trail"), "points") == "14,165 22.2,169.1 30.4,110.3 38.6,114.4"
+  expect tab.attribute(css(".dot.rotten"), "cy") == "110.3"
   expect tab.attribute(css(".dot.bruised"), "cx") == "38.6"
   expect tab.is_visible("3 cut, of at most 90")
 }

@@ -35,7 +35,7 @@ action delete(lot: Lot) {
 pub view LotMenu(lot: Lot) {
   has_no_cuts = lot.inspection.cuts.is_empty()
 
-  <menus.Menu aria-label="Lot options" class="ghost icon screen-only">
+  <menus.Menu aria-label="Lot options" class="button icon screen-only">
     view label() { <Icon name={icons.ellipsis}/> }
     <menus.MenuLink href="/?edit={lot.id}">"Edit lot"</menus.MenuLink>
     <menus.MenuItem
