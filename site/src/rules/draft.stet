@@ -36,9 +36,11 @@ pub fn Draft.of(name: Str, bins: [Bin], plan: Plan) -> Draft {
 }
 
 // A grower mostly holds all her lots to one standard, so a new lot starts with the last one's plan.
+// A low limit isn't carried over, since it would quietly leave more lots undecided.
 pub fn Draft.after(lots: [Lot]) -> Draft {
   bins = [1, 2, 3].map(number => Bin { name: "Bin {number}", tonnes: 20 })
-  Draft.of("", bins, lots.last()?.inspection.plan else usual_plan)
+  last = lots.last()?.inspection.plan else usual_plan
+  Draft.of("", bins, Plan { ..last, limit: max(last.limit, usual_plan.limit) })
 }
 
 // Counts on from the number that ends a name, so that "Box 17" is followed by "Box 18".

@@ -30,6 +30,7 @@ test "a grower enters her bins and rates, and the test goes by them" {
   tab.click("Shed")
   tab.click("Add a lot")
   expect tab.value("Acceptable rot (%)") == "2.5"
+  expect tab.value("Sample limit (potatoes)") == "90"
 }
 
 test "each mistake is named, and nothing is saved until they're mended" {

@@ -19,7 +19,7 @@ pub view ReportScreen() {
   <div class="heading">
     <hgroup>
       <h1>"Shed report"</h1>
-      <p>"{words.potatoes(saved.lots.sum(lot => lot.inspection.cuts.size))} cut"</p>
+      <p>"Based on {words.potatoes(@order.sum(shipment => shipment.counts.total()))}"</p>
     </hgroup>
     <button class="primary screen-only" disabled={@order.is_empty()} on.click={Window.print()}>
       <Icon name={icons.printer}/>"Print"

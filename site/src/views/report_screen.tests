@@ -9,7 +9,7 @@ test "the report gives the example's totals, verdicts and clusters" {
   tab = open_tab("/")
   tab.click("Try an example shed")
   tab.click("Report")
-  expect tab.is_visible("105 potatoes cut")
+  expect tab.is_visible("Based on 92 potatoes")
   expect tab.has_text(css(".warning"), "not in this report: Long Acre Maris Piper.")
   expect tab.texts(css(".totals dt, .totals dd"))
     == ["Ship now", "72 t", "Watch", "24 t", "Hold", "90 t"]
