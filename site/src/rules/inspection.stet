@@ -46,10 +46,12 @@ pub fn Inspection.counts_in(self, bin: Size) -> Tally {
 pub fn Inspection.unsampled(self) -> List<Part> { queue.unsampled(@bins.size, @cuts) }
 
 // A bruise isn't rot, so it weighs the same as a sound potato.
-pub fn Inspection.zone(self) -> Zone {
-  (scale, counts) = (@plan.scale(), @counts())
-  scale.zone(scale.evidence(counts.rotten, counts.sound + counts.bruised))
+fn Inspection.evidence(self) -> Int {
+  counts = @counts()
+  @plan.scale().evidence(counts.rotten, counts.sound + counts.bruised)
 }
+
+pub fn Inspection.zone(self) -> Zone { @plan.scale().zone(@evidence()) }
 
 // Returns the evidence before any cut, and then after each one.
 pub fn Inspection.trail(self) -> List<Int> {
@@ -151,8 +153,21 @@ pub fn Inspection.raise_limit(edit self, limit: Limit) {
 // Returns how many more potatoes like this one, in a row, would end the test, and how it would end.
 pub fn Inspection.run_of(self, finding: Finding) -> (Int, Verdict) {
   var imagined = copy self
-  loop {
-    if imagined.verdict() is some(verdict) { return (imagined.cuts.size - @cuts.size, verdict) }
+  while imagined.verdict() is none and not imagined.unsampled().is_empty() {
     imagined.record(finding)
   }
+
+  so_far = imagined.cuts.size - @cuts.size
+  if imagined.verdict() is some(verdict) { return (so_far, verdict) }
+
+  // With every part sampled, only the distance to a line matters, so a long run needn't be played.
+  (scale, evidence) = (@plan.scale(), imagined.evidence())
+  (to_line, verdict) = if finding == :rotten {
+    ((scale.to_ship - evidence).ceil_div(scale.rot), Verdict.ship)
+  } else {
+    ((scale.to_keep + evidence).ceil_div(scale.clean), Verdict.keep)
+  }
+
+  left = @plan.limit - @cuts.size
+  if so_far + to_line <= left { (so_far + to_line, verdict) } else { (left, :undecided) }
 }

@@ -59,3 +59,24 @@ test "an undo puts everything back as it was" (first: Load, second: Load, findin
     lot.record(finding)
   }
 }
+
+test "a run ends when and how it was foretold" (
+  first: Load,
+  second: Load,
+  terms: Plan,
+  start: List<Finding>,
+  finding: Finding,
+) {
+  set_time_limit(120s)
+  var lot = inspected([first, second], "", plan: Plan { ..terms, limit: max(6, terms.limit) })
+  for earlier in start { lot.record(earlier) }
+
+  foretold = lot.run_of(finding)
+  var length = 0
+  while lot.verdict() is none {
+    lot.record(finding)
+    length += 1
+  }
+
+  expect length == foretold.0 and lot.verdict() == foretold.1
+}

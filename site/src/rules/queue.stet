@@ -52,8 +52,6 @@ pub proof fn one_cut_samples_one_part(among: [Part], before: [Cut], after: [Cut]
   }
 }
 
-fn taken_from(bin: Size, cuts: [Cut]) -> Size { cuts.count(cut => cut.part.bin == bin) }
-
 // The test treats the lot as one heap, so each bin has to give potatoes in proportion to its
 // weight. To save walking, a stop at a bin takes one from each layer. Stops are shared out as seats
 // are by the Sainte-Laguë method, which favors neither large bins nor small ones.
@@ -61,14 +59,17 @@ pub fn next_in_turn(bins: [Bin], cuts: [Cut]) -> Part {
   require bins.size > 0
   claim result.bin < bins.size
 
+  var taken = List.filled(bins.size, 0)
+  for cut in cuts { taken[cut.part.bin] += 1 }
+
   var chosen: Size = 0, highest = 0.0
   for position, bin in bins {
-    stops = taken_from(position, cuts) / layers_in_bin
+    stops = taken[position] / layers_in_bin
     priority = F64(bin.tonnes.units) / F64(2 * stops + 1)
     if priority > highest { (chosen, highest) = (position, priority) }
   }
 
-  Part { bin: chosen, layer: Layer.all[taken_from(chosen, cuts) % layers_in_bin] }
+  Part { bin: chosen, layer: Layer.all[taken[chosen] % layers_in_bin] }
 }
 
 // Each part starts at a different spot from its neighbors. A stride of 4 then visits all 9 spots

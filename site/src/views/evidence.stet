@@ -1,6 +1,6 @@
 // The test's walk between its two lines, and how soon it could end.
 import ../rules/cuts { Finding }
-import ../rules/inspection { Inspection }
+import ../rules/inspection { Inspection, Verdict }
 import ./words
 
 const width = 520.0
@@ -31,14 +31,16 @@ fn frame_for(lot: Inspection, trail: [Int], cuts_ahead: Int) -> Frame {
 }
 
 pub view Evidence(lot: Inspection) {
+  clean_run = lot.run_of(:sound)
+
   <section class="panel">
     <div class="heading">
       <h2>"Evidence"</h2>
       <p class="note">"{lot.cuts.size} cut, of at most {lot.plan.limit}"</p>
     </div>
-    <Chart lot={lot}/>
+    <Chart lot={lot} cuts_ahead={clean_run.0}/>
     if lot.verdict() is none {
-      <Outlook lot={lot}/>
+      <Outlook lot={lot} clean_run={clean_run}/>
     } else {
       <p class="note">
         "Each rotten potato is a jump toward Ship. Each sound or bruised one is a step toward Keep."
@@ -47,7 +49,7 @@ pub view Evidence(lot: Inspection) {
   </section>
 }
 
-view Outlook(lot: Inspection) {
+view Outlook(lot: Inspection, clean_run: (Int, Verdict)) {
   if lot.zone() == :keep {
     <p class="alert warning">
       "The keep line is reached, but the lot isn't cleared with "
@@ -55,14 +57,14 @@ view Outlook(lot: Inspection) {
     </p>
   } else {
     <dl class="outlook">
-      <Ending lot={lot} finding={:sound} condition="If you find no more rot"/>
-      <Ending lot={lot} finding={:rotten} condition="If the next are all rotten"/>
+      <Ending run={clean_run} condition="If you find no more rot"/>
+      <Ending run={lot.run_of(:rotten)} condition="If the next are all rotten"/>
     </dl>
   }
 }
 
-view Ending(lot: Inspection, finding: Finding, condition: Str) {
-  (more, verdict) = lot.run_of(finding)
+view Ending(run: (Int, Verdict), condition: Str) {
+  (more, verdict) = run
 
   <div class={words.tone(verdict)}>
     <dt class="note">{condition}</dt>
@@ -72,9 +74,8 @@ view Ending(lot: Inspection, finding: Finding, condition: Str) {
   </div>
 }
 
-view Chart(lot: Inspection) {
+view Chart(lot: Inspection, cuts_ahead: Int) {
   (scale, trail, now) = (lot.plan.scale(), lot.trail(), lot.cuts.size)
-  (cuts_ahead, _) = lot.run_of(:sound)
   frame = frame_for(lot, trail, cuts_ahead)
   points = List.filled_by(trail.size, i => "{frame.x(i)},{frame.y(trail[i])}").join(" ")
 
