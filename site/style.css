@@ -63,7 +63,12 @@ button:not([class], [role]), .button:not(.primary) { box-shadow: inset 0 0 0 1px
   white-space: nowrap;
 }
 
+/* The shipping order wraps to fit a tablet or a sheet of paper, and doesn't scroll sideways. */
+.order table { table-layout: auto !important }
+.order :is(table, td) { min-width: 0 !important }
+
 @media print {
+  .order td { font-size: 0.8rem }
   html, body { background: none }
   .panel { break-inside: avoid; print-color-adjust: exact }
   .panel.order { break-inside: auto }

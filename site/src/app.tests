@@ -18,6 +18,14 @@ test "the example shed has a lot with each outcome, and is there after a reload"
   ]
 }
 
+test "a saved shed that breaks a rule isn't trusted" {
+  tab = open_lot(inspected([5], "."))
+  text = tab.stored(:unsent, "shed") else panic("the shed should be saved")
+  tab.store(:unsent, "shed", text.replace(`"bin":0`, `"bin":4`))
+  tab.reload()
+  expect tab.is_visible("The lots that were saved in this browser couldn't be read.")
+}
+
 test "every screen fits a phone" {
   tab = open_tab("/")
   tab.resize(360, 700)

@@ -112,8 +112,11 @@ view BinFields(edit entry: Draft, is_locked: Bool) {
   </section>
 }
 
-fn plan_so_far(entry: Draft) -> Plan? {
-  entry.plan() catch _ { return none }
+type PlanSoFar = ready(Plan) | needs(Text)
+
+fn plan_so_far(entry: Draft) -> PlanSoFar {
+  terms = entry.plan() catch problem { return :needs(problem.message) }
+  :ready(terms)
 }
 
 view PlanFields(edit entry: Draft, is_locked: Bool) {
@@ -138,13 +141,9 @@ view PlanFields(edit entry: Draft, is_locked: Bool) {
         "Sample limit (potatoes)" <input inputmode="numeric" value={edit @entry.limit}/>
       </label>
     </fieldset>
-    if plan_so_far(@entry) is some(terms) {
-      <Forecast terms={terms} part_count={@entry.bins.size * layers_in_bin}/>
-    } else {
-      <p class="note">
-        "To see how this would turn out, fill in each figure. The unacceptable rate has to be the higher, "
-        "and the limit at least {@entry.bins.size * layers_in_bin}."
-      </p>
+    match plan_so_far(@entry) {
+      :ready(terms) => <Forecast terms={terms} part_count={@entry.bins.size * layers_in_bin}/>
+      :needs(message) => <p class="alert warning">{message}</p>
     }
   </section>
 }

@@ -49,7 +49,8 @@ test "each mistake is named, and nothing is saved until they're mended" {
   tab.type("Tonnes in bin 2", "4")
   tab.type("Acceptable rot (%)", "12")
   tab.click("Start cutting")
-  expect tab.is_visible("The unacceptable rate has to be higher than the acceptable one.")
+  expect tab.texts(css(".danger"))
+    == ["The unacceptable rate has to be higher than the acceptable one."]
   expect open_tab("/").texts(css(".lot h2")) == ["North"]
 
   tab.type("Acceptable rot (%)", "2")
@@ -77,4 +78,21 @@ test "after the first cut only names can be edited, even if another tab made it"
   tab.click("Save")
   expect tab.texts(css("h1, .bin h3")) == ["North End", "Door", "Bin 2"]
   expect tab.texts(css(".count")) == ["0", "0", "1"]
+}
+
+test "a rate that's out of range is refused, and the range is given" {
+  tab = open_tab("/?show=new")
+  tab.type("Lot name", "South")
+  tab.type("Acceptable rot (%)", each("0", "80", "some"))
+  tab.click("Start cutting")
+  expect tab.texts(css("h1, .warning"))
+    == ["New lot", "Enter an acceptable rate of rot, from 0.1% to 50%."]
+}
+
+test "a half-filled form asks before it's left" {
+  tab = open_tab("/?show=new")
+  tab.type("Lot name", "South")
+  tab.click("Shed")
+  expect tab.browser_messages() == ["Leave without saving this lot?"]
+  expect tab.value("Lot name") == "South"
 }

@@ -18,12 +18,12 @@ pub Line is fields.Fields
 
 // The order is the point of this table, so it can't be sorted into another.
 live columns = [
-  data_table.column("bin", "Bin", sortable: false, width: 150, cell_class: "wrap"),
-  data_table.column("urgency", "When", sortable: false, width: 110, cell_class: "card-top"),
-  data_table.column("lot", "Lot", sortable: false, width: 230, cell_class: "wrap"),
-  data_table.column("weight", "Weight", sortable: false, width: 90, numeric: true),
-  data_table.column("found", "Found", sortable: false, width: 210, cell_class: "wrap"),
-  data_table.column("why", "Why", sortable: false, width: 270, cell_class: "wrap"),
+  data_table.column("bin", "Bin", sortable: false, cell_class: "wrap"),
+  data_table.column("urgency", "When", sortable: false, cell_class: "card-top"),
+  data_table.column("lot", "Lot", sortable: false, cell_class: "wrap"),
+  data_table.column("weight", "Weight", sortable: false, numeric: true),
+  data_table.column("found", "Found", sortable: false, cell_class: "wrap"),
+  data_table.column("why", "Why", sortable: false, cell_class: "wrap"),
 ]
 
 fn found_in(counts: Tally) -> Text {

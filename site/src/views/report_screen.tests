@@ -54,3 +54,13 @@ test "an undo takes a lot back out of the report" {
   tab.click("Report")
   expect tab.is_visible("The report fills in as each lot reaches its verdict.")
 }
+
+test "the shipping order fits a tablet, and a sheet of paper" {
+  tab = open_tab("/")
+  tab.click("Try an example shed")
+  tab.click("Report")
+  tab.resize(720, 1000)
+  tab.set_printing(each(false, true))
+  box = tab.bounding_box(css("table"))
+  expect box.x + box.width < 720.0
+}
