@@ -14,6 +14,10 @@ test "the chart plots each cut between the lines" {
   expect tab.attribute(css(".dot.rotten"), "cy") == "110.3"
   expect tab.attribute(css(".dot.bruised"), "cx") == "38.6"
   expect tab.is_visible("3 cut, of at most 90")
+
+  // The dotted line ends at the 46th cut, where the evidence would be -2.996.
+  expect tab.attribute(css(".ahead"), "x2") == "391.2"
+  expect tab.attribute(css(".ahead"), "y2") == "292.2"
 }
 
 test "the outlook comes true" {

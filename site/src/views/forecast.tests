@@ -12,6 +12,10 @@ test "the form gives the odds of the usual plan" {
     "is kept 4% of the time, shipped 89% and undecided 7%, after about 37 cuts.",
   ]
 
+  // The chart runs to 18% in 520 units, and the two rates are marked on it.
+  expect tab.attribute(css("figure line:first-of-type"), "x1") == "87"
+  expect tab.attribute(css("figure line:last-of-type"), "x1") == "347"
+
   // Halfway across is 9% rot, where 14.4% are kept and 65.4% are shipped.
   expect (tab.attribute(css("polygon.keep"), "points") else "").contains(" 260,111.3 ")
   expect (tab.attribute(css("polygon.undecided"), "points") else "").contains(" 260,85.1 ")
