@@ -3,14 +3,25 @@ import test_tabs { BrowserTab, open_tab }
 import ./rules/inspection { Inspection }
 import ./rules/shed { Shed }
 
+// Returns a shed as it's saved. Its lots are called "North", "South", "East" and "West".
+pub fn shed_text(inspections: [Inspection]) -> Text {
+  names = ["North", "South", "East", "West"]
+  var store = Shed()
+  for i, inspection in inspections { _ = store.add(names[i], inspection) }
+
+  json.encode(store)
+}
+
+pub fn open_saved(text: Str, address: Str) -> BrowserTab {
+  tab = open_tab("/")
+  tab.store(:unsent, "shed", text)
+  tab.visit(address)
+  tab
+}
+
 // Opens the screen of a shed's only lot, which is called "North".
 pub fn open_lot(inspection: Inspection) -> BrowserTab {
-  var store = Shed()
-  _ = store.add("North", inspection)
-  tab = open_tab("/")
-  tab.store(:unsent, "shed", json.encode(store))
-  tab.visit("/?lot=1")
-  tab
+  open_saved(shed_text([inspection]), "/?lot=1")
 }
 
 pub fn click_times(tab: BrowserTab, label: Str, times: Int) {

@@ -1,8 +1,13 @@
-import test_tabs { css, open_tab }
-import ../helpers { open_lot }
+import test_tabs { BrowserTab, css, open_tab }
+import ../helpers { open_lot, open_saved, shed_text }
 import ../rules/example { inspected }
+import ../rules/plan { Plan, usual_plan }
 
 with test_tabs
+
+fn order_lines(tab: BrowserTab) -> List<Text> {
+  tab.texts(css("tbody td")).filter(text => text != "").chunks(6).map(row => row.join(" | "))
+}
 
 // By hand, the chances are C(6,4) / C(21,4) = 15 / 5,985, and (252 × 21 + 210) / C(31,6).
 test "the report gives the example's totals, verdicts and clusters" {
@@ -36,12 +41,30 @@ test "the report gives the example's totals, verdicts and clusters" {
 test "each line of the order has its own bin's figures" {
   tab = open_lot(inspected([6, 5.5, 5], "... rbr .b. ... r"))
   tab.click("Report")
-  expect tab.texts(css("tbody td")).filter(text => text != "").chunks(6).map(row => row.join(" | "))
-    == [
-      "1. Bin 2 | Ship now | North | 5.5 t | 3 rotten, 1 bruised of 4 | Too much rot in the lot; rot cluster here",
-      "2. Bin 3 | Ship now | North | 5 t | 1 bruised of 3 | Too much rot in the lot",
-      "3. Bin 1 | Ship now | North | 6 t | 6 sound of 6 | Too much rot in the lot",
-    ]
+  expect order_lines(tab) == [
+    "1. Bin 2 | Ship now | North | 5.5 t | 3 rotten, 1 bruised of 4 | Too much rot in the lot; rot cluster here",
+    "2. Bin 3 | Ship now | North | 5 t | 1 bruised of 3 | Too much rot in the lot",
+    "3. Bin 1 | Ship now | North | 6 t | 6 sound of 6 | Too much rot in the lot",
+  ]
+}
+
+test "only a kept lot is called cleared, and a rot cluster is pulled early from any lot that stays" {
+  kept = inspected([100, 10], ".".repeat(15) + "rr" + ".".repeat(44))
+  undecided =
+    inspected([5, 5, 5], "bbb ... ... ... ... rrr", plan: Plan { ..usual_plan, limit: 18 })
+  (shipped, unfinished) = (inspected([7, 2], "rrr"), inspected([9], "rr"))
+  tab = open_saved(shed_text([kept, undecided, shipped, unfinished]), "/?show=report")
+  expect order_lines(tab) == [
+    "1. Bin 1 | Ship now | East | 7 t | 3 rotten of 3 | Too much rot in the lot",
+    "2. Bin 2 | Ship now | East | 2 t | Not sampled | Too much rot in the lot",
+    "3. Bin 3 | Pull early | South | 5 t | 3 rotten of 6 | Lot not cleared; rot cluster here",
+    "4. Bin 2 | Pull early | North | 10 t | 2 rotten of 6 | Lot cleared; rot cluster here",
+    "5. Bin 1 | Watch | South | 5 t | 3 bruised of 6 | Lot not cleared; bruise cluster here",
+    "6. Bin 2 | Watch | South | 5 t | 6 sound of 6 | Lot not cleared",
+    "7. Bin 1 | Hold | North | 100 t | 55 sound of 55 | Lot cleared",
+  ]
+  expect tab.texts(css(".totals dt, .totals dd"))
+    == ["Ship now", "9 t", "Pull early", "15 t", "Watch", "10 t", "Hold", "100 t"]
 }
 
 test "an undo takes a lot back out of the report" {
