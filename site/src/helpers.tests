@@ -27,3 +27,8 @@ pub fn open_lot(inspection: Inspection) -> BrowserTab {
 pub fn click_times(tab: BrowserTab, label: Str, times: Int) {
   for _ in 0..times { tab.click(label) }
 }
+
+pub fn choose(tab: BrowserTab, item: Str) {
+  tab.click("Lot options")
+  tab.click(item)
+}

@@ -15,10 +15,21 @@ pub live is_unreadable = @slot.is_unreadable
 pub fn add(name: Str, fresh: Inspection) -> Int { @slot.change(it => it.add(name, fresh)) }
 pub fn add_examples() { @slot.change(it => example.add_to(edit it)) }
 
-pub fn remove(ids: [Int]) {
-  @slot.change(it => {
-    for id in ids { it.remove(id) }
-  })
+fn say_it_had_changed(subject: Str) {
+  toasts.show(
+    "{subject} had just changed, so nothing was done. Check it and try again.",
+    kind: :warning,
+  )
+}
+
+// Returns false if another tab has changed one of the lots, since that work would be lost unseen.
+pub fn remove(seen: [Lot]) -> Bool {
+  was_made = @slot.change(it => it.remove(seen))
+  if not was_made {
+    say_it_had_changed(if seen.size == 1 { "This lot" } else { "A lot" })
+  }
+
+  was_made
 }
 
 pub fn lot(id: Int) -> Lot? { @lots.first_where(it => it.id == id) }
@@ -35,12 +46,7 @@ fn change(seen: Lot, make_change: pure fn(edit Lot)) {
     false
   })
 
-  if not was_made {
-    toasts.show(
-      "This lot had just changed, so nothing was done. Check it and try again.",
-      kind: :warning,
-    )
-  }
+  if not was_made { say_it_had_changed("This lot") }
 }
 
 pub fn record(seen: Lot, finding: Finding) { change(seen, it => it.inspection.record(finding)) }

@@ -16,6 +16,11 @@ pub fn Shed.add(edit self, name: Str, take inspection: Inspection) -> Int {
   @next_id - 1
 }
 
-pub fn Shed.remove(edit self, id: Int) { @lots.retain(lot => lot.id != id) }
+// Returns false, and removes nothing, if any of the lots has changed since it was seen.
+pub fn Shed.remove(edit self, seen: [Lot]) -> Bool {
+  if @lots.any(lot => seen.any(was => was.id == lot.id and was != lot)) { return false }
+  @lots.retain(lot => not seen.has(lot))
+  true
+}
 
 pub fn Shed.lot(self, id: Int) -> edit Lot? { @lots[try @lots.find_where(lot => lot.id == id)] }

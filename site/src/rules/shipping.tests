@@ -43,7 +43,7 @@ test "a rot cluster in a kept lot leaves ahead of an undecided lot" {
 test "a removed lot leaves the order, and its id isn't used again" {
   var shed = Shed()
   first = shed.add("A", inspected([5], "rrr"))
-  shed.remove(first)
+  expect shed.remove([shed.lots[0]])
   expect order_of(shed).is_empty()
   expect shed.add("B", inspected([5], "")) != first
 }

@@ -27,8 +27,7 @@ action delete(lot: Lot) {
 
   detail = "Its bins and its cuts will be gone for good."
   if await dialog.confirm("Delete {lot.name}?", detail, accept: "Delete", is_destructive: true) {
-    router.replace("/")
-    saved.remove([lot.id])
+    if saved.remove([lot]) { router.replace("/") }
   }
 }
 

@@ -1,13 +1,8 @@
-import test_tabs { BrowserTab, css, open_tab }
-import ../helpers { open_lot }
+import test_tabs { css, open_tab }
+import ../helpers { choose, open_lot }
 import ../rules/example { inspected }
 
 with test_tabs
-
-fn choose(tab: BrowserTab, item: Str) {
-  tab.click("Lot options")
-  tab.click(item)
-}
 
 test "starting over asks first" {
   tab = open_lot(inspected([5], ".br"))

@@ -10,10 +10,10 @@ import ./words
 action empty_shed() {
   skip if running
 
-  ids = saved.lots.map(lot => lot.id)
+  seen = saved.lots
   detail = "Every lot, with its bins and its cuts, will be gone for good."
   if await dialog.confirm("Empty the shed?", detail, accept: "Delete all", is_destructive: true) {
-    saved.remove(ids)
+    _ = saved.remove(seen)
   }
 }
 

@@ -1,0 +1,84 @@
+import test_tabs { BrowserTab, css }
+import ./helpers { choose, open_lot, open_saved, shed_text }
+import ./rules/example { inspected }
+import ./rules/plan { Plan, usual_plan }
+
+with test_tabs
+
+// Another tab saves these lots while this one is frozen, so this one still shows the old ones when
+// the grower takes her steps.
+fn expect_refused(tab: BrowserTab, newest: [Inspection], steps: fn()) {
+  tab.store(:unsent, "shed", shed_text(newest), is_heard: false)
+  steps()
+  expect tab.has_text(css(".toast"), "had just changed, so nothing was done")
+  expect tab.stored(:unsent, "shed") == shed_text(newest)
+}
+
+test "a finding is never recorded against a place that wasn't on screen" {
+  tab = open_lot(inspected([5], "."))
+  uses_key = each(false, true)
+  expect_refused(tab, [inspected([5], ".b")], () => {
+    expect tab.is_visible("Middle layer")
+    if uses_key { tab.press("r") } else { tab.click("Rotten") }
+  })
+
+  // The refusal brings the screen up to date, so the next tap counts.
+  expect tab.is_visible("Bottom layer")
+  tab.click("Rotten")
+  expect tab.stored(:unsent, "shed") == shed_text([inspected([5], ".br")])
+}
+
+test "an undo never removes a cut that wasn't on screen" {
+  tab = open_lot(inspected([5], ".."))
+  uses_key = each(false, true)
+  expect_refused(tab, [inspected([5], ".r")], () => {
+    if uses_key { tab.press("u") } else { tab.click("Undo") }
+  })
+}
+
+test "a stale screen can't raise a limit, or save a form" {
+  short = Plan { ..usual_plan, limit: 3 }
+  tab = open_lot(inspected([5], "...", plan: short))
+  expect_refused(tab, [inspected([5], "..", plan: short)], () => tab.click("Allow 20 more"))
+
+  tab.visit("/?edit=1")
+  tab.type("Lot name", "North End")
+  expect_refused(tab, [inspected([5, 5], "")], () => tab.click("Save"))
+}
+
+test "a tap doesn't bring back a lot that has been deleted" {
+  tab = open_saved(shed_text([inspected([5], ""), inspected([5], "")]), "/?lot=2")
+  expect_refused(tab, [inspected([5], "")], () => tab.click("Rotten"))
+  expect tab.is_visible("That lot isn't in this shed")
+}
+
+test "a tap goes to its own lot, and keeps what another tab did to the rest" {
+  tab = open_saved(shed_text([inspected([5], ""), inspected([5], "")]), "/?lot=2")
+  tab.store(:unsent, "shed", shed_text([inspected([5], "b"), inspected([5], "")]), is_heard: false)
+  if each(false, true) { tab.press("r") } else { tab.click("Rotten") }
+  expect tab.stored(:unsent, "shed") == shed_text([inspected([5], "b"), inspected([5], "r")])
+  expect tab.count(css(".toast")) == 0
+}
+
+test "deleting a lot never erases cuts that weren't on screen" {
+  tab = open_lot(inspected([5], ""))
+  choose(tab, "Delete lot")
+  expect_refused(tab, [inspected([5], ".br")], () => tab.click("Delete"))
+  expect tab.texts(css(".count")) == ["1", "1", "1"]
+}
+
+test "emptying the shed deletes nothing if any of its lots has changed" {
+  tab = open_saved(shed_text([inspected([5], ""), inspected([5], "")]), "/")
+  tab.click("Empty the shed")
+  expect_refused(tab, [inspected([5], ""), inspected([5], "r")], () => tab.click("Delete all"))
+}
+
+test "the grower is told of a cut that couldn't be saved, and it's saved with the next" {
+  tab = open_lot(inspected([5], ""))
+  tab.set_storage_full(true)
+  tab.click("Rotten")
+  expect tab.has_text(css("body"), "Your changes couldn't be saved on this device.")
+  tab.set_storage_full(false)
+  tab.click("Sound")
+  expect tab.stored(:unsent, "shed") == shed_text([inspected([5], "r.")])
+}
