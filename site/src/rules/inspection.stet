@@ -1,7 +1,7 @@
 // One lot's test, from its first cut to its verdict. The brief's three rules are claimed here.
 import json { Json }
 import ./cuts { Cut, Finding, Layer, Part, Spot, Tally, tally }
-import ./plan { Limit, Plan, Zone, max_limit }
+import ./plan { Limit, Plan, Scale, Zone, max_limit }
 import ./queue { Bin, layers_in_bin, max_bins }
 
 pub type Verdict = keep | ship | undecided
@@ -45,19 +45,40 @@ pub fn Inspection.counts_in(self, bin: Size) -> Tally {
 
 pub fn Inspection.unsampled(self) -> List<Part> { queue.unsampled(@bins.size, @cuts) }
 
-// A bruise isn't rot, so it weighs the same as a sound potato.
+// The evidence, cut by cut. A bruise isn't rot, so it weighs the same as a sound potato.
+spec fn weighed(cuts: [Cut], scale: Scale) -> Int {
+  cuts.sum(cut => match cut.finding {
+    :rotten => Int(scale.rot)
+    :sound | :bruised => -scale.clean
+  })
+}
+
 fn Inspection.evidence(self) -> Int {
+  claim result == weighed(@cuts, @plan.scale())
+
   counts = @counts()
   @plan.scale().evidence(counts.rotten, counts.sound + counts.bruised)
 }
 
-pub fn Inspection.zone(self) -> Zone { @plan.scale().zone(@evidence()) }
+pub fn Inspection.zone(self) -> Zone {
+  spec scale = @plan.scale()
+  claim (result == :ship) == (weighed(@cuts, scale) >= scale.to_ship)
+  claim (result == :keep) == (weighed(@cuts, scale) <= -scale.to_keep)
+
+  @plan.scale().zone(@evidence())
+}
 
 // Returns the evidence before any cut, and then after each one.
 pub fn Inspection.trail(self) -> List<Int> {
+  claim result.size == @cuts.size + 1
+  claim every n in 0..=@cuts.size { result[n] == weighed(@cuts[..n], @plan.scale()) }
+
   scale = @plan.scale()
   var trail: List<Int> = [0], rotten = 0
   for i, cut in @cuts {
+    invariant rotten * scale.rot - (i - rotten) * scale.clean == weighed(@cuts[..i], scale)
+    invariant trail.size == i + 1 and every n in 0..=i { trail[n] == weighed(@cuts[..n], scale) }
+
     if cut.finding == :rotten { rotten += 1 }
     trail.push(scale.evidence(rotten, i + 1 - rotten))
   }
@@ -89,6 +110,31 @@ pub fn Inspection.verdict(self) -> Verdict? {
     :ship => :ship
     :keep => if @unsampled().is_empty() { :keep } else { none }
     :between => if @cuts.size == @plan.limit { :undecided } else { none }
+  }
+}
+
+// Take two lots that were cut in the same parts, where the second was rotten wherever the first
+// was. The second never gets the kinder verdict. So if they differ only in bruises, they get the
+// same.
+pub proof fn more_rot_never_helps(lot: Inspection, worse: Inspection) {
+  require worse.plan == lot.plan and worse.bins.size == lot.bins.size
+  require worse.cuts.size == lot.cuts.size
+  require every i, cut in lot.cuts {
+    worse.cuts[i].part == cut.part and (cut.finding != :rotten or worse.cuts[i].finding == :rotten)
+  }
+
+  claim if lot.verdict() == some(:ship) { worse.verdict() == some(:ship) }
+  claim if worse.verdict() == some(:keep) { lot.verdict() == some(:keep) }
+  claim if (every i, cut in worse.cuts {
+    cut.finding != :rotten or lot.cuts[i].finding == :rotten
+  }) {
+    worse.verdict() == lot.verdict()
+  }
+
+  prove lot.counts().rotten <= worse.counts().rotten
+  prove lot.evidence() <= worse.evidence()
+  prove every part: Part {
+    queue.is_sampled(part, lot.cuts) == queue.is_sampled(part, worse.cuts)
   }
 }
 

@@ -44,3 +44,25 @@ type Few = Int where 0 <= it <= 30
 test "the zones are those of exact arithmetic" (plan: Plan, rotten: Few, clean: u8) {
   expect zone_after(plan, rotten, clean) == exact_zone(plan, rotten, clean)
 }
+
+// Generated counts seldom fall beside a line, so this walks across both.
+test "each line is crossed at the same potato as in exact arithmetic" {
+  plan = each(
+    usual_plan,
+    Plan { acceptable: 0.1, unacceptable: 50, ship_risk: 1, keep_risk: 25, limit: max_limit },
+    Plan { acceptable: 0.5, unacceptable: 2, ship_risk: 25, keep_risk: 1, limit: max_limit },
+    Plan { acceptable: 48, unacceptable: 50, ship_risk: 20, keep_risk: 25, limit: max_limit },
+  )
+  var crossings = 0
+  for rotten in 0..=60 {
+    for clean in 1..=max_limit - rotten {
+      (before, after) = (zone_after(plan, rotten, clean - 1), zone_after(plan, rotten, clean))
+      if before == after { continue }
+      expect before == exact_zone(plan, rotten, clean - 1)
+      expect after == exact_zone(plan, rotten, clean)
+      crossings += 1
+    }
+  }
+
+  expect crossings >= 5
+}
