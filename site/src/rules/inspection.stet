@@ -21,6 +21,7 @@ pub Inspection is Json
 
 pub fn Inspection.new(plan: Plan, take bins: List<Bin>) -> Inspection {
   require 1 <= bins.size <= max_bins and bins.size * layers_in_bin <= plan.limit
+  claim result.plan == plan and result.bins == old bins and result.cuts.is_empty()
 
   Inspection { plan, bins, cuts: [] }
 }
@@ -143,6 +144,11 @@ pub proof fn more_rot_never_helps(lot: Inspection, worse: Inspection) {
 pub fn Inspection.next_place(self) -> Place? {
   claim (result is none) == (@verdict() is not none)
 
+  // Past the keep line, no potato is wasted on a part that has had one.
+  claim if result is some(place) and @zone() == :keep {
+    every cut in @cuts { cut.part != place.part }
+  }
+
   if @verdict() is not none { return none }
   missed = @unsampled()
   is_urgent = @zone() == :keep or @cuts.size + missed.size == @plan.limit
@@ -175,12 +181,18 @@ pub fn Inspection.undo(edit self) {
   proof queue.one_cut_samples_one_part(queue.parts(@bins.size), @cuts, before, cut)
 }
 
-pub fn Inspection.start_over(edit self) { @cuts.clear() }
+pub fn Inspection.start_over(edit self) {
+  claim @cuts.is_empty() and @plan == old @plan and @bins == old @bins
+
+  @cuts.clear()
+}
 
 // Takes the bins and the plan of `fresh`. Once cutting has begun, it takes only the bins' names.
 pub fn Inspection.revise(edit self, fresh: Inspection) {
   claim @cuts == old @cuts
   claim if @cuts.size > 0 { @plan == old @plan and @bins.size == old @bins.size }
+  claim if @cuts.size > 0 { every i, bin in @bins { bin.tonnes == (old @bins)[i].tonnes } }
+  claim if @cuts.is_empty() { @plan == fresh.plan and @bins == fresh.bins }
 
   if @cuts.is_empty() {
     (@plan, @bins) = (fresh.plan, fresh.bins)
@@ -192,6 +204,7 @@ pub fn Inspection.revise(edit self, fresh: Inspection) {
 // The lines don't depend on the limit, so an undecided test can fairly go on from where it stopped.
 pub fn Inspection.raise_limit(edit self, limit: Limit) {
   claim @cuts == old @cuts and @zone() == old @zone()
+  claim @plan == Plan { ..old @plan, limit: max(old @plan.limit, limit) } and @bins == old @bins
 
   @plan.limit = max(@plan.limit, limit)
 }

@@ -47,6 +47,14 @@ test "an undecided lot goes on when its limit is raised" {
   expect lot.run_of(:rotten) == (5, :ship)
 }
 
+test "after the first cut, a revision changes names and nothing else" {
+  var lot = inspected([5, 5], "r")
+  lot.revise(inspected([5, 6], "", first_bin: 7))
+  expect lot == inspected([5, 5], "r")
+  lot.revise(inspected([5, 5], "", plan: Plan { ..usual_plan, acceptable: 9 }, first_bin: 7))
+  expect lot == inspected([5, 5], "r", first_bin: 7)
+}
+
 test "an undo puts everything back as it was" (first: Load, second: Load, findings: List<Finding>) {
   var lot = inspected([first, second], "")
   for finding in findings {

@@ -50,6 +50,15 @@ test "the limit is reported as undecided, and can be raised" {
   )
 }
 
+test "the limit can be raised as far as 500, and no further" {
+  close_rates = Plan { ..usual_plan, acceptable: 3, unacceptable: 3.1, limit: 498 }
+  tab = open_lot(inspected([5], ".".repeat(498), plan: close_rates))
+  tab.click("Allow 2 more")
+  click_times(tab, "Sound", 2)
+  expect tab.texts(css(".outcome h2, .count")) == ["Undecided", "500", "0", "0"]
+  expect tab.count(css(".outcome button")) == 0
+}
+
 test "two tabs work on the same lot" {
   first = open_lot(inspected([5, 5], ""))
   second = open_tab("/?lot=1")
