@@ -1,5 +1,5 @@
 // Finds the bins that hold more of a lot's trouble than luck would explain.
-import ./cuts { Tally }
+import ./cuts { Finding, Tally }
 import ./inspection { Inspection }
 
 // These are in order of how much they matter, since a bin is named for the first that fits.
@@ -43,12 +43,31 @@ fn chance_by_luck(here: Share, elsewhere: Share) -> F64 {
   chance
 }
 
+spec fn is_troubled(finding: Finding, trouble: Trouble) -> Bool {
+  match finding {
+    :sound => false
+    :bruised => trouble != :rot
+    :rotten => trouble != :bruising
+  }
+}
+
 pub fn cluster_in(inspection: Inspection, bin: Size) -> Cluster? {
   // A bin is never blamed for a single potato, or when it's no worse than the rest of its lot.
   claim if result is some(cluster) {
     cluster.here.found == cluster.trouble.count(inspection.counts_in(bin))
       and cluster.here.found >= 2
       and cluster.here.found * cluster.elsewhere.of > cluster.elsewhere.found * cluster.here.of
+  }
+
+  // Its figures are those of the bin's own cuts, and of all the lot's other cuts.
+  claim if result is some(cluster) {
+    (cuts, trouble) = (inspection.cuts, cluster.trouble)
+    cluster.here.of == cuts.count(cut => cut.part.bin == bin)
+      and cluster.here.found
+        == cuts.count(cut => cut.part.bin == bin and is_troubled(cut.finding, trouble))
+      and cluster.here.of + cluster.elsewhere.of == cuts.size
+      and cluster.here.found + cluster.elsewhere.found
+        == cuts.count(cut => is_troubled(cut.finding, trouble))
   }
 
   (in_lot, in_bin) = (inspection.counts(), inspection.counts_in(bin))

@@ -1,5 +1,6 @@
 import random
 import ./example { inspected }
+import ./plan { Plan }
 
 test "Fisher's lady tasting tea gets three cups or more 17 times in 70" {
   expect chance_by_luck(Share { found: 3, of: 4 }, Share { found: 1, of: 4 })
@@ -42,4 +43,91 @@ test "in evenly troubled lots, fewer than one bin in twenty is named" {
   }
 
   expect named < 50
+}
+
+// Its rates are so close that no verdict stops these tests' cuts from being recorded.
+const slow_plan = Plan {
+  acceptable: 49.9,
+  unacceptable: 50,
+  ship_risk: 1,
+  keep_risk: 1,
+  limit: 500,
+}
+
+fn choices(of: Int, chosen: Int) -> Int {
+  var ways = 1
+  for i in 0..chosen { ways = ways * (of - i) / (i + 1) }
+
+  ways
+}
+
+// The README's rule, by counting the ways that the bin's potatoes could be drawn from all of them.
+fn stands_out(lot: Inspection, bin: Size, findings: [Finding]) -> Bool {
+  troubled = lot.cuts.filter(cut => findings.has(cut.finding))
+  drawn = lot.cuts.count(cut => cut.part.bin == bin)
+  found = troubled.count(cut => cut.part.bin == bin)
+  var as_bad = 0
+  for n in found..=drawn {
+    as_bad += choices(troubled.size, n) * choices(lot.cuts.size - troubled.size, drawn - n)
+  }
+
+  found >= 2 and as_bad * 20 <= choices(lot.cuts.size, drawn)
+}
+
+// Two equal bins, where the first few potatoes from each are rotten.
+fn two_bins(cut_count: Int, rotten: [Int]) -> Inspection {
+  var lot = inspected([5, 5], "", plan: slow_plan)
+  while lot.cuts.size < cut_count and lot.next_place() is some(place) {
+    bin = place.part.bin
+    lot.record(if lot.counts_in(bin).rotten < rotten[bin] { :rotten } else { :sound })
+  }
+
+  lot
+}
+
+// The closest of these on each side of the threshold are 0.04981 and 0.05003.
+test "a cluster needs a chance of 1 in 20 or less, in every small pair of bins" {
+  cut_count = each(1..=36)
+  all_sound = two_bins(cut_count, [0, 0])
+  for here in 0..=all_sound.counts_in(0).sound {
+    for elsewhere in 0..=all_sound.counts_in(1).sound {
+      lot = two_bins(cut_count, [here, elsewhere])
+      expect (cluster_in(lot, 0) is not none) == stands_out(lot, 0, [:rotten])
+    }
+  }
+}
+
+// Worked out in exact fractions, the two chances are 0.0539 and 0.0448.
+test "the largest lot has the same threshold" {
+  expect cluster_in(two_bins(500, [140, 120]), 0) is none
+  expect cluster_in(two_bins(500, [141, 120]), 0)?.trouble == :rot
+}
+
+test "a bin is named for rot first, then bruises, and then the two together" {
+  var rng = random.new(1), seen = Set<Trouble?>()
+  for _ in 0..500 {
+    var lot = inspected([5, 10, 20], "", plan: slow_plan)
+    for _ in 0..rng.below(46) {
+      // Trouble is common in the middle bin, and rare in the others.
+      is_prone = lot.next_place()?.part.bin == 1 or rng.below(8) == 0
+      lot.record(if is_prone { Finding.all[rng.below(3)] } else { :sound })
+    }
+
+    for bin in 0..3 {
+      expected: Trouble? = if stands_out(lot, bin, [:rotten]) {
+        :rot
+      } else if stands_out(lot, bin, [:bruised]) {
+        :bruising
+      } else if stands_out(lot, bin, [:rotten, :bruised]) {
+        :mixed
+      } else {
+        none
+      }
+
+      expect cluster_in(lot, bin)?.trouble == expected
+      seen.add(expected)
+    }
+  }
+
+  expect seen.size == 4
 }
