@@ -37,16 +37,9 @@ pub fn lot(id: Int) -> Lot? { @lots.first_where(it => it.id == id) }
 // A tap is about the lot as it was on screen. If another tab has moved it on, the tap would be
 // recorded against the wrong place, so it's dropped and the grower is told.
 fn change(seen: Lot, make_change: pure fn(edit Lot)) {
-  was_made = @slot.change(it => {
-    if edit it.lot(seen.id) is some(latest) and latest == seen {
-      make_change(edit latest)
-      return true
-    }
-
-    false
-  })
-
-  if not was_made { say_it_had_changed("This lot") }
+  var changed = copy seen
+  make_change(edit changed)
+  if not @slot.change(it => it.replace(seen, changed)) { say_it_had_changed("This lot") }
 }
 
 pub fn record(seen: Lot, finding: Finding) { change(seen, it => it.inspection.record(finding)) }

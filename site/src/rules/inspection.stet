@@ -191,7 +191,10 @@ pub fn Inspection.start_over(edit self) {
 pub fn Inspection.revise(edit self, fresh: Inspection) {
   claim @cuts == old @cuts
   claim if @cuts.size > 0 { @plan == old @plan and @bins.size == old @bins.size }
-  claim if @cuts.size > 0 { every i, bin in @bins { bin.tonnes == (old @bins)[i].tonnes } }
+  claim if @cuts.size > 0 {
+    every i, bin in @bins { bin.tonnes == (old @bins)[i].tonnes }
+  }
+
   claim if @cuts.is_empty() { @plan == fresh.plan and @bins == fresh.bins }
 
   if @cuts.is_empty() {
