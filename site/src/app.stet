@@ -1,6 +1,8 @@
 import widgets/dialog
 import widgets/toasts
 import ./keys
+import ./rules/inspection { Inspection }
+import ./rules/shed { Shed }
 import ./saved
 import ./screens
 import ./views/lot_form { LotForm }
@@ -8,6 +10,12 @@ import ./views/lot_screen { LotScreen }
 import ./views/potato { Potato }
 import ./views/report_screen { ReportScreen }
 import ./views/shed_screen { ShedScreen }
+
+// No screen deletes a lot, or starts one over, without asking.
+claim before saved.remove(_) { dialog.confirm returned true }
+claim before saved.start_over(_) { dialog.confirm returned true }
+claim never uses Shed.remove except [saved.remove]
+claim never uses Inspection.start_over except [saved.start_over]
 
 // Only the query string changes between screens, so the router doesn't do this by itself.
 task start_each_screen_at_its_top {
