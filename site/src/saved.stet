@@ -9,7 +9,8 @@ import ./rules/shed { Lot, Shed }
 
 live slot = storage.slot("shed", Shed(), area: :unsent)
 
-pub live lots = @slot.value.lots
+pub live store = @slot.value
+pub live lots = @store.lots
 pub live is_unreadable = @slot.is_unreadable
 
 pub fn add(name: Str, fresh: Inspection) -> Int { @slot.change(it => it.add(name, fresh)) }

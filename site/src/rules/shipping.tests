@@ -3,7 +3,7 @@ import ./plan { Plan, usual_plan }
 import ./shed { Shed }
 
 fn order_of(shed: Shed) -> List<Text> {
-  shipping_order(shed.lots).map(it => "{it.lot_name}, {it.bin.name}: {it.urgency().name}")
+  shipping_order(shed).map(it => "{it.lot_name}, {it.bin.name}: {it.urgency().name}")
 }
 
 test "lots leave by verdict, then by rot, then by bruising, and unfinished ones wait" {

@@ -12,7 +12,7 @@ import ./potato { Potato }
 import ./words
 
 pub view ReportScreen() {
-  live order = shipping_order(saved.lots)
+  live order = shipping_order(saved.store)
   live unfinished = saved.lots.filter(lot => lot.inspection.verdict() is none)
 
   <title>"Report · One More Potato"</title>
