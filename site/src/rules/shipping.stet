@@ -2,6 +2,7 @@
 import ./clusters { Cluster, cluster_in }
 import ./cuts { Tally }
 import ./inspection { Verdict }
+import ./plan { max_limit }
 import ./queue { Bin }
 import ./shed { Lot, Shed }
 
@@ -32,11 +33,38 @@ pub data Shipment {
   cluster: Cluster?,
 }
 
-pub fn Shipment.urgency(self) -> Urgency { urgency_of(@verdict, @cluster?.trouble == :rot) }
+pub fn Shipment.urgency(self) -> Urgency {
+  spec has_rot_cluster = @cluster is some(found) and found.trouble == :rot
+  claim (result == :now) == (@verdict == :ship)
+  claim (result == :early) == (@verdict != :ship and has_rot_cluster)
 
-// A rate in parts per million. With at most 500 cuts, different rates never round to the same one.
+  // She's never told to hold a bin whose lot wasn't cleared, or where rot has gathered.
+  claim (result == :hold) == (@verdict == :keep and not has_rot_cluster)
+
+  urgency_of(@verdict, @cluster?.trouble == :rot)
+}
+
+// A rate in parts per million.
 fn rate(found: Size, counts: Tally) -> Int {
   if counts.total() == 0 { 0 } else { found * 1_000_000 / counts.total() }
+}
+
+// With at most 500 cuts, different rates never round to the same one.
+proof fn rates_compare_exactly(found: Size, counts: Tally, other_found: Size, other: Tally) {
+  require 0 < counts.total() <= max_limit and 0 < other.total() <= max_limit
+
+  spec lead = found * other.total() - other_found * counts.total()
+  claim if lead > 0 { rate(found, counts) > rate(other_found, other) }
+  claim if lead == 0 { rate(found, counts) == rate(other_found, other) }
+
+  (size, other_size) = (counts.total(), other.total())
+  (ours, theirs) = (rate(found, counts), rate(other_found, other))
+  (lost, other_lost) =
+    (found * 1_000_000 - ours * size, other_found * 1_000_000 - theirs * other_size)
+  prove 0 <= lost * other_size < size * other_size
+  prove 0 <= other_lost * size < size * other_size <= max_limit * max_limit
+  prove (ours - theirs) * (size * other_size)
+    == lead * 1_000_000 - lost * other_size + other_lost * size
 }
 
 // At each urgency, the lot with the most rot goes first, and starts with its worst bin. A bin that
@@ -97,28 +125,96 @@ fn shipments_of(lot: Lot) -> List<Shipment> {
   })
 }
 
+spec fn turn(shipment: Shipment) -> Int {
+  match shipment.urgency() {
+    :now => 1
+    :early => 2
+    :watch => 3
+    :hold => 4
+  }
+}
+
+// It has a higher rate of rot, or the same rate and a higher one of bruising.
+spec fn is_worse(counts: Tally, other: Tally) -> Bool {
+  rot_lead = counts.rotten * other.total() - other.rotten * counts.total()
+  bruise_lead = counts.bruised * other.total() - other.bruised * counts.total()
+  rot_lead > 0 or (rot_lead == 0 and bruise_lead > 0)
+}
+
+proof fn worse_rates_higher(a: Tally, b: Tally) {
+  require a.total() <= max_limit and b.total() <= max_limit
+  claim if is_worse(a, b) {
+    a.total() > 0
+      and b.total() > 0
+      and (rate(a.rotten, a), rate(a.bruised, a)) > (rate(b.rotten, b), rate(b.bruised, b))
+  }
+
+  if is_worse(a, b) {
+    rates_compare_exactly(a.rotten, a, b.rotten, b)
+    rates_compare_exactly(a.bruised, a, b.bruised, b)
+  }
+}
+
+// The order that the README promises, in exact fractions.
+spec fn must_leave_before(a: Shipment, b: Shipment) -> Bool {
+  if turn(a) != turn(b) { return turn(a) < turn(b) }
+  is_same_lot = a.lot_id == b.lot_id and a.lot_counts == b.lot_counts
+  if is_same_lot { is_worse(a.counts, b.counts) } else { is_worse(a.lot_counts, b.lot_counts) }
+}
+
+spec fn is_in_order(order: [Shipment]) -> Bool {
+  every later in 0..order.size {
+    every earlier in 0..later { not must_leave_before(order[later], order[earlier]) }
+  }
+}
+
+spec fn is_within_limit(shipment: Shipment) -> Bool {
+  shipment.lot_counts.total() <= max_limit and shipment.counts.total() <= max_limit
+}
+
+proof fn rank_keeps_the_promise(a: Shipment, b: Shipment) {
+  require is_within_limit(a) and is_within_limit(b)
+  claim if must_leave_before(a, b) { a.rank() < b.rank() }
+
+  worse_rates_higher(a.lot_counts, b.lot_counts)
+  worse_rates_higher(a.counts, b.counts)
+}
+
 fn in_order(shipments: [Shipment]) -> List<Shipment> {
+  proved require shipments.all(is_within_limit)
   claim is_permutation(result, shipments)
+  claim is_in_order(result)
 
   // A bin of a lot that has to ship never waits behind one that doesn't.
   claim every i in 1..result.size {
     if result[i].verdict == :ship { result[i - 1].verdict == :ship }
   }
 
-  shipments.sorted_by(shipment => shipment.rank())
+  order = shipments.sorted_by(shipment => shipment.rank())
+  prove every a in order {
+    every b in order { not must_leave_before(a, b) or a.rank() < b.rank() }
+  } by {
+    rank_keeps_the_promise(a, b)
+  }
+
+  order
 }
 
-pub fn shipping_order(store: Shed) -> List<Shipment> {
-  // Every bin of every finished lot is listed once, with its own figures, and nothing else is.
-  claim every lot in store.lots {
+// Every bin of every finished lot is listed once, with its own figures, and nothing else is.
+spec fn lists_each_bin_once(order: [Shipment], lots: [Lot]) -> Bool {
+  (every lot in lots {
     every position: Size {
-      times_listed(result, lot.id, position) == if is_finished_bin(lot, position) { 1 } else { 0 }
+      times_listed(order, lot.id, position) == if is_finished_bin(lot, position) { 1 } else { 0 }
     }
-  }
+  })
+    and every shipment in order {
+      any lot in lots { describes(shipment, lot) }
+    }
+}
 
-  claim every shipment in result {
-    any lot in store.lots { describes(shipment, lot) }
-  }
+fn gather(store: Shed) -> List<Shipment> {
+  claim lists_each_bin_once(result, store.lots)
+  claim result.all(is_within_limit)
 
   var gathered = List<Shipment>()
   for done, next in store.lots {
@@ -132,5 +228,12 @@ pub fn shipping_order(store: Shed) -> List<Shipment> {
     gathered.append(shipments_of(next))
   }
 
-  in_order(gathered)
+  gathered
+}
+
+pub fn shipping_order(store: Shed) -> List<Shipment> {
+  claim lists_each_bin_once(result, store.lots)
+  claim is_in_order(result)
+
+  in_order(gather(store))
 }

@@ -40,6 +40,13 @@ test "a rot cluster in a kept lot leaves ahead of an undecided lot" {
   expect order_of(shed) == ["Kept, Bin 2: early", "Unsure, Bin 1: watch", "Kept, Bin 1: hold"]
 }
 
+test "two lots that tie leave one after the other, and aren't mixed" {
+  var shed = Shed()
+  for name in ["A", "B"] { _ = shed.add(name, inspected([5, 5], "...rrr")) }
+
+  expect order_of(shed) == ["A, Bin 2: now", "A, Bin 1: now", "B, Bin 2: now", "B, Bin 1: now"]
+}
+
 test "a removed lot leaves the order, and its id isn't used again" {
   var shed = Shed()
   first = shed.add("A", inspected([5], "rrr"))
