@@ -9,6 +9,7 @@ import ./views/lot_form { LotForm }
 import ./views/lot_screen { LotScreen }
 import ./views/potato { Potato }
 import ./views/report_screen { ReportScreen }
+import ./views/set_aside { SetAside }
 import ./views/shed_screen { ShedScreen }
 
 // No screen deletes a lot, or starts one over, without asking.
@@ -29,11 +30,7 @@ view Page() {
   <div on.keydown={keys.press(event)}>
     <TopBar/>
     <main id="screen" tabindex="-1">
-      if saved.is_unreadable {
-        <p class="alert warning" role="alert">
-          "The lots that were saved in this browser couldn't be read."
-        </p>
-      }
+      if not saved.set_aside.is_empty() { <SetAside pieces={saved.set_aside}/> }
       <CurrentScreen/>
     </main>
     <dialog.ConfirmDialog/>

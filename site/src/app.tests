@@ -23,7 +23,8 @@ test "a saved shed that breaks a rule isn't trusted" {
   text = tab.stored(:unsent, "shed") else panic("the shed should be saved")
   tab.store(:unsent, "shed", text.replace(`"bin":0`, `"bin":4`))
   tab.reload()
-  expect tab.is_visible("The lots that were saved in this browser couldn't be read.")
+  expect tab.is_visible("Saved in this browser but unreadable, and so set aside: North.")
+  expect tab.is_visible("That lot isn't in this shed")
 }
 
 test "every screen fits a phone" {

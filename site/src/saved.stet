@@ -5,13 +5,14 @@ import ./rules/cuts { Finding }
 import ./rules/example
 import ./rules/inspection { Inspection }
 import ./rules/plan { Limit }
+import ./rules/recovery
 import ./rules/shed { Lot, Shed }
 
-live slot = storage.slot("shed", Shed(), area: :unsent)
+live slot = storage.slot("shed", Shed(), from_text: text => recovery.read_shed(text), area: :unsent)
 
 pub live store = @slot.value
 pub live lots = @store.lots
-pub live is_unreadable = @slot.is_unreadable
+pub live set_aside = @store.set_aside
 
 pub fn add(name: Str, fresh: Inspection) -> Int { @slot.change(it => it.add(name, fresh)) }
 pub fn add_examples() { @slot.change(it => example.add_to(edit it)) }

@@ -3,8 +3,14 @@ import json { Json }
 import ./inspection { Inspection }
 
 pub data Lot { key id: Int, name: Text, inspection: Inspection }
+Lot is Json
 
-pub type Shed { pub readonly lots: List<Lot> = [], next_id: Int = 1 }
+pub type Shed {
+  pub readonly lots: List<Lot> = [],
+  next_id: Int = 1,
+  // The saved text of whatever couldn't be read.
+  pub readonly set_aside: List<Text> = [],
+}
   // Ids aren't shared or reused, so a link never opens some other lot.
   claim every lot in @lots { lot.id < @next_id }
   // allow(slow-guard): lots are typed in by hand, so a shed has only dozens.
@@ -15,6 +21,35 @@ pub type Shed { pub readonly lots: List<Lot> = [], next_id: Int = 1 }
 pub Shed is Json
 
 pub fn Shed.new() -> Shed { Shed {} }
+
+// Rebuilds a shed from the saved text of each of its lots, and what had been set aside earlier.
+pub fn Shed.recover(pieces: [Text], earlier: [Text], next_id: Int) -> Shed {
+  // Nothing is lost, and nothing is made up.
+  claim every piece in pieces {
+    result.set_aside.has(piece) or (json.try_decode<Lot>(piece) is some(lot) and result.lots.has(lot))
+  }
+  claim every piece in earlier { result.set_aside.has(piece) }
+  claim result.lots.size + result.set_aside.size == pieces.size + earlier.size
+
+  // A lot that can be read stays in use, unless its id is too large or another lot has it.
+  claim every piece in pieces {
+    if json.try_decode<Lot>(piece) is some(lot) and lot.id < Int.max_value() {
+      any kept in result.lots { kept.id == lot.id }
+    }
+  }
+
+  var lots = List<Lot>(), set_aside: List<Text> = earlier, free_id = next_id
+  for piece in pieces {
+    if json.try_decode<Lot>(piece) is some(lot) and lot.id < Int.max_value() and lots.all(other => other.id != lot.id) {
+      free_id = max(free_id, lot.id + 1)
+      lots.push(lot)
+    } else {
+      set_aside.push(piece)
+    }
+  }
+
+  Shed { lots, next_id: free_id, set_aside }
+}
 
 // Returns the new lot's id.
 pub fn Shed.add(edit self, name: Str, take inspection: Inspection) -> Int {

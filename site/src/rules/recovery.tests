@@ -1,0 +1,73 @@
+import ./example { inspected }
+
+fn example_shed() -> Shed {
+  var store = Shed()
+  example.add_to(edit store)
+  store
+}
+
+test "a shed reads back as it was saved" (store: Shed) {
+  expect read_shed(json.encode(store)) == store
+}
+
+expect read_shed(json.encode(Shed())) == Shed()
+expect read_shed(json.encode(example_shed())) == example_shed()
+
+const first_layout = `{"id":2,"name":"North","inspection":{`
+  + `"plan":{"acceptable":3.0,"unacceptable":12.0,"ship_risk":5,"keep_risk":5,"limit":90},`
+  + `"bins":[{"name":"Bin 1","tonnes":5.0},{"name":"Bin 2","tonnes":5.0}],`
+  + `"cuts":[{"part":{"bin":0,"layer":"top"},"spot":"front_center","finding":"rotten"}]}}`
+
+fn with_id(id: Int) -> Text { first_layout.replace(`"id":2`, "\"id\":{id}") }
+
+fn shed_of(pieces: [Text], next_id: Str) -> Text {
+  `{"lots":[` + pieces.join(",") + `],"next_id":` + next_id + `}`
+}
+
+test "a lot that's spoiled is set aside whole, and its neighbors are kept" {
+  (good, bad) = each(
+    (`"limit":90`, `"limit":900`),
+    (`"limit":90`, `"limit":5`),
+    (`"acceptable":3.0`, `"acceptable":12.0`),
+    (`"tonnes":5.0`, `"tonnes":0`),
+    (`"bin":0`, `"bin":2`),
+    (`"rotten"`, `"green"`),
+    (`"cuts"`, `"cats"`),
+    (`"id":2`, `"id":1`),
+    (`"id":2`, `"id":9223372036854775807`),
+  )
+  spoiled = first_layout.replace(good, bad)
+  var store = read_shed(shed_of([with_id(1), spoiled, with_id(3)], "7"))
+  expect store.lots.map(lot => lot.id) == [1, 3]
+  expect store.lots.all(lot => lot.inspection == inspected([5, 5], "r"))
+
+  expect store.add("New", inspected([5], "")) == 7
+  expect read_shed(json.encode(store)).set_aside == [spoiled]
+}
+
+test "a spoiled counter loses no lot, and gives out no id that's in use" {
+  var store = read_shed(shed_of([with_id(4), with_id(2)], each("4", "-1", "null", `"x"`)))
+  expect store.lots.size == 2 and store.set_aside.is_empty()
+  expect store.add("New", inspected([5], "")) == 5
+}
+
+test "text that has no list of lots is set aside as it is" {
+  whole = json.encode(example_shed())
+  for text in [whole[..900], whole.replace(`"lots"`, `"lost"`)[..], `{"lots":7}`, "[]", "junk"] {
+    store = read_shed(text)
+    expect store.lots.is_empty() and store.set_aside == [text]
+  }
+}
+
+test "damage to the list of what's set aside costs no lot" {
+  store = read_shed(`{"set_aside":[7],"lots":[` + first_layout + `]}`)
+  expect store.lots.size == 1 and store.set_aside == ["[7]"]
+}
+
+test "later damage doesn't push out what was set aside before" {
+  var store = read_shed("junk")
+  example.add_to(edit store)
+  again = read_shed(json.encode(store).replace(`"limit":40`, `"limit":0`))
+  expect again.lots == store.lots[..3] and again.set_aside[0] == "junk"
+  expect again.set_aside.map(piece => name_in(piece)) == [none, "Church Piece Charlotte"]
+}

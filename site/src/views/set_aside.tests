@@ -1,0 +1,48 @@
+import test_tabs { BrowserTab, css, open_tab }
+import ../helpers { open_saved }
+
+with test_tabs
+
+const warning = "Saved in this browser but unreadable, and so set aside: Church Piece Charlotte."
+
+fn open_spoiled_example() -> BrowserTab {
+  tab = open_tab("/")
+  tab.click("Try an example shed")
+  text = tab.stored(:unsent, "shed") else panic("the shed should be saved")
+  tab.store(:unsent, "shed", text.replace(`"limit":40`, `"limit":4000`))
+  tab.reload()
+  tab
+}
+
+test "one spoiled lot leaves the rest in use, and adding a lot doesn't write over it" {
+  tab = open_spoiled_example()
+  expect tab.is_visible(warning)
+  expect tab.texts(css(".lot .tag")) == ["In progress", "Ship", "Keep"]
+  tab.click("Add a lot")
+  tab.type("Lot name", "Hill Field")
+  tab.click("Start cutting")
+  expect tab.address() == "/?lot=5"
+
+  tab.visit("/")
+  expect tab.is_visible(warning)
+  expect tab.texts(css(".lot .tag")) == ["In progress", "Ship", "Keep", "In progress"]
+  tab.click("Empty the shed")
+  tab.click("Delete all")
+  tab.reload()
+  expect tab.is_visible(warning) and tab.is_visible("Add your first lot")
+}
+
+test "the printed report names the lot that it's missing" {
+  tab = open_spoiled_example()
+  tab.click("Report")
+  tab.set_printing(true)
+  expect tab.is_visible(warning) and tab.is_visible("Based on 52 potatoes")
+}
+
+test "a shed that can't be read at all gets a warning, and the page still works" {
+  tab = open_saved(`{"lots":[{"id":1,"na`, "/")
+  tab.click("Try an example shed")
+  tab.reload()
+  expect tab.has_text(css(".warning"), "set aside: some data with no name.")
+  expect tab.is_visible("3 of 4 lots finished")
+}
