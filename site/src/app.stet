@@ -12,11 +12,13 @@ import ./views/report_screen { ReportScreen }
 import ./views/set_aside { SetAside }
 import ./views/shed_screen { ShedScreen }
 
-// No screen deletes a lot, or starts one over, without asking.
+// No screen deletes a lot, starts one over or discards what was set aside without asking.
 claim before saved.remove(_) { dialog.confirm returned true }
 claim before saved.start_over(_) { dialog.confirm returned true }
+claim before saved.discard(_) { dialog.confirm returned true }
 claim never uses Shed.remove except [saved.remove]
 claim never uses Inspection.start_over except [saved.start_over]
+claim never uses Shed.discard except [saved.discard]
 
 // Only the query string changes between screens, so the router doesn't do this by itself.
 task start_each_screen_at_its_top {

@@ -34,6 +34,8 @@ pub fn remove(seen: [Lot]) -> Bool {
   was_made
 }
 
+pub fn discard(seen: [Text]) { @slot.change(it => it.discard(seen)) }
+
 pub fn lot(id: Int) -> Lot? { @lots.first_where(it => it.id == id) }
 
 // A tap is about the lot as it was on screen. If another tab has moved it on, the tap would be

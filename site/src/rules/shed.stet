@@ -54,7 +54,7 @@ pub fn Shed.recover(pieces: [Text], earlier: [Text], next_id: Int) -> Shed {
 // Returns the new lot's id.
 pub fn Shed.add(edit self, name: Str, take inspection: Inspection) -> Int {
   claim @lots == old @lots + [Lot { id: result, name, inspection: old inspection }]
-  claim old @next_id <= result < @next_id
+  claim old @next_id <= result < @next_id and @set_aside == old @set_aside
 
   @lots.push(Lot { id: @next_id, name, inspection })
   @next_id += 1
@@ -88,4 +88,11 @@ pub fn Shed.remove(edit self, seen: [Lot]) -> Bool {
   if @lots.any(lot => seen.any(was => was.id == lot.id and was != lot)) { return false }
   @lots.retain(lot => not seen.has(lot))
   true
+}
+
+pub fn Shed.discard(edit self, seen: [Text]) {
+  claim every piece in old @set_aside { @set_aside.has(piece) == not seen.has(piece) }
+  claim identical(self, Shed { ..old self, set_aside: @set_aside })
+
+  @set_aside.retain(piece => not seen.has(piece))
 }

@@ -1,3 +1,4 @@
+import json
 import test_tabs { BrowserTab, css, open_tab }
 import ../helpers { open_saved }
 
@@ -45,4 +46,25 @@ test "a shed that can't be read at all gets a warning, and the page still works"
   tab.reload()
   expect tab.has_text(css(".warning"), "set aside: some data with no name.")
   expect tab.is_visible("3 of 4 lots finished")
+}
+
+test "the download has the whole lot, so it can be mended" {
+  tab = open_spoiled_example()
+  spoiled = tab.stored(:unsent, "shed") else panic("the shed should be saved")
+  tab.visit("/?lot=1")
+  tab.click("Sound")
+  tab.click("Download a copy")
+  [file] = tab.downloads() else panic("there should be one download")
+  expect file.body.utf8_lossy() == json.parse(spoiled).at("lots").item(3).json()
+}
+
+test "discarding asks first, and leaves the other lots" {
+  tab = open_spoiled_example()
+  tab.click("Discard it")
+  tab.click("Cancel")
+  expect tab.is_visible(warning)
+  tab.click("Discard it")
+  tab.click("Discard")
+  tab.reload()
+  expect not tab.is_visible(warning) and tab.is_visible("2 of 3 lots finished")
 }
