@@ -60,8 +60,9 @@ view CurrentScreen() {
     :report => <ReportScreen/>
     :new_lot => <LotForm key="new" existing={none}/>
     :edit_lot(id) => if saved.lot(id) is some(lot) {
-      // A first cut in another tab locks the bins, so the form has to start again from them.
-      <LotForm key={(id, lot.inspection.cuts.is_empty())} existing={lot}/>
+      // The form starts again if another tab edits the lot, or locks it with a first cut.
+      terms = (lot.name, lot.inspection.bins, lot.inspection.plan)
+      <LotForm key={(id, terms, lot.inspection.cuts.is_empty())} existing={lot}/>
     } else {
       <NoSuchLot/>
     }

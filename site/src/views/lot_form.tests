@@ -80,6 +80,20 @@ test "after the first cut only names can be edited, even if another tab made it"
   expect tab.texts(css(".count")) == ["0", "0", "1"]
 }
 
+test "a form that was left open doesn't put back what another tab has edited" {
+  other = open_lot(inspected([5], ""))
+  tab = open_tab("/?edit=1")
+  (field, text) =
+    each(("Unacceptable rot (%)", "6.5"), ("Tonnes in bin 1", "8.5"), ("Lot name", "Hill"))
+  other.visit("/?edit=1")
+  other.type(field, text)
+  other.click("Save")
+  tab.type("Name of bin 1", "Door")
+  tab.click("Save")
+  tab.visit("/?edit=1")
+  expect tab.value(field) == text and tab.value("Name of bin 1") == "Door"
+}
+
 test "a rate that's out of range is refused, and the range is given" {
   tab = open_tab("/?show=new")
   tab.type("Lot name", "South")
