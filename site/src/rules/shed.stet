@@ -26,10 +26,15 @@ pub fn Shed.new() -> Shed { Shed {} }
 pub fn Shed.recover(pieces: [Text], earlier: [Text], next_id: Int) -> Shed {
   // Nothing is lost, and nothing is made up.
   claim every piece in pieces {
-    result.set_aside.has(piece) or (json.try_decode<Lot>(piece) is some(lot) and result.lots.has(lot))
+    result.set_aside.has(piece)
+      or (json.try_decode<Lot>(piece) is some(lot) and result.lots.has(lot))
   }
+
   claim every piece in earlier { result.set_aside.has(piece) }
   claim result.lots.size + result.set_aside.size == pieces.size + earlier.size
+  claim every lot in result.lots {
+    any piece in pieces { json.try_decode<Lot>(piece) == some(lot) }
+  }
 
   // A lot that can be read stays in use, unless its id is too large or another lot has it.
   claim every piece in pieces {
@@ -40,7 +45,9 @@ pub fn Shed.recover(pieces: [Text], earlier: [Text], next_id: Int) -> Shed {
 
   var lots = List<Lot>(), set_aside: List<Text> = earlier, free_id = next_id
   for piece in pieces {
-    if json.try_decode<Lot>(piece) is some(lot) and lot.id < Int.max_value() and lots.all(other => other.id != lot.id) {
+    if json.try_decode<Lot>(piece) is some(lot)
+        and lot.id < Int.max_value()
+        and lots.all(other => other.id != lot.id) {
       free_id = max(free_id, lot.id + 1)
       lots.push(lot)
     } else {
