@@ -132,11 +132,7 @@ pub proof fn more_rot_never_helps(lot: Inspection, worse: Inspection) {
     worse.verdict() == lot.verdict()
   }
 
-  prove lot.counts().rotten <= worse.counts().rotten
   prove lot.evidence() <= worse.evidence()
-  prove every part: Part {
-    queue.is_sampled(part, lot.cuts) == queue.is_sampled(part, worse.cuts)
-  }
 }
 
 // The parts that have been missed go to the front of the queue once they're all that holds up a

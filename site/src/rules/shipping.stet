@@ -63,6 +63,8 @@ proof fn rates_compare_exactly(found: Size, counts: Tally, other_found: Size, ot
     (found * 1_000_000 - ours * size, other_found * 1_000_000 - theirs * other_size)
   prove 0 <= lost * other_size < size * other_size
   prove 0 <= other_lost * size < size * other_size <= max_limit * max_limit
+
+  // A lead of one is worth a million, and rounding loses less than 500 × 500.
   prove (ours - theirs) * (size * other_size)
     == lead * 1_000_000 - lost * other_size + other_lost * size
 }
