@@ -2,7 +2,7 @@ import widgets/dialog
 import widgets/toasts
 import ./keys
 import ./rules/inspection { Inspection }
-import ./rules/shed { Shed }
+import ./rules/shed { Lot, Shed }
 import ./saved
 import ./screens
 import ./views/lot_form { LotForm }
@@ -20,6 +20,11 @@ claim never uses Shed.remove except [saved.remove]
 claim never uses Inspection.start_over except [saved.start_over]
 claim never uses Shed.discard except [saved.discard]
 
+// A lot is looked up only to be drawn. Taps and keys are handed the one that was drawn.
+claim never uses saved.lot except [lot_to_draw]
+
+fn lot_to_draw(id: Int) -> Lot? { saved.lot(id) }
+
 // Only the query string changes between screens, so the router doesn't do this by itself.
 task start_each_screen_at_its_top {
   restart on screens.current
@@ -29,7 +34,9 @@ task start_each_screen_at_its_top {
 }
 
 view Page() {
-  <div on.keydown={keys.press(event)}>
+  on_bench = if screens.current is :lot(id) { lot_to_draw(id) } else { none }
+
+  <div on.keydown={keys.press(event, on_bench)}>
     <TopBar/>
     <main id="screen" tabindex="-1">
       if not saved.set_aside.is_empty() { <SetAside pieces={saved.set_aside}/> }
@@ -59,14 +66,14 @@ view CurrentScreen() {
     :shed => <ShedScreen/>
     :report => <ReportScreen/>
     :new_lot => <LotForm key="new" existing={none}/>
-    :edit_lot(id) => if saved.lot(id) is some(lot) {
+    :edit_lot(id) => if lot_to_draw(id) is some(lot) {
       // The form starts again if another tab edits the lot, or locks it with a first cut.
       terms = (lot.name, lot.inspection.bins, lot.inspection.plan)
       <LotForm key={(id, terms, lot.inspection.cuts.is_empty())} existing={lot}/>
     } else {
       <NoSuchLot/>
     }
-    :lot(id) => if saved.lot(id) is some(lot) {
+    :lot(id) => if lot_to_draw(id) is some(lot) {
       <LotScreen key={id} lot={lot}/>
     } else {
       <NoSuchLot/>

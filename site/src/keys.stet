@@ -1,8 +1,8 @@
 // The keyboard shortcuts, which work on a lot's own screen.
 import widgets/shortcuts { Command }
 import ./rules/cuts { Finding }
+import ./rules/shed { Lot }
 import ./saved
-import ./screens
 
 pub type Shortcut = record(Finding) | undo
 
@@ -15,11 +15,10 @@ pub const commands: List<Command<Shortcut>> = [
 
 var listener = shortcuts.Listener()
 
-pub fn press(event: KeyEvent) {
+pub fn press(event: KeyEvent, on_screen: Lot?) {
   // A key that's held down is still only one potato.
   if event.repeat { return }
-  :lot(id) = screens.current else return
-  lot = saved.lot(id) else return
+  lot = on_screen else return
   match @listener.press(event, commands) {
     some(:record(finding)) => saved.record(lot, finding)
     some(:undo) => saved.undo(lot)
