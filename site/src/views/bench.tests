@@ -1,5 +1,5 @@
 import test_tabs { css, open_tab }
-import ../helpers { click_times, open_lot }
+import ../helpers { click_times, open_lot, open_saved, shed_text }
 import ../rules/example { inspected }
 import ../rules/plan { Plan, usual_plan }
 
@@ -59,6 +59,15 @@ test "the limit can be raised as far as 500, and no further" {
   expect tab.count(css(".outcome button")) == 0
 }
 
+test "Next lot leads to one that's unfinished, even if it's earlier in the shed" {
+  lots = [inspected([5], "rrr"), inspected([5], "."), inspected([5], "rr"), inspected([5], "rrr")]
+  tab = open_saved(shed_text(lots), "/?lot=3")
+  tab.click("Rotten")
+  tab.click("Next lot")
+  tab.press("b")
+  expect tab.texts(css("h1, .count")) == ["South", "1", "1", "0"]
+}
+
 test "two tabs work on the same lot" {
   first = open_lot(inspected([5, 5], ""))
   second = open_tab("/?lot=1")
@@ -70,5 +79,5 @@ test "two tabs work on the same lot" {
 }
 
 test "a link to a lot that isn't there says so" {
-  expect open_tab("/?lot=7").is_visible("That lot isn't in this shed")
+  expect open_tab(each("/?lot=7", "/?edit=7")).is_visible("That lot isn't in this shed")
 }
