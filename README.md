@@ -27,7 +27,10 @@ stet release        # writes site/dist, to serve at the top of any static site
 
 ## The rules, and what's proved
 
-These are proved of the code in site/src/rules, for every call that returns.
+These are proved of the code in site/src/rules, for every call that returns. No proof covers what a
+screen draws.
+
+**Verdicts**
 
 - **No lot is cleared until every part of it has been sampled.** A lot is kept exactly when its
   evidence is at or past the keep line, and every layer of every bin has had a cut.
@@ -38,16 +41,48 @@ These are proved of the code in site/src/rules, for every call that returns.
 - The limit is never passed. A lot that reaches it has a verdict, and has had every part sampled.
 - A lot is shipped exactly when its evidence is at or past the ship line, and never without a rotten
   potato.
-- A cluster is never reported for fewer than two troubled potatoes.
-- Sorting the shipping order loses and repeats no bin, and puts those of lots to ship first. Gathering
-  the bins, and the rest of the order, are only tested.
+- The evidence, for the verdict and for the chart, is a sum over the recorded cuts. A rotten potato
+  adds one weight, and a sound or bruised one takes away another. The sizes of those two weights, and
+  the positions of the lines, are only tested.
+- Finding rot in place of a clean potato never gives a kinder verdict, and bruises never change one.
+- Once there's a cut, editing can't change the plan or a bin's weight. Raising the limit changes
+  nothing else, and starting over clears only the cuts.
+
+**The report**
+
+- The shipping order lists every bin of every finished lot once, and nothing else. Each has its own
+  lot's verdict, and its own counts and cluster.
+- Bins leave in this order: lots to ship, rot clusters in other lots, undecided lots, and kept lots.
+  Only a kept lot's bin with no rot cluster is ever held.
+- At each urgency, the lot with the higher rate of rot goes first, or failing that, of bruising. A
+  lot's sampled bins go by their own rates in the same way. Where an unsampled bin goes, and that two
+  tied lots aren't mixed, are only tested.
+- A cluster has at least two troubled potatoes, is worse than the rest of its lot, and quotes the
+  recorded cuts. Which of the bins that qualify are clusters is only tested.
+
+**The shed**
+
+- No two lots share an id. A change reaches one lot, exactly when that's still as it was seen, and no
+  lot is deleted if it has changed. That a tap passes on the lot that was drawn is only tested, though
+  the compiler stops the screens from looking one up again by `saved.lot`.
+- When a damaged shed is read lot by lot, each lot is kept or set aside, and none is made up. One that
+  can be read is kept, unless its id is taken or too large. Adding, changing and deleting lots leave
+  what's set aside alone. Splitting the saved text into lots is only tested.
+- No handler deletes a lot, starts one over or discards what was set aside without a yes in a dialog.
+  This one is claimed in site/src/app.stet, and relies on Stet's experimental model of a page.
 
 These are only tested.
 
-- The evidence and the positions of the lines, which are compared with exact whole-number arithmetic.
+- The weights and the lines, which are compared with exact whole-number arithmetic, on generated plans
+  and on both sides of each line in four fixed ones.
+- Fisher's test and its threshold, which are compared with exact counting.
 - The odds on the form, which are compared with every way that a small inspection can go.
-- Which place comes next, how soon the test could end, and which bins are clusters.
-- The form's checks, saving, and what the screens show. Page tests read back the figures and drawings.
+- How bins and spots take turns, and how soon the test could end.
+- The form's checks, saving, and what the screens show. Page tests read back the figures and drawings,
+  and try stale tabs, damaged saves and full storage.
+
+Saved text is checked at run time, whenever it's read, against the ranges below and the rules on bins,
+limits and ids. Damage that leaves a valid lot, such as one finding changed to another, isn't noticed.
 
 ## Other rules that a grower would notice
 
@@ -58,13 +93,18 @@ These are only tested.
 - A bin has a cluster if Fisher's exact test gives its rot, its bruises or the two together a chance of
   1 in 20 or less. That's a lead to follow up. Samples are small, and no allowance is made for testing
   many bins or for stopping early.
-- Bins leave in this order: lots to ship, rot clusters in other lots, undecided lots, and kept lots.
-  Ties go to the higher rate of rot, and then of bruising. Unfinished lots are left out.
+- In the shipping order, a bin that wasn't sampled is taken to be like its lot as a whole.
 - The risks are Wald's approximations, and assume that each potato is a fair draw from its lot. They're
   rougher when bins differ a great deal in size or in rot.
 - A new lot starts with the last one's rates and risks, and a limit of at least 90.
 - A lot has at most 40 bins and 500 cuts. Rates run from 0.1% to 50%, and risks from 1% to 25%.
-- If another tab has changed a lot since it was drawn, a tap on it is refused with a notice.
+- If another tab has changed a lot since it was drawn, a tap on it is refused with a notice, and so is
+  deleting it. A tab that hears of the change redraws at once, and an edit restarts that lot's open form.
+  Browsers have no lock on storage, so of two saves within a few milliseconds, one may be lost.
+- A saved lot that can't be read is set aside, and the others stay in use. If the list of lots can't be
+  read at all, the whole text is set aside. A warning stays on every screen and on the printed report
+  until she discards it, and she can download a copy first. The page can't load that copy back.
+- If the browser won't save a cut, she's told, and it's saved with the next one that succeeds.
 
 ## The code
 
