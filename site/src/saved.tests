@@ -82,3 +82,11 @@ test "the grower is told of a cut that couldn't be saved, and it's saved with th
   tab.click("Sound")
   expect tab.stored(:unsent, "shed") == shed_text([inspected([5], "r.")])
 }
+
+test "a reload asks before it throws away the cut that ended a test" {
+  tab = open_lot(inspected([5], "rr"))
+  tab.set_storage_full(true)
+  tab.click("Rotten")
+  tab.reload()
+  expect tab.browser_messages() == ["Leave site?"]
+}
