@@ -90,3 +90,68 @@ test "a reload asks before it throws away the cut that ended a test" {
   tab.reload()
   expect tab.browser_messages() == ["Leave site?"]
 }
+
+type Change = cut | undo | raise_limit | start_over | rename | add | delete | empty
+
+fn make(tab: BrowserTab, kind: Change) {
+  tab.click("Shed")
+  if kind is not :add | :empty {
+    tab.click(if kind == :cut { "South" } else { "North" })
+  }
+
+  match kind {
+    :cut => tab.click("Rotten")
+    :undo => tab.click("Undo")
+    :raise_limit => tab.click("Allow 20 more")
+    :start_over => {
+      choose(tab, "Start over")
+      tab.click("Erase the cuts")
+    }
+    :rename | :add => {
+      if kind == :add { tab.click("Add a lot") } else { choose(tab, "Edit lot") }
+      tab.type("Lot name", "Hill")
+      tab.press("enter")
+    }
+    :delete => {
+      choose(tab, "Delete lot")
+      tab.click("Delete")
+    }
+    :empty => {
+      tab.click("Empty the shed")
+      tab.click("Delete all")
+    }
+  }
+}
+
+// An earlier save has failed too, and she has waved away any notice that lets her.
+fn open_with_unsaved(kind: Change) -> BrowserTab {
+  undecided = inspected([5], "...", plan: Plan { ..usual_plan, limit: 3 })
+  tab = open_saved(shed_text([undecided, inspected([5], "")]), "/?lot=2")
+  tab.set_storage_full(true)
+  tab.click("Sound")
+  if tab.is_visible("Dismiss") { tab.click("Dismiss") }
+  make(tab, kind)
+  tab
+}
+
+test "whatever is unsaved, the page keeps saying so, and only asks before it's really left" {
+  tab = open_with_unsaved(each(Change.all))
+  for screen in ["Report", "Shed"] {
+    tab.click(screen)
+    expect tab.has_text(css("body"), "Your changes couldn't be saved on this device.")
+  }
+
+  tab.reload()
+  expect tab.browser_messages() == ["Leave site?"]
+}
+
+test "whatever is unsaved can be saved once there's room, with no further change" {
+  tab = open_with_unsaved(each(Change.all))
+  tab.click("Shed")
+  tab.click("Try again")
+  tab.set_storage_full(false)
+  tab.click("Try again")
+  shown = tab.screen()
+  tab.reload()
+  expect tab.screen() == shown and tab.browser_messages().is_empty()
+}
