@@ -104,7 +104,9 @@ limits and ids. Damage that leaves a valid lot, such as one finding changed to a
 - A saved lot that can't be read is set aside, and the others stay in use. If the list of lots can't be
   read at all, the whole text is set aside. A warning stays on every screen and on the printed report
   until she discards it, and she can download a copy first. The page can't load that copy back.
-- If the browser won't save a cut, she's told, and it's saved with the next one that succeeds.
+- If the browser won't save a change, a warning stays on every screen, and the browser asks before the
+  tab is closed, though a phone may not. It's saved by *Try again*, or with the next change. If another
+  tab has saved in the meantime it can't be, and she can only download the cuts.
 
 ## The code
 

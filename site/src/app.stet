@@ -11,6 +11,7 @@ import ./views/potato { Potato }
 import ./views/report_screen { ReportScreen }
 import ./views/set_aside { SetAside }
 import ./views/shed_screen { ShedScreen }
+import ./views/unsaved { Unsaved }
 
 // No screen deletes a lot, starts one over or discards what was set aside without asking.
 claim before saved.remove(_) { dialog.confirm returned true }
@@ -39,6 +40,7 @@ view Page() {
   <div on.keydown={keys.press(event, on_bench)}>
     <TopBar/>
     <main id="screen" tabindex="-1">
+      if saved.is_unsaved { <Unsaved/> }
       if not saved.set_aside.is_empty() { <SetAside pieces={saved.set_aside}/> }
       <CurrentScreen/>
     </main>

@@ -8,11 +8,24 @@ import ./rules/plan { Limit }
 import ./rules/recovery
 import ./rules/shed { Lot, Shed }
 
-live slot = storage.slot("shed", Shed(), from_text: text => recovery.read_shed(text), area: :unsent)
+live slot = storage.slot(
+  "shed",
+  Shed(),
+  from_text: text => recovery.read_shed(text),
+  area: :unsent,
+  shows_notice: false,
+)
 
 pub live store = @slot.value
 pub live lots = @store.lots
 pub live set_aside = @store.set_aside
+
+// The shed has changes that are only in this tab, since the browser wouldn't save them.
+pub live is_unsaved = @slot.has_failed
+
+pub fn try_again() {
+  @slot.change(_ => {})
+}
 
 pub fn add(name: Str, fresh: Inspection) -> Int { @slot.change(it => it.add(name, fresh)) }
 pub fn add_examples() { @slot.change(it => example.add_to(edit it)) }

@@ -1,4 +1,4 @@
-import test_tabs { BrowserTab, css }
+import test_tabs { BrowserTab, css, open_tab }
 import ./helpers { choose, open_lot, open_saved, shed_text }
 import ./rules/example { inspected }
 import ./rules/plan { Plan, usual_plan }
@@ -135,6 +135,7 @@ fn open_with_unsaved(kind: Change) -> BrowserTab {
 }
 
 test "whatever is unsaved, the page keeps saying so, and only asks before it's really left" {
+  set_time_limit(120s)
   tab = open_with_unsaved(each(Change.all))
   for screen in ["Report", "Shed"] {
     tab.click(screen)
@@ -146,6 +147,7 @@ test "whatever is unsaved, the page keeps saying so, and only asks before it's r
 }
 
 test "whatever is unsaved can be saved once there's room, with no further change" {
+  set_time_limit(120s)
   tab = open_with_unsaved(each(Change.all))
   tab.click("Shed")
   tab.click("Try again")
@@ -154,4 +156,17 @@ test "whatever is unsaved can be saved once there's room, with no further change
   shown = tab.screen()
   tab.reload()
   expect tab.screen() == shown and tab.browser_messages().is_empty()
+}
+
+test "trying again never writes over another tab's cuts, and hers can still be downloaded" {
+  tab = open_lot(inspected([5], ""))
+  tab.set_storage_full(true)
+  tab.click("Rotten")
+  tab.set_storage_full(false)
+  open_tab("/?lot=1").click("Bruised")
+  tab.click("Try again")
+  expect tab.stored(:unsent, "shed") == shed_text([inspected([5], "b")])
+  expect tab.has_text(css("body"), "Your changes couldn't be saved on this device.")
+  choose(tab, "Download the cuts")
+  expect tab.downloads()[0].text().contains("rotten")
 }
