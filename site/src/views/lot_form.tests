@@ -1,5 +1,5 @@
 import test_tabs { css, open_tab }
-import ../helpers { click_times, open_lot }
+import ../helpers { click_times, open_lot, shed_text }
 import ../rules/example { inspected }
 
 with test_tabs
@@ -109,4 +109,15 @@ test "a half-filled form asks before it's left" {
   tab.click("Shed")
   expect tab.browser_messages() == ["Leave without saving this lot?"]
   expect tab.value("Lot name") == "South"
+}
+
+test "a save that's refused leaves her typing there to save again" {
+  tab = open_lot(inspected([5], "."))
+  tab.visit("/?edit=1")
+  tab.type("Name of bin 1", "Door")
+  tab.store(:unsent, "shed", shed_text([inspected([5], ".r")]), is_heard: false)
+  tab.click("Save")
+  expect tab.address() == "/?edit=1"
+  tab.press_in("Lot name", "enter")
+  expect tab.texts(css(".count, .bin h3")) == ["1", "0", "1", "Door"]
 }
