@@ -1,6 +1,7 @@
 import test_tabs { css, open_tab }
 import ../helpers { click_times, open_lot, shed_text }
 import ../rules/example { inspected }
+import ../rules/plan { usual_plan }
 
 with test_tabs
 
@@ -120,4 +121,29 @@ test "a save that's refused leaves her typing there to save again" {
   expect tab.address() == "/?edit=1"
   tab.press_in("Lot name", "enter")
   expect tab.texts(css(".count, .bin h3")) == ["1", "0", "1", "Door"]
+}
+
+test "whatever another tab does to a lot, what she has typed in its form stays" {
+  set_time_limit(120s)
+  tab = open_lot(inspected([5], ""))
+  tab.visit("/?edit=1")
+  (field, text) = each(
+    ("Lot name", "Hill"),
+    ("Name of bin 1", "Door"),
+    ("Tonnes in bin 1", "8.5"),
+    ("Acceptable rot (%)", "1.5"),
+  )
+  theirs = each(
+    shed_text([inspected([5], "r")]),
+    shed_text([inspected([6, 7], "")]),
+    shed_text([inspected([6, 7], "r")]),
+    shed_text([inspected([5], "", plan: Plan { ..usual_plan, acceptable: 2 })]),
+    shed_text([inspected([5], "")]).replace("North", "Far End"),
+  )
+  is_heard = each(true, false)
+  tab.type(field, text)
+  tab.store(:unsent, "shed", theirs, is_heard: is_heard)
+  if not is_heard { tab.click("Save") }
+  expect tab.value(field) == text
+  expect tab.stored(:unsent, "shed") == theirs
 }
