@@ -99,7 +99,8 @@ limits and ids. Damage that leaves a valid lot, such as one finding changed to a
 - A new lot starts with the last one's rates and risks, and a limit of at least 90.
 - A lot has at most 40 bins and 500 cuts. Rates run from 0.1% to 50%, and risks from 1% to 25%.
 - If another tab has changed a lot since it was drawn, a tap on it is refused with a notice, and so is
-  deleting it. A tab that hears of the change redraws at once, and an edit restarts that lot's open form.
+  deleting it. A tab that hears of the change redraws at once. An open form keeps her typing, unless
+  its lot is deleted, and can't replace the other tab's edit until she chooses to.
   Browsers have no lock on storage, so of two saves within a few milliseconds, one may be lost.
 - A saved lot that can't be read is set aside, and the others stay in use. If the list of lots can't be
   read at all, the whole text is set aside. A warning stays on every screen and on the printed report

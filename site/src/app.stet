@@ -69,9 +69,7 @@ view CurrentScreen() {
     :report => <ReportScreen/>
     :new_lot => <LotForm key="new" existing={none}/>
     :edit_lot(id) => if lot_to_draw(id) is some(lot) {
-      // The form starts again if another tab edits the lot, or locks it with a first cut.
-      terms = (lot.name, lot.inspection.bins, lot.inspection.plan)
-      <LotForm key={(id, terms, lot.inspection.cuts.is_empty())} existing={lot}/>
+      <LotForm key={id} existing={lot}/>
     } else {
       <NoSuchLot/>
     }

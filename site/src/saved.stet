@@ -53,10 +53,12 @@ pub fn lot(id: Int) -> Lot? { @lots.first_where(it => it.id == id) }
 
 // A tap is about the lot as it was on screen. If another tab has moved it on, the tap would be
 // recorded against the wrong place, so it's dropped and the grower is told.
-fn change(seen: Lot, make_change: pure fn(edit Lot)) {
+fn change(seen: Lot, make_change: pure fn(edit Lot)) -> ignorable Bool {
   var changed = copy seen
   make_change(edit changed)
-  if not @slot.change(it => it.replace(seen, changed)) { say_it_had_changed("This lot") }
+  was_made = @slot.change(it => it.replace(seen, changed))
+  if not was_made { say_it_had_changed("This lot") }
+  was_made
 }
 
 pub fn record(seen: Lot, finding: Finding) { change(seen, it => it.inspection.record(finding)) }
@@ -64,7 +66,8 @@ pub fn undo(seen: Lot) { change(seen, it => it.inspection.undo()) }
 pub fn start_over(seen: Lot) { change(seen, it => it.inspection.start_over()) }
 pub fn raise_limit(seen: Lot, limit: Limit) { change(seen, it => it.inspection.raise_limit(limit)) }
 
-pub fn revise(seen: Lot, name: Str, fresh: Inspection) {
+// Returns false if it was refused.
+pub fn revise(seen: Lot, name: Str, fresh: Inspection) -> Bool {
   change(seen, it => {
     it.name = name
     it.inspection.revise(fresh)

@@ -43,6 +43,11 @@ pub fn Draft.after(lots: [Lot]) -> Draft {
   Draft.of("", bins, Plan { ..last, limit: max(last.limit, usual_plan.limit) })
 }
 
+// All that's fixed once cutting has begun, which is everything but the names.
+pub fn Draft.terms(self) -> Draft {
+  Draft { ..self, name: "", bins: @bins.map(bin => DraftBin { ..bin, name: "" }) }
+}
+
 // Counts on from the number that ends a name, so that "Box 17" is followed by "Box 18".
 fn name_after(name: Str) -> Text {
   var end = name.size

@@ -19,6 +19,19 @@ pub view LotForm(existing: Lot?) {
   var has_tried = false
   live others = saved.lots.filter(lot => lot.id != existing?.id)
   live is_locked = existing is some(lot) and not lot.inspection.cuts.is_empty()
+  live newest = if existing is none { @untouched } else { first_draft(existing) }
+
+  // Another tab has edited the lot since she began, or has locked it with terms that aren't hers.
+  live is_too_late = @is_locked and @entry.terms() != @newest.terms()
+  live has_conflict = @is_too_late or @newest != @untouched
+
+  fn start_again() { (@untouched, @entry) = (@newest, @newest) }
+
+  task follow_other_tabs {
+    restart on @newest, @entry == @untouched
+
+    if @entry == @untouched { start_again() }
+  }
 
   task protect_typing {
     run while @entry != @untouched
@@ -30,7 +43,7 @@ pub view LotForm(existing: Lot?) {
     @has_tried = true
     (name, inspection) = @entry.finish(@others) catch _ { return }
     id = if existing is some(lot) {
-      saved.revise(lot, name, inspection)
+      if not saved.revise(lot, name, inspection) { return }
       lot.id
     } else {
       saved.add(name, inspection)
@@ -53,10 +66,16 @@ pub view LotForm(existing: Lot?) {
     <BinFields entry={edit @entry} is_locked={@is_locked}/>
     <PlanFields entry={edit @entry} is_locked={@is_locked}/>
     <footer>
-      if @has_tried and @entry.problem(@others) is some(message) {
+      if @has_conflict {
+        <Conflict
+          is_too_late={@is_too_late}
+          on.keep={@untouched = @newest}
+          on.give_up={start_again()}
+        />
+      } else if @has_tried and @entry.problem(@others) is some(message) {
         <p class="alert danger" role="alert">{message}</p>
       }
-      <button class="primary">
+      <button class="primary" disabled={@has_conflict}>
         if existing is none { "Start cutting" } else { "Save" }
       </button>
       if existing is some(lot) {
@@ -66,6 +85,22 @@ pub view LotForm(existing: Lot?) {
       }
     </footer>
   </form>
+}
+
+view Conflict(is_too_late: Bool, on.keep, on.give_up) {
+  <div class="alert warning heading" role="alert">
+    if is_too_late {
+      <p>"Another tab is cutting this lot on different terms, so this form can't be saved."</p>
+    } else {
+      <p>"Another tab has edited this lot. Saving this form would replace that edit."</p>
+    }
+    <div class="row">
+      if not is_too_late {
+        <button type="button" on.click={on.keep()}>"Keep my version"</button>
+      }
+      <button type="button" on.click={on.give_up()}>"Drop my changes"</button>
+    </div>
+  </div>
 }
 
 view BinFields(edit entry: Draft, is_locked: Bool) {

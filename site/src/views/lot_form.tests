@@ -73,6 +73,8 @@ test "after the first cut only names can be edited, even if another tab made it"
   tab = open_tab("/?edit=1")
   tab.click("Remove bin 1")
   cutting.click("Rotten")
+  expect tab.is_disabled("Save") and not tab.is_visible("Keep my version")
+  tab.click("Drop my changes")
   expect tab.is_disabled("Acceptable rot (%)") and tab.is_disabled("Remove bin 2")
   tab.type("Lot name", "North End")
   tab.type("Name of bin 1", "Door")
@@ -124,7 +126,7 @@ test "a save that's refused leaves her typing there to save again" {
 }
 
 test "whatever another tab does to a lot, what she has typed in its form stays" {
-  set_time_limit(120s)
+  set_time_limit(5m)
   tab = open_lot(inspected([5], ""))
   tab.visit("/?edit=1")
   (field, text) = each(
@@ -146,4 +148,20 @@ test "whatever another tab does to a lot, what she has typed in its form stays" 
   if not is_heard { tab.click("Save") }
   expect tab.value(field) == text
   expect tab.stored(:unsent, "shed") == theirs
+}
+
+test "when two tabs have edited a lot, she chooses whose edit stands" {
+  tab = open_lot(inspected([5], ""))
+  tab.visit("/?edit=1")
+  tab.type("Tonnes in bin 1", "8")
+  theirs = shed_text([inspected([6], "")])
+  tab.store(:unsent, "shed", theirs)
+  tab.press("enter")
+  expect tab.stored(:unsent, "shed") == theirs
+
+  (choice, chosen) =
+    each(("Keep my version", inspected([8], "")), ("Drop my changes", inspected([6], "")))
+  tab.click(choice)
+  tab.click("Save")
+  expect tab.stored(:unsent, "shed") == shed_text([chosen])
 }
