@@ -165,3 +165,14 @@ test "when two tabs have edited a lot, she chooses whose edit stands" {
   tab.click("Save")
   expect tab.stored(:unsent, "shed") == shed_text([chosen])
 }
+
+test "a name that another tab has just used is refused, and the form stays" {
+  tab = open_lot(inspected([5], ""))
+  tab.visit(each("/?show=new", "/?edit=1"))
+  tab.type("Lot name", "south")
+  theirs = shed_text([inspected([5], ""), inspected([5], "rrr")])
+  tab.store(:unsent, "shed", theirs, is_heard: false)
+  tab.press("enter")
+  expect tab.stored(:unsent, "shed") == theirs
+  expect tab.is_visible("There's already a lot called south.")
+}
