@@ -1,9 +1,12 @@
 // All of a grower's lots.
 import json { Json }
+import unicode
 import ./inspection { Inspection }
 
 pub data Lot { key id: Int, name: Text, inspection: Inspection }
 Lot is Json
+
+pub fn Lot.is_called(self, name: Str) -> Bool { unicode.name_key(@name) == unicode.name_key(name) }
 
 pub type Shed {
   pub readonly lots: List<Lot> = [],
@@ -17,8 +20,18 @@ pub type Shed {
   claim every later in 0..@lots.size {
     every earlier in 0..later { @lots[earlier].id != @lots[later].id }
   }
+  // The report tells lots apart by name.
+  claim every method { takes_no_name_in_use(old @lots, @lots) }
 
 pub Shed is Json
+
+// Each lot has kept its name, or has one that no other lot had.
+spec fn takes_no_name_in_use(before: [Lot], after: [Lot]) -> Bool {
+  every lot in after {
+    (any was in before { was.id == lot.id and was.name == lot.name })
+      or every other in before { other.id == lot.id or not other.is_called(lot.name) }
+  }
+}
 
 pub fn Shed.new() -> Shed { Shed {} }
 
