@@ -62,7 +62,9 @@ screen draws.
 
 **The shed**
 
-- No two lots share an id. A change reaches one lot, exactly when that's still as it was seen, and no
+- No two lots share an id, and no lot is added or renamed under a name that's in use. Which spellings
+  count as one name is only tested.
+- A change reaches one lot, exactly when that's still as it was seen and any new name is free, and no
   lot is deleted if it has changed. That a tap passes on the lot that was drawn is only tested, though
   the compiler stops the screens from looking one up again by `saved.lot`.
 - When a damaged shed is read lot by lot, each lot is kept or set aside, and none is made up. One that

@@ -27,7 +27,7 @@ pub fn try_again() {
   @slot.change(_ => {})
 }
 
-pub fn add(name: Str, fresh: Inspection) -> Int { @slot.change(it => it.add(name, fresh)) }
+pub fn add(name: Str, fresh: Inspection) -> Int? { @slot.change(it => it.add(name, fresh)) }
 pub fn add_examples() { @slot.change(it => example.add_to(edit it)) }
 
 fn say_it_had_changed(subject: Str) {

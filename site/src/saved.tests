@@ -170,3 +170,10 @@ test "trying again never writes over another tab's cuts, and hers can still be d
   choose(tab, "Download the cuts")
   expect tab.downloads()[0].text().contains("rotten")
 }
+
+test "two lots that were saved under one name can still be cut" {
+  twins = shed_text([inspected([5], ""), inspected([5], "")]).replace("South", "North")
+  tab = open_saved(twins, "/?lot=2")
+  tab.click("Rotten")
+  expect tab.texts(css(".count")) == ["0", "0", "1"]
+}

@@ -109,7 +109,7 @@ fn Draft.checked_bins(self) -> List<Bin> {
 pub fn Draft.finish(self, others: [Lot]) -> (Text, Inspection) {
   name = unicode.trim(@name)
   if name.is_empty() { fail Problem { message: "Give the lot a name." } }
-  if others.any(other => unicode.name_key(other.name) == unicode.name_key(name)) {
+  if others.any(other => other.is_called(name)) {
     fail Problem { message: "There's already a lot called {name}." }
   }
 

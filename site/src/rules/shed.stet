@@ -71,27 +71,41 @@ pub fn Shed.recover(pieces: [Text], earlier: [Text], next_id: Int) -> Shed {
   Shed { lots, next_id: free_id, set_aside }
 }
 
-// Returns the new lot's id.
-pub fn Shed.add(edit self, name: Str, take inspection: Inspection) -> Int {
-  claim @lots == old @lots + [Lot { id: result, name, inspection: old inspection }]
-  claim old @next_id <= result < @next_id and @set_aside == old @set_aside
+// Returns the new lot's id, or none if its name is taken.
+pub fn Shed.add(edit self, name: Str, take inspection: Inspection) -> Int? {
+  claim (result is none) == any lot in old @lots { lot.is_called(name) }
+  claim if result is some(id) {
+    @lots == old @lots + [Lot { id, name, inspection: old inspection }]
+      and old @next_id <= id < @next_id
+      and @set_aside == old @set_aside
+  } else {
+    identical(self, old self)
+  }
 
+  if @lots.any(lot => lot.is_called(name)) { return none }
   @lots.push(Lot { id: @next_id, name, inspection })
   @next_id += 1
   @next_id - 1
 }
 
-// Returns false, and changes nothing, unless the lot is still just as it was seen.
+// Returns false, and changes nothing, unless the lot is still just as it was seen, and any new name
+// is free.
 pub fn Shed.replace(edit self, seen: Lot, changed: Lot) -> Bool {
   require changed.id == seen.id
-  claim result == (old @lots).has(seen)
+  spec is_free = every lot in old @lots { lot.id == seen.id or not lot.is_called(changed.name) }
+  claim result == ((old @lots).has(seen) and (changed.name == seen.name or is_free))
   claim @lots.size == old @lots.size and every i, lot in old @lots {
-    @lots[i] == if lot == seen { changed } else { lot }
+    @lots[i] == if result and lot == seen { changed } else { lot }
   }
 
   claim identical(self, Shed { ..old self, lots: @lots })
 
   position = @lots.find(seen) else return false
+  is_renamed = changed.name != seen.name
+  if is_renamed and @lots.any(lot => lot.id != seen.id and lot.is_called(changed.name)) {
+    return false
+  }
+
   @lots[position] = changed
   true
 }

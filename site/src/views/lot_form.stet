@@ -46,7 +46,7 @@ pub view LotForm(existing: Lot?) {
       if not saved.revise(lot, name, inspection) { return }
       lot.id
     } else {
-      saved.add(name, inspection)
+      saved.add(name, inspection) else return
     }
 
     router.replace("/?lot={id}")
