@@ -176,3 +176,12 @@ test "a name that another tab has just used is refused, and the form stays" {
   expect tab.stored(:unsent, "shed") == theirs
   expect tab.is_visible("There's already a lot called south.")
 }
+
+test "a box of 1.25 tonnes is refused with a reason" {
+  tab = open_tab("/?show=new")
+  tab.type("Lot name", "South")
+  tab.type("Tonnes in bin 2", "1.25")
+  tab.click("Start cutting")
+  expect tab.texts(css(".danger"))
+    == ["Enter the tonnes in Bin 2, from 0.1 to 100,000, to one decimal place."]
+}
