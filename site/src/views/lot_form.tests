@@ -185,3 +185,22 @@ test "a box of 1.25 tonnes is refused with a reason" {
   expect tab.texts(css(".danger"))
     == ["Enter the tonnes in Bin 2, from 0.1 to 100,000, to one decimal place."]
 }
+
+test "every number that's refused is told the rule that it broke" {
+  set_time_limit(120s)
+  tab = open_tab("/?show=new")
+  tab.type("Lot name", "South")
+  (field, range, fineness) = each(
+    ("Tonnes in bin 1", "from 0.1 to 100,000", "one decimal place"),
+    ("Acceptable rot (%)", "from 0.1% to 50%", "one decimal place"),
+    ("Unacceptable rot (%)", "from 0.1% to 50%", "one decimal place"),
+    ("Risk of shipping a good lot (%)", "from 1% to 25%", "whole number"),
+    ("Risk of keeping a bad lot (%)", "from 1% to 25%", "whole number"),
+    ("Sample limit (potatoes)", "from 3 to 500", "whole number"),
+  )
+  for (number, rule) in [("0", range), ("200000", range), ("10.25", fineness)] {
+    tab.type(field, number)
+    tab.press("enter")
+    expect tab.has_text(css(".alert"), rule)
+  }
+}
