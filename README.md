@@ -100,6 +100,7 @@ limits and ids. Damage that leaves a valid lot, such as one finding changed to a
   rougher when bins differ a great deal in size or in rot.
 - A new lot starts with the last one's rates and risks, and a limit of at least 90.
 - A lot has at most 40 bins and 500 cuts. Rates run from 0.1% to 50%, and risks from 1% to 25%.
+  Rates and weights have one decimal place, and risks have none.
 - If another tab has changed a lot since it was drawn, a tap on it is refused with a notice, and so is
   deleting it. A tab that hears of the change redraws at once. An open form keeps her typing, unless
   its lot is deleted, and can't replace the other tab's edit until she chooses to.

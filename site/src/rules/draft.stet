@@ -67,15 +67,21 @@ pub fn Draft.add_bin(edit self) {
 fn given<T: Copy>(value: T?, message: Str) -> T { value else fail Problem { message } }
 
 pub fn Draft.plan(self) -> Plan {
-  acceptable = given(@acceptable, "Enter an acceptable rate of rot, from 0.1% to 50%.")
-  unacceptable = given(@unacceptable, "Enter an unacceptable rate of rot, from 0.1% to 50%.")
+  acceptable =
+    given(@acceptable, "Enter an acceptable rate of rot, from 0.1% to 50%, to one decimal place.")
+  unacceptable = given(
+    @unacceptable,
+    "Enter an unacceptable rate of rot, from 0.1% to 50%, to one decimal place.",
+  )
   if acceptable >= unacceptable {
     fail Problem { message: "The unacceptable rate has to be higher than the acceptable one." }
   }
 
-  ship_risk = given(@ship_risk, "Enter a risk of shipping a good lot, from 1% to 25%.")
-  keep_risk = given(@keep_risk, "Enter a risk of keeping a bad lot, from 1% to 25%.")
-  limit = given(@limit, "Enter a sample limit, from 3 to 500.")
+  ship_risk =
+    given(@ship_risk, "Enter a risk of shipping a good lot, from 1% to 25%, as a whole number.")
+  keep_risk =
+    given(@keep_risk, "Enter a risk of keeping a bad lot, from 1% to 25%, as a whole number.")
+  limit = given(@limit, "Enter a sample limit, from 3 to 500, as a whole number.")
   parts = @bins.size * layers_in_bin
   if limit < parts {
     fail Problem {
@@ -99,7 +105,13 @@ fn Draft.checked_bins(self) -> List<Bin> {
       fail Problem { message: "Two bins are called {name}." }
     }
 
-    bins.push(Bin { name, tonnes: given(bin.tonnes, "Enter the tonnes in {name}.") })
+    bins.push(Bin {
+      name,
+      tonnes: given(
+        bin.tonnes,
+        "Enter the tonnes in {name}, from 0.1 to 100,000, to one decimal place.",
+      ),
+    })
   }
 
   bins

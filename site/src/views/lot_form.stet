@@ -40,7 +40,6 @@ pub view LotForm(existing: Lot?) {
   }
 
   fn save() {
-    @has_tried = true
     (name, inspection) = @entry.finish(@others) catch _ { return }
     id = if existing is some(lot) {
       if not saved.revise(lot, name, inspection) { return }
@@ -75,7 +74,8 @@ pub view LotForm(existing: Lot?) {
       } else if @has_tried and @entry.problem(@others) is some(message) {
         <p class="alert danger" role="alert">{message}</p>
       }
-      <button class="primary" disabled={@has_conflict}>
+      // A bad number makes the browser stop the submit, but the click still comes, even for Enter.
+      <button class="primary" disabled={@has_conflict} on.click={@has_tried = true}>
         if existing is none { "Start cutting" } else { "Save" }
       </button>
       if existing is some(lot) {

@@ -46,7 +46,7 @@ test "each mistake is named, and nothing is saved until they're mended" {
   expect tab.is_visible("Two bins are called bin 1.")
   tab.type("Name of bin 2", "Door")
   tab.type("Tonnes in bin 2", "")
-  expect tab.is_visible("Enter the tonnes in Door.")
+  expect tab.is_visible("Enter the tonnes in Door, from 0.1 to 100,000, to one decimal place.")
   tab.type("Tonnes in bin 2", "4")
   tab.type("Acceptable rot (%)", "12")
   tab.click("Start cutting")
@@ -103,7 +103,7 @@ test "a rate that's out of range is refused, and the range is given" {
   tab.type("Acceptable rot (%)", each("0", "80", "some"))
   tab.click("Start cutting")
   expect tab.texts(css("h1, .warning"))
-    == ["New lot", "Enter an acceptable rate of rot, from 0.1% to 50%."]
+    == ["New lot", "Enter an acceptable rate of rot, from 0.1% to 50%, to one decimal place."]
 }
 
 test "a half-filled form asks before it's left" {
