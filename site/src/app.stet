@@ -17,9 +17,21 @@ import ./views/unsaved { Unsaved }
 claim before saved.remove(_) { dialog.confirm returned true }
 claim before saved.start_over(_) { dialog.confirm returned true }
 claim before saved.discard(_) { dialog.confirm returned true }
+
 claim never uses Shed.remove except [saved.remove]
 claim never uses Inspection.start_over except [saved.start_over]
 claim never uses Shed.discard except [saved.discard]
+
+// Nor does any other change to a lot, such as an edit, erase its cuts unasked.
+claim before Shed.replace(_, seen, changed) {
+  keeps_cuts(seen.inspection, changed.inspection) or dialog.confirm returned true
+}
+
+// Every cut is still there, unless just the last has been undone.
+spec fn keeps_cuts(was: Inspection, now: Inspection) -> Bool {
+  now.cuts.size >= was.cuts.size - 1
+    and every i in 0..min(was.cuts.size, now.cuts.size) { now.cuts[i] == was.cuts[i] }
+}
 
 // A lot is looked up only to be drawn. Taps and keys are handed the one that was drawn.
 claim never uses saved.lot except [lot_to_draw]

@@ -192,6 +192,9 @@ pub fn Inspection.revise(edit self, fresh: Inspection) {
   }
 
   claim if @cuts.is_empty() { @plan == fresh.plan and @bins == fresh.bins }
+  claim if fresh.bins.map(bin => bin.tonnes) == (old @bins).map(bin => bin.tonnes) {
+    @bins == fresh.bins
+  }
 
   if @cuts.is_empty() {
     (@plan, @bins) = (fresh.plan, fresh.bins)
