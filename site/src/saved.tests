@@ -73,6 +73,21 @@ test "emptying the shed deletes nothing if any of its lots has changed" {
   expect_refused(tab, [inspected([5], ""), inspected([5], "r")], () => tab.click("Delete all"))
 }
 
+test "emptying the shed spares a lot that another tab adds during the question" {
+  tab = open_saved(shed_text([inspected([5], "")]), "/")
+  tab.click("Empty the shed")
+  tab.store(:unsent, "shed", shed_text([inspected([5], ""), inspected([5], "r")]))
+  tab.click("Delete all")
+  expect tab.texts(css(".lot h2")) == ["South"]
+}
+
+test "the examples never replace a lot that this tab hadn't heard of" {
+  tab = open_tab("/")
+  tab.store(:unsent, "shed", shed_text([inspected([5], "r")]), is_heard: false)
+  tab.click("Try an example shed")
+  expect tab.is_visible("North") and tab.is_visible("3 of 5 lots finished")
+}
+
 test "the grower is told of a cut that couldn't be saved, and it's saved with the next" {
   tab = open_lot(inspected([5], ""))
   tab.set_storage_full(true)

@@ -43,3 +43,11 @@ test "the download has a row for each cut" {
   expect file.body.utf8_lossy().replace(`"`, "").lines()[1..]
     == ["North,1,Bin 1,top,front center,sound", "North,2,Bin 1,middle,left side,rotten"]
 }
+
+test "the download names each cut's own bin" {
+  tab = open_lot(inspected([5, 9], "...r"))
+  choose(tab, "Download the cuts")
+  rows = tab.downloads()[0].text().replace(`"`, "")
+  expect rows.lines().map(row => row.split(',').list()[2])
+    == ["Bin", "Bin 2", "Bin 2", "Bin 2", "Bin 1"]
+}

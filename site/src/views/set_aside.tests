@@ -68,3 +68,11 @@ test "discarding asks first, and leaves the other lots" {
   tab.reload()
   expect not tab.is_visible(warning) and tab.is_visible("2 of 3 lots finished")
 }
+
+test "discarding spares what's set aside during the question" {
+  tab = open_saved("junk", "/")
+  tab.click("Discard it")
+  tab.store(:unsent, "shed", `{"lots":[{"name":"North"}],"set_aside":["junk"]}`)
+  tab.click("Discard")
+  expect tab.is_visible("Saved in this browser but unreadable, and so set aside: North.")
+}
