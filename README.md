@@ -20,10 +20,27 @@ stet release        # writes site/dist, to serve at the top of any static site
 
 ## Open questions about the brief
 
+- **Should a potato from a small bin count as much as one from a large bin? Settle this before a
+  release.** Here it does, and every bin has to give three, so many small bins can outvote a large one.
+  The form still quotes a 5% risk, and only notes that it assumes equal bins. The alternatives are to
+  weigh the evidence by tonnes, which would change saved verdicts, or to make her split such a lot.
+  Each row is 1,000 simulated inspections on the usual plan, of 3% against 12% with a limit of 90.
+
+  | Bins | Rot by weight | Wrong verdicts |
+  |-|-|-|
+  | 500 t with 12.7% rot, and 10 clean boxes of 1 t | 12% | 6% kept |
+  | The same with 20 boxes | 12% | 44% kept |
+  | The same with 29 boxes | 12% | over 99% kept |
+  | 500 t with 1% rot, and 5 half-rotten boxes of 1 t | 1.5% | 66% shipped |
+
 - **Does "cleared" cover shipping?** Here it means kept. A lot is shipped as soon as it reaches the
-  ship line, and the report marks the bins that weren't sampled.
+  ship line, and the report marks the bins that weren't sampled. So three rotten potatoes from the first
+  bin ship the whole lot, and the report says that no bin stands out. Twenty equal bins with 3% rot, all
+  of it in the first, are shipped 23% of the time. The alternative is to sample every bin first.
 - **What's a "part" of a lot?** Here it's the top, middle or bottom layer of one bin.
 - **Does a bruise count as rot?** Not here. Bruises only affect the clusters and the shipping order.
+- **Can she take back *Allow 20 more*?** Not here. The lot is out of the report until it has a verdict
+  again, and Undo removes a cut and not the extra allowance.
 
 ## The rules, and what's proved
 
@@ -44,9 +61,10 @@ screen draws.
 - The evidence, for the verdict and for the chart, is a sum over the recorded cuts. A rotten potato
   adds one weight, and a sound or bruised one takes away another. The sizes of those two weights, and
   the positions of the lines, are only tested.
-- Finding rot in place of a clean potato never gives a kinder verdict, and bruises never change one.
-- Once there's a cut, editing can't change the plan or a bin's weight. Raising the limit changes
-  nothing else, and starting over clears only the cuts.
+- Among cuts from the same parts, rot in place of a clean potato never gives a kinder verdict, and
+  bruises never change one. Rot can change which parts are named next, and that isn't covered.
+- Once there's a cut, editing can't change the plan or a bin's weight, but can rename the bins.
+  Raising the limit changes nothing else, and starting over clears only the cuts.
 
 **The report**
 
@@ -70,8 +88,10 @@ screen draws.
 - When a damaged shed is read lot by lot, each lot is kept or set aside, and none is made up. One that
   can be read is kept, unless its id is taken or too large. Adding, changing and deleting lots leave
   what's set aside alone. Splitting the saved text into lots is only tested.
-- No handler deletes a lot, starts one over or discards what was set aside without a yes in a dialog.
-  This one is claimed in site/src/app.stet, and relies on Stet's experimental model of a page.
+- Deleting a lot, starting one over and discarding what was set aside each come after a yes in a
+  dialog. Without one, no change to a lot alters a cut, or removes any but the last. These are claimed
+  in site/src/app.stet, and rely on Stet's experimental model of a page. That a yes deletes only what
+  she was asked about, and that nothing saves a new shed over the old one, are only tested.
 
 These are only tested.
 
@@ -85,6 +105,7 @@ These are only tested.
 
 Saved text is checked at run time, whenever it's read, against the ranges below and the rules on bins,
 limits and ids. Damage that leaves a valid lot, such as one finding changed to another, isn't noticed.
+Nor is a counter of ids that has been set by hand to the largest Int, after which no lot can be added.
 
 ## Other rules that a grower would notice
 
@@ -105,6 +126,7 @@ limits and ids. Damage that leaves a valid lot, such as one finding changed to a
   deleting it. A tab that hears of the change redraws at once. An open form keeps her typing, unless
   its lot is deleted, and can't replace the other tab's edit until she chooses to.
   Browsers have no lock on storage, so of two saves within a few milliseconds, one may be lost.
+- A half-filled form asks before it's left, but isn't kept if the browser discards the tab.
 - A saved lot that can't be read is set aside, and the others stay in use. If the list of lots can't be
   read at all, the whole text is set aside. A warning stays on every screen and on the printed report
   until she discards it, and she can download a copy first. The page can't load that copy back.

@@ -17,7 +17,6 @@ import ./views/unsaved { Unsaved }
 claim before saved.remove(_) { dialog.confirm returned true }
 claim before saved.start_over(_) { dialog.confirm returned true }
 claim before saved.discard(_) { dialog.confirm returned true }
-
 claim never uses Shed.remove except [saved.remove]
 claim never uses Inspection.start_over except [saved.start_over]
 claim never uses Shed.discard except [saved.discard]

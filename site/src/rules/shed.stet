@@ -14,7 +14,7 @@ pub type Shed {
   // The saved text of whatever couldn't be read.
   pub readonly set_aside: List<Text> = [],
 }
-  // Ids aren't shared or reused, so a link never opens some other lot.
+  // Ids aren't shared, or reused while the counter is intact, so a link never opens some other lot.
   claim every lot in @lots { lot.id < @next_id }
   // allow(slow-guard): lots are typed in by hand, so a shed has only dozens.
   claim every later in 0..@lots.size {
