@@ -1,4 +1,4 @@
-import test_tabs { css, open_tab }
+import test_tabs { BrowserTab, css, open_tab }
 import ../helpers { click_times, open_lot, shed_text }
 import ../rules/example { inspected }
 import ../rules/plan { usual_plan }
@@ -203,4 +203,30 @@ test "every number that's refused is told the rule that it broke" {
     tab.press("enter")
     expect tab.has_text(css(".alert"), rule)
   }
+}
+
+// Fills in the form for a new lot, and doesn't save it.
+fn enter_lot(loads: [Str]) -> BrowserTab {
+  tab = open_tab("/?show=new")
+  tab.type("Lot name", "North")
+  click_times(tab, "Remove bin 2", 2)
+  for i, load in loads {
+    if i > 0 { tab.click("Add a bin") }
+    tab.type("Tonnes in bin {i + 1}", load)
+  }
+
+  tab
+}
+
+const too_unequal = "These bins are too unequal: Bin 2 is the lightest, and Bin 1 is the heaviest. "
+  + "Enter small bins together as one, enter a large bin as several sections, or make separate lots."
+
+test "a large bin with 29 small boxes is refused, and her typing stays" {
+  set_time_limit(120s)
+  tab = enter_lot(List.filled_by(30, i => if i == 0 { "500" } else { "1" }))
+  tab.click("Start cutting")
+  expect tab.stored(:unsent, "shed") is none
+  expect tab.texts(css(".danger")) == [too_unequal]
+  expect ["Lot name", "Tonnes in bin 1", "Tonnes in bin 30"].map(field => tab.value(field))
+    == ["North", "500", "1"]
 }
