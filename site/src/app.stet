@@ -2,6 +2,7 @@ import widgets/dialog
 import widgets/toasts
 import ./keys
 import ./rules/inspection { Inspection }
+import ./rules/queue { has_no_light_bin }
 import ./rules/shed { Lot, Shed }
 import ./saved
 import ./screens
@@ -30,6 +31,15 @@ claim before Shed.replace(_, seen, changed) {
 spec fn keeps_cuts(was: Inspection, now: Inspection) -> Bool {
   now.cuts.size >= was.cuts.size - 1
     and every i in 0..min(was.cuts.size, now.cuts.size) { now.cuts[i] == was.cuts[i] }
+}
+
+// No screen makes a lot with a bin that's too light. This isn't a claim of Inspection, since such
+// lots that are already saved have to open.
+claim before Shed.add(_, _, fresh) { has_no_light_bin(fresh.bins) }
+
+claim before Shed.replace(_, seen, changed) {
+  (was, now) = (seen.inspection.bins, changed.inspection.bins)
+  has_no_light_bin(now) or now.map(bin => bin.tonnes) == was.map(bin => bin.tonnes)
 }
 
 // A lot is looked up only to be drawn. Taps and keys are handed the one that was drawn.

@@ -8,6 +8,15 @@ pub type Tonnes = Decimal(1)
 pub type Load = Tonnes where 0.1 <= it <= 100_000, "Enter a weight from 0.1 to 100,000."
 pub data Bin { name: Text, tonnes: Load }
 
+// Each bin weighs at least half as much as the heaviest, or at least 5% of the lot. Every bin has
+// to be sampled and every potato counts the same, so lighter ones could outvote most of the crop.
+pub spec fn has_no_light_bin(bins: [Bin]) -> Bool {
+  every bin in bins {
+    (every other in bins { 2 * bin.tonnes.units >= other.tonnes.units })
+      or 100 * bin.tonnes.units >= 5 * bins.sum(other => other.tonnes.units)
+  }
+}
+
 pub fn is_sampled(part: Part, cuts: [Cut]) -> Bool { cuts.any(cut => cut.part == part) }
 
 // Lists a lot's parts bin by bin, from the top down.
