@@ -20,19 +20,6 @@ stet release        # writes site/dist, to serve at the top of any static site
 
 ## Open questions about the brief
 
-- **Should a potato from a small bin count as much as one from a large bin? Settle this before a
-  release.** Here it does, and every bin has to give three, so many small bins can outvote a large one.
-  The form still quotes a 5% risk, and only notes that it assumes equal bins. The alternatives are to
-  weigh the evidence by tonnes, which would change saved verdicts, or to make her split such a lot.
-  Each row is 1,000 simulated inspections on the usual plan, of 3% against 12% with a limit of 90.
-
-  | Bins | Rot by weight | Wrong verdicts |
-  |-|-|-|
-  | 500 t with 12.7% rot, and 10 clean boxes of 1 t | 12% | 6% kept |
-  | The same with 20 boxes | 12% | 44% kept |
-  | The same with 29 boxes | 12% | over 99% kept |
-  | 500 t with 1% rot, and 5 half-rotten boxes of 1 t | 1.5% | 66% shipped |
-
 - **Does "cleared" cover shipping?** Here it means kept. A lot is shipped as soon as it reaches the
   ship line, and the report marks the bins that weren't sampled. So three rotten potatoes from the first
   bin ship the whole lot, and the report says that no bin stands out. Twenty equal bins with 3% rot, all
@@ -80,6 +67,11 @@ screen draws.
 
 **The shed**
 
+- **The form never makes a lot with a bin that's too light,** which is one that weighs both less than
+  half as much as the lot's heaviest and less than 5% of the lot. No screen adds such a lot, or changes
+  a lot's weights to such ones. This is claimed in site/src/app.stet, and relies on Stet's experimental
+  model of a page. The check objects to exactly those lots. That the form saves the others, and which
+  bins it names, are only tested.
 - No two lots share an id, and no lot is added or renamed under a name that's in use. Which spellings
   count as one name is only tested.
 - A change reaches one lot, exactly when that's still as it was seen and any new name is free, and no
@@ -111,6 +103,9 @@ Nor is a counter of ids that has been set by hand to the largest Int, after whic
 
 - Each stop at a bin takes one potato from each layer, and bins get stops in proportion to their
   weight. Missed parts go first once they're all that holds up a keep, or the limit only just has room.
+- Every potato counts the same, so small bins could outvote a large one. The form therefore refuses a
+  new lot, or any edit of a lot with no cuts, that has a bin that's too light. It names the lightest and
+  the heaviest bins, the first listed in a tie, says how to mend it, and keeps her typing.
 - After the first cut, only names can be edited until the lot is started over. An undecided lot can be
   allowed 20 more cuts at a time.
 - A bin has a cluster if Fisher's exact test gives its rot, its bruises or the two together a chance of

@@ -2,7 +2,7 @@
 import unicode
 import ./inspection { Inspection }
 import ./plan { Limit, Plan, Rate, Risk, usual_plan }
-import ./queue { Bin, Load, layers_in_bin, max_bins }
+import ./queue { Bin, Load, has_no_light_bin, layers_in_bin, max_bins }
 import ./shed { Lot }
 
 pub data DraftBin { key id: Int, name: Text, tonnes: Load? }
@@ -117,8 +117,11 @@ fn Draft.checked_bins(self) -> List<Bin> {
   bins
 }
 
-// Returns the lot's name and its inspection, or fails with the first thing to mend.
-pub fn Draft.finish(self, others: [Lot]) -> (Text, Inspection) {
+// Returns the lot's name and its inspection, or fails with the first thing to mend. A lot that has
+// cuts can't have its weights mended, so they don't stop it from being renamed.
+pub fn Draft.finish(self, others: [Lot], has_cuts: Bool = false) -> (Text, Inspection) {
+  claim if succeeds and not has_cuts { has_no_light_bin(result.1.bins) }
+
   name = unicode.trim(@name)
   if name.is_empty() { fail Problem { message: "Give the lot a name." } }
   if others.any(other => other.is_called(name)) {
@@ -126,10 +129,18 @@ pub fn Draft.finish(self, others: [Lot]) -> (Text, Inspection) {
   }
 
   bins = @checked_bins()
+  if not has_cuts and queue.imbalance(bins) is some(found) {
+    fail Problem {
+      message: "These bins are too unequal: {found.lightest.name} is the lightest, "
+        + "and {found.heaviest.name} is the heaviest. Enter small bins together as one, "
+        + "enter a large bin as several sections, or make separate lots.",
+    }
+  }
+
   (name, Inspection(@plan(), bins))
 }
 
-pub fn Draft.problem(self, others: [Lot]) -> Text? {
-  _ = @finish(others) catch found { return found.message }
+pub fn Draft.problem(self, others: [Lot], has_cuts: Bool = false) -> Text? {
+  _ = @finish(others, has_cuts: has_cuts) catch found { return found.message }
   none
 }

@@ -24,3 +24,20 @@ test "the limit has to leave room for every part" {
   expect Draft { ..draft, limit: 8 }.plan() fails Problem { .. }
   expect Draft { ..draft, limit: 9 }.plan().limit == 9
 }
+
+fn problem_with(loads: [Load]) -> Text? {
+  bins = List.filled_by(loads.size, i => Bin { name: "Bin {i + 1}", tonnes: loads[i] })
+  Draft.of("North", bins, usual_plan).problem([])
+}
+
+test "a bin is too light only if it's under both half the heaviest and 5% of the lot" {
+  twenty = List<Load>.filled(20, 20)
+  expect problem_with([19, 1]) is none and problem_with([19.1, 1]) is not none
+  expect problem_with(twenty + [10]) is none and problem_with(twenty + [9.9]) is not none
+  expect problem_with([20, 20, 8]) is none and problem_with([0.1]) is none
+}
+
+test "a refusal names the first of the lightest bins, and the first of the heaviest" {
+  message = problem_with([2, 400, 1, 500, 1, 500]) else panic("it should be refused")
+  expect message.contains("Bin 3 is the lightest, and Bin 4 is the heaviest.")
+}

@@ -17,6 +17,19 @@ pub spec fn has_no_light_bin(bins: [Bin]) -> Bool {
   }
 }
 
+pub data Imbalance { lightest: Bin, heaviest: Bin }
+
+// Returns none unless some bin is too light. Of bins that weigh the same, it gives the first.
+pub fn imbalance(bins: [Bin]) -> Imbalance? {
+  claim (result is none) == has_no_light_bin(bins)
+
+  lightest = try bins.min_by(bin => bin.tonnes)
+  heaviest = try bins.max_by(bin => bin.tonnes)
+  (least, whole) = (lightest.tonnes.units, bins.sum(bin => bin.tonnes.units))
+  if least * 2 >= heaviest.tonnes.units or least * 20 >= whole { return none }
+  Imbalance { lightest, heaviest }
+}
+
 pub fn is_sampled(part: Part, cuts: [Cut]) -> Bool { cuts.any(cut => cut.part == part) }
 
 // Lists a lot's parts bin by bin, from the top down.

@@ -40,7 +40,7 @@ pub view LotForm(existing: Lot?) {
   }
 
   fn save() {
-    (name, inspection) = @entry.finish(@others) catch _ { return }
+    (name, inspection) = @entry.finish(@others, has_cuts: @is_locked) catch _ { return }
     id = if existing is some(lot) {
       if not saved.revise(lot, name, inspection) { return }
       lot.id
@@ -71,7 +71,7 @@ pub view LotForm(existing: Lot?) {
           on.keep={@untouched = @newest}
           on.give_up={start_again()}
         />
-      } else if @has_tried and @entry.problem(@others) is some(message) {
+      } else if @has_tried and @entry.problem(@others, has_cuts: @is_locked) is some(message) {
         <p class="alert danger" role="alert">{message}</p>
       }
       // A bad number makes the browser stop the submit, but the click still comes, even for Enter.

@@ -230,3 +230,24 @@ test "a large bin with 29 small boxes is refused, and her typing stays" {
   expect ["Lot name", "Tonnes in bin 1", "Tonnes in bin 30"].map(field => tab.value(field))
     == ["North", "500", "1"]
 }
+
+test "before the first cut, an edit can't make a bin too light" {
+  tab = enter_lot(["500", "29"])
+  tab.click("Start cutting")
+  tab.visit("/?edit=1")
+  tab.type("Tonnes in bin 2", "1")
+  tab.click("Save")
+  expect tab.texts(css(".danger")) == [too_unequal] and tab.value("Tonnes in bin 2") == "1"
+  expect tab.stored(:unsent, "shed") == shed_text([inspected([500, 29], "")])
+}
+
+test "a lot with too light a bin can't be saved once another tab has started it over" {
+  tab = open_lot(inspected([500, 1], "."))
+  tab.visit("/?edit=1")
+  tab.type("Lot name", "Hill")
+  theirs = shed_text([inspected([500, 1], "")])
+  tab.store(:unsent, "shed", theirs, is_heard: each(true, false))
+  tab.click("Save")
+  expect tab.texts(css(".danger")) == [too_unequal]
+  expect tab.stored(:unsent, "shed") == theirs
+}
