@@ -92,7 +92,9 @@ These are only tested.
 - Fisher's test and its threshold, which are compared with exact counting.
 - The odds on the form, which are compared with every way that a small inspection can go.
 - How bins and spots take turns, and how soon the test could end.
-- The form's checks, saving, and what the screens show. Page tests read back the figures and drawings,
+- **Every lot that the page saved before still opens, with every cut.** That's tried on a shed that an
+  earlier version saved, and on generated lots in its layout.
+- The form's other checks, saving, and what the screens show. Page tests read back the figures and drawings,
   and try stale tabs, damaged saves and full storage.
 
 Saved text is checked at run time, whenever it's read, against the ranges below and the rules on bins,
@@ -106,6 +108,9 @@ Nor is a counter of ids that has been set by hand to the largest Int, after whic
 - Every potato counts the same, so small bins could outvote a large one. The form therefore refuses a
   new lot, or any edit of a lot with no cuts, that has a bin that's too light. It names the lightest and
   the heaviest bins, the first listed in a tie, says how to mend it, and keeps her typing.
+- Such a lot that's already saved still opens, and can be cut, undone and started over, and renamed if
+  it has cuts. Its screen and its verdict in the report, on paper too, warn that its bins are too
+  unequal for the stated risks.
 - After the first cut, only names can be edited until the lot is started over. An undecided lot can be
   allowed 20 more cuts at a time.
 - A bin has a cluster if Fisher's exact test gives its rot, its bruises or the two together a chance of

@@ -3,6 +3,10 @@ import test_tabs { BrowserTab, open_tab }
 import ./rules/inspection { Inspection }
 import ./rules/shed { Shed }
 
+// An earlier version of the page saved this, so don't regenerate it. "Boxes" is a 500 t bin and 29
+// of 1 t, with 2 rotten and then 88 sound. "Corner" is eight bins of 20 t, with 3 rotten.
+pub const earlier_shed: Str = embed "earlier_shed.json"
+
 // Returns a shed as it's saved. Its lots are called "North", "South", "East" and "West".
 pub fn shed_text(inspections: [Inspection]) -> Text {
   names = ["North", "South", "East", "West"]

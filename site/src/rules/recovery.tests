@@ -1,4 +1,6 @@
+import ./cuts { Cut, Part }
 import ./example { inspected }
+import ./queue { Load }
 
 fn example_shed() -> Shed {
   var store = Shed()
@@ -22,6 +24,32 @@ fn with_id(id: Int) -> Text { first_layout.replace(`"id":2`, "\"id\":{id}") }
 
 fn shed_of(pieces: [Text], next_id: Str) -> Text {
   `{"lots":[` + pieces.join(",") + `],"next_id":` + next_id + `}`
+}
+
+// The text is built by hand, so that a new rule on Inspection can't narrow what's tried. A limit
+// of 500 has room for any 380 cuts in 40 bins.
+test "a saved lot opens with every cut, whatever its bins weigh and wherever it was cut" (
+  first: Load,
+  others: List<Load>,
+  drawn: List<Cut>,
+) {
+  loads = [first] + others[..min(others.size, 39)]
+  made = drawn[..min(drawn.size, 380)].map(cut => Cut {
+    ..cut,
+    part: Part { ..cut.part, bin: cut.part.bin % loads.size },
+  })
+
+  bin_texts = loads.map(load => `{"name":"Bin","tonnes":` + "{load}}")
+  cut_texts = made.map(cut => {
+    part = `{"bin":` + "{cut.part.bin}" + `,"layer":"` + cut.part.layer.name + `"}`
+    `{"part":` + part + `,"spot":"` + cut.spot.name + `","finding":"` + cut.finding.name + `"}`
+  })
+
+  start = first_layout.cut_text(`"bins"`).0.replace(`"limit":90`, `"limit":500`)
+  text = start + `"bins":[` + bin_texts.join(",") + `],"cuts":[` + cut_texts.join(",") + `]}}`
+
+  [lot] = read_shed(shed_of([text], "3")).lots else panic("the lot should open")
+  expect lot.inspection.bins.map(bin => bin.tonnes) == loads and lot.inspection.cuts == made
 }
 
 test "a lot that's spoiled is set aside whole, and its neighbors are kept" {

@@ -4,6 +4,7 @@ import ./bench { Bench }
 import ./bin_map { BinMap }
 import ./evidence { Evidence }
 import ./lot_menu { LotMenu }
+import ./unequal_bins { UnequalBins }
 import ./words
 
 pub view LotScreen(lot: Lot) {
@@ -20,6 +21,7 @@ pub view LotScreen(lot: Lot) {
     </hgroup>
     <LotMenu lot={lot}/>
   </div>
+  <UnequalBins lot={lot.inspection}/>
   <div class="work">
     <Bench lot={lot}/>
     <Evidence lot={lot.inspection}/>

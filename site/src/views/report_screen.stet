@@ -9,6 +9,7 @@ import ../rules/shipping { Shipment, Urgency, shipping_order }
 import ../saved
 import ./order_table { OrderTable }
 import ./potato { Potato }
+import ./unequal_bins { UnequalBins }
 import ./words
 
 pub view ReportScreen() {
@@ -70,6 +71,7 @@ view LotVerdict(lot: Lot, verdict: Verdict) {
       <span class="tag">{words.status(verdict)}</span>
     </div>
     <p class="note">{words.reason(lot.inspection, verdict)}</p>
+    <UnequalBins lot={lot.inspection}/>
   </article>
 }
 
