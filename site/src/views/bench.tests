@@ -39,6 +39,22 @@ test "a verdict stops the cutting, and Undo takes it back" {
   expect not tab.is_visible("Ship it early") and not tab.is_disabled("Sound")
 }
 
+test "three rotten potatoes from one bin don't ship seven others unseen" {
+  tab = open_lot(inspected(List.filled(8, 20), ""))
+  click_times(tab, "Rotten", 3)
+  expect not tab.is_visible("Ship it early")
+  for number in 2..=8 {
+    expect tab.texts(css(".place h2, .layer")) == ["Bin {number}", "Top layer"]
+    tab.click("Sound")
+    expect tab.has_text(css(".last"), "was sound: Bin {number}, top layer")
+  }
+
+  expect tab.is_visible("Ship it early") and tab.count(css(".bin .tag")) == 1
+  expect tab.texts(css(".bin:first-child .tag")) == ["Rot cluster"]
+  tab.click("Undo")
+  expect tab.texts(css(".place h2, .layer")) == ["Bin 8", "Top layer"]
+}
+
 test "the limit is reported as undecided, and can be raised" {
   tab = open_lot(inspected([5], ".....", plan: Plan { ..usual_plan, limit: 6 }))
   tab.click("Rotten")
