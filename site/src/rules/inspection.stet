@@ -89,6 +89,13 @@ pub fn Inspection.trail(self) -> List<Int> {
 
 // Returns none while more potatoes are needed.
 pub fn Inspection.verdict(self) -> Verdict? {
+  // No lot gets any verdict while one of its bins has had no cut.
+  claim if result is not none {
+    every bin in 0..@bins.size {
+      any cut in @cuts { cut.part.bin == bin }
+    }
+  }
+
   // No lot is cleared until every part of it has been sampled.
   claim (result == some(:keep))
     == (@zone() == :keep and every part: Part {

@@ -237,5 +237,8 @@ pub fn shipping_order(store: Shed) -> List<Shipment> {
   claim lists_each_bin_once(result, store.lots)
   claim is_in_order(result)
 
+  // She's never told what to do with a bin that nobody has looked in.
+  claim every shipment in result { shipment.counts.total() > 0 }
+
   in_order(gather(store))
 }
