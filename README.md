@@ -20,10 +20,6 @@ stet release        # writes site/dist, to serve at the top of any static site
 
 ## Open questions about the brief
 
-- **Does "cleared" cover shipping?** Here it means kept. A lot is shipped as soon as it reaches the
-  ship line, and the report marks the bins that weren't sampled. So three rotten potatoes from the first
-  bin ship the whole lot, and the report says that no bin stands out. Twenty equal bins with 3% rot, all
-  of it in the first, are shipped 23% of the time. The alternative is to sample every bin first.
 - **What's a "part" of a lot?** Here it's the top, middle or bottom layer of one bin.
 - **Does a bruise count as rot?** Not here. Bruises only affect the clusters and the shipping order.
 - **Can she take back *Allow 20 more*?** Not here. The lot is out of the report until it has a verdict
@@ -36,6 +32,7 @@ screen draws.
 
 **Verdicts**
 
+- **No lot gets any verdict while one of its bins has had no cut.**
 - **No lot is cleared until every part of it has been sampled.** A lot is kept exactly when its
   evidence is at or past the keep line, and every layer of every bin has had a cut.
 - **The counts always equal the recorded verdicts, including after an undo.** That holds for each lot
@@ -43,8 +40,10 @@ screen draws.
   An undo removes just the last cut.
 - **Reaching the sample limit between the two lines is undecided,** and nothing else is.
 - The limit is never passed. A lot that reaches it has a verdict, and has had every part sampled.
-- A lot is shipped exactly when its evidence is at or past the ship line, and never without a rotten
-  potato.
+- A lot is shipped exactly when its evidence is at or past the ship line and every bin has given a
+  potato, and never without a rotten one.
+- While the evidence is there and some bin has no cut, the next place is the top layer of the first
+  such bin in the list, even when the limit only just has room.
 - The evidence, for the verdict and for the chart, is a sum over the recorded cuts. A rotten potato
   adds one weight, and a sound or bruised one takes away another. The sizes of those two weights, and
   the positions of the lines, are only tested.
@@ -111,6 +110,9 @@ Nor is a counter of ids that has been set by hand to the largest Int, after whic
 - Such a lot that's already saved still opens, and can be cut, undone and started over, and renamed if
   it has cuts. Its screen and its verdict in the report, on paper too, warn that its bins are too
   unequal for the stated risks.
+- Cuts that are made past the ship line count like any others. If they bring the evidence back from
+  the line, the usual order takes over again.
+- A lot that an earlier version shipped with a bin unsampled opens as unfinished, with all its cuts.
 - After the first cut, only names can be edited until the lot is started over. An undecided lot can be
   allowed 20 more cuts at a time.
 - A bin has a cluster if Fisher's exact test gives its rot, its bruises or the two together a chance of

@@ -46,6 +46,19 @@ pub fn Inspection.counts_in(self, bin: Size) -> Tally {
 
 pub fn Inspection.unsampled(self) -> List<Part> { queue.unsampled(@bins.size, @cuts) }
 
+// Returns the positions of the bins that haven't given a potato, in order.
+pub fn Inspection.uncut_bins(self) -> List<Int> {
+  claim every bin: Int {
+    result.has(bin) == (0 <= bin < @bins.size and not has_a_cut(bin, @cuts))
+  }
+
+  List.filled_by(@bins.size, bin => bin).filter(bin => @cuts.all(cut => cut.part.bin != bin))
+}
+
+spec fn has_a_cut(bin: Int, cuts: [Cut]) -> Bool {
+  any cut in cuts { cut.part.bin == bin }
+}
+
 // The evidence, cut by cut. A bruise isn't rot, so it weighs the same as a sound potato.
 spec fn weighed(cuts: [Cut], scale: Scale) -> Int {
   cuts.sum(cut => match cut.finding {
@@ -91,9 +104,7 @@ pub fn Inspection.trail(self) -> List<Int> {
 pub fn Inspection.verdict(self) -> Verdict? {
   // No lot gets any verdict while one of its bins has had no cut.
   claim if result is not none {
-    every bin in 0..@bins.size {
-      any cut in @cuts { cut.part.bin == bin }
-    }
+    every bin in 0..@bins.size { has_a_cut(bin, @cuts) }
   }
 
   // No lot is cleared until every part of it has been sampled.
@@ -104,7 +115,8 @@ pub fn Inspection.verdict(self) -> Verdict? {
       }
     })
 
-  claim (result == some(:ship)) == (@zone() == :ship)
+  claim (result == some(:ship))
+    == (@zone() == :ship and every bin in 0..@bins.size { has_a_cut(bin, @cuts) })
 
   // Reaching the limit between the lines is undecided, and nothing else is.
   claim (result == some(:undecided)) == (@cuts.size == @plan.limit and @zone() == :between)
@@ -114,8 +126,13 @@ pub fn Inspection.verdict(self) -> Verdict? {
   claim if result == some(:ship) { @counts().rotten > 0 }
   claim if result == some(:keep) { @counts().rotten < @cuts.size }
 
+  // A bin with no cut has an unsampled top, for which the limit always leaves room.
+  prove every bin in 0..@bins.size {
+    has_a_cut(bin, @cuts) or @unsampled().has(Part { bin, layer: :top })
+  }
+
   match @zone() {
-    :ship => :ship
+    :ship => if @uncut_bins().is_empty() { :ship } else { none }
     :keep => if @unsampled().is_empty() { :keep } else { none }
     :between => if @cuts.size == @plan.limit { :undecided } else { none }
   }
@@ -142,8 +159,8 @@ pub proof fn more_rot_never_helps(lot: Inspection, worse: Inspection) {
   prove lot.evidence() <= worse.evidence()
 }
 
-// The parts that have been missed go to the front of the queue once they're all that holds up a
-// verdict, or once the limit has only just enough room for them.
+// The bins or parts that have been missed go to the front of the queue once they're all that holds
+// up a verdict, or once the limit has only just enough room for them.
 pub fn Inspection.next_place(self) -> Place? {
   claim (result is none) == (@verdict() is not none)
 
@@ -152,10 +169,24 @@ pub fn Inspection.next_place(self) -> Place? {
     every cut in @cuts { cut.part != place.part }
   }
 
+  // Past the ship line, it's the top of the first bin that has had no cut, however tight the limit.
+  claim if result is some(place) and @zone() == :ship {
+    place.part.layer == :top
+      and not has_a_cut(place.part.bin, @cuts)
+      and every earlier in 0..place.part.bin { has_a_cut(earlier, @cuts) }
+  }
+
   if @verdict() is not none { return none }
   missed = @unsampled()
   is_urgent = @zone() == :keep or @cuts.size + missed.size == @plan.limit
-  part = if is_urgent and missed.size > 0 { missed[0] } else { queue.next_in_turn(@bins, @cuts) }
+  part = if @zone() == :ship {
+    Part { bin: @uncut_bins()[0], layer: :top }
+  } else if is_urgent and missed.size > 0 {
+    missed[0]
+  } else {
+    queue.next_in_turn(@bins, @cuts)
+  }
+
   Place { part, spot: queue.next_spot(part, @cuts) }
 }
 

@@ -8,9 +8,35 @@ test "a clean lot is kept at the 31st potato, and bruises don't count against it
   expect inspected([5, 5], "b".repeat(31)).verdict() == :keep
 }
 
-test "rot ships a lot at once, and later cuts are refused" {
-  lot = inspected([5, 5], "rrr...")
-  expect lot.verdict() == :ship and lot.cuts.size == 3 and lot.next_place() is none
+test "rot ships a lot as soon as every bin has had a cut, and later cuts are refused" {
+  (lot, length) = each((inspected([5], "rrr..."), 3), (inspected([5, 5], "rrr..."), 4))
+  expect lot.verdict() == :ship and lot.cuts.size == length and lot.next_place() is none
+}
+
+test "past the ship line, bins are visited as they're listed, and not by weight" {
+  lot = inspected([10, 20, 15], "rrr..")
+  expect lot.cuts.map(cut => cut.part.bin) == [1, 1, 1, 0, 2] and lot.verdict() == :ship
+}
+
+test "when the other bins bring a lot back from the ship line, the usual order takes over" {
+  lot = inspected(List.filled(20, 20), "rrr" + ".".repeat(13))
+  expect lot.cuts[3..].map(cut => cut.part)
+    == List.filled_by(13, i => Part { bin: i + 1, layer: :top })
+  expect lot.zone() == :between
+
+  // Bin 1 has had its stop, so it's Bin 2's turn, and that has only had its top cut.
+  expect lot.next_place()?.part == Part { bin: 1, layer: :middle }
+}
+
+test "past the ship line, an uncut bin goes first even when the limit only just has room" {
+  tight = Plan { ..usual_plan, acceptable: 1, unacceptable: 20, limit: 9 }
+  var lot = inspected([20, 20, 20], "r", plan: tight)
+  expect lot.zone() == :ship and lot.next_place()?.part == Part { bin: 1, layer: :top }
+  lot.record(:sound)
+  expect lot.next_place()?.part == Part { bin: 0, layer: :middle }
+  for _ in 0..7 { lot.record(:sound) }
+
+  expect lot.verdict() == :undecided and lot.cuts.size == 9 and lot.unsampled().is_empty()
 }
 
 test "a small bin holds up a keep until all its layers are sampled" {

@@ -1,6 +1,7 @@
 import ./example { inspected }
 import ./inspection { Inspection }
 import ./plan { fraction, usual_plan }
+import ./queue { max_bins }
 
 // Plays out a real inspection for every sequence of findings.
 fn play_out(lot: Inspection, rate: F64, chance: F64, edit total: Odds) {
@@ -23,23 +24,26 @@ fn play_out(lot: Inspection, rate: F64, chance: F64, edit total: Odds) {
 }
 
 test "the odds are those of real inspections" {
-  terms = Plan { acceptable: 10, unacceptable: 40, ship_risk: 5, keep_risk: 20, limit: 11 }
+  (bin_count, limit) = each((1, 9), (2, 11), (3, 11), (4, 12))
+  terms = Plan { acceptable: 10, unacceptable: 40, ship_risk: 5, keep_risk: 20, limit }
   rate = each(0.0, 0.1, 0.4)
   var played = Odds {}
-  play_out(inspected([5, 5], "", plan: terms), rate, 1.0, edit played)
-  odds = odds_at(rate, terms, 6)
+  play_out(inspected(List.filled(bin_count, 5), "", plan: terms), rate, 1.0, edit played)
+  odds = odds_at(rate, terms, bin_count)
   expect odds.keep.is_near(played.keep, 1e-9) and odds.ship.is_near(played.ship, 1e-9)
   expect odds.undecided.is_near(played.undecided, 1e-9)
   expect odds.mean_cuts.is_near(played.mean_cuts, 1e-9)
 }
 
 test "a lot with no rot is always kept, once every part is sampled" {
-  expect odds_at(0.0, usual_plan, 9) == Odds { keep: 1.0, mean_cuts: 31.0 }
-  expect odds_at(0.0, usual_plan, 45) == Odds { keep: 1.0, mean_cuts: 45.0 }
+  expect odds_at(0.0, usual_plan, 3) == Odds { keep: 1.0, mean_cuts: 31.0 }
+  expect odds_at(0.0, usual_plan, 15) == Odds { keep: 1.0, mean_cuts: 45.0 }
 }
 
-test "wrong verdicts stay within Wald's bounds" (terms: Plan, part_count: u8) {
+type BinCount = Int where 1 <= it <= max_bins
+
+test "wrong verdicts stay within Wald's bounds" (terms: Plan, bin_count: BinCount) {
   (alpha, beta) = (F64(terms.ship_risk) / 100.0, F64(terms.keep_risk) / 100.0)
-  expect odds_at(fraction(terms.acceptable), terms, part_count).ship <= alpha / (1.0 - beta)
-  expect odds_at(fraction(terms.unacceptable), terms, part_count).keep <= beta / (1.0 - alpha)
+  expect odds_at(fraction(terms.acceptable), terms, bin_count).ship <= alpha / (1.0 - beta)
+  expect odds_at(fraction(terms.unacceptable), terms, bin_count).keep <= beta / (1.0 - alpha)
 }

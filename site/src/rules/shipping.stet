@@ -106,7 +106,7 @@ spec fn is_finished_bin(lot: Lot, position: Int) -> Bool {
 
 // A lot has no place in the order until it has a verdict.
 fn shipments_of(lot: Lot) -> List<Shipment> {
-  claim every shipment in result { describes(shipment, lot) }
+  claim every shipment in result { describes(shipment, lot) and shipment.counts.total() > 0 }
   claim every id: Int {
     every position: Size {
       times_listed(result, id, position)
@@ -217,6 +217,7 @@ spec fn lists_each_bin_once(order: [Shipment], lots: [Lot]) -> Bool {
 fn gather(store: Shed) -> List<Shipment> {
   claim lists_each_bin_once(result, store.lots)
   claim result.all(is_within_limit)
+  claim every shipment in result { shipment.counts.total() > 0 }
 
   var gathered = List<Shipment>()
   for done, next in store.lots {

@@ -25,10 +25,11 @@ test "lots leave by verdict, then by rot, then by bruising, and unfinished ones 
   ]
 }
 
-test "a bin that wasn't reached leaves before one that was found clean" {
+test "a lot waits for its last bin to be reached, which then goes by what was found in it" {
   var shed = Shed()
   _ = shed.add("A", inspected([5, 5, 5], "...rrr"))
-  expect order_of(shed) == ["A, Bin 2: now", "A, Bin 3: now", "A, Bin 1: now"]
+  _ = shed.add("B", inspected([5, 5, 5], "...rrrb"))
+  expect order_of(shed) == ["B, Bin 2: now", "B, Bin 3: now", "B, Bin 1: now"]
 }
 
 test "a rot cluster in a kept lot leaves ahead of an undecided lot" {

@@ -23,10 +23,9 @@ fn chance_text(chance: F64) -> Text {
   "{(chance * 100.0).to_fixed(0)}%"
 }
 
-pub view Forecast(terms: Plan, part_count: Int) {
+pub view Forecast(terms: Plan, bin_count: Size) {
   widest = fraction(terms.unacceptable) * 1.5
-  outcomes =
-    List.filled_by(steps + 1, i => odds_at(widest * F64(i) / F64(steps), terms, part_count))
+  outcomes = List.filled_by(steps + 1, i => odds_at(widest * F64(i) / F64(steps), terms, bin_count))
 
   <div class="heading">
     <h3>"How this would turn out"</h3>
@@ -57,8 +56,8 @@ pub view Forecast(terms: Plan, part_count: Int) {
     </figcaption>
   </figure>
   <dl class="cases">
-    <Case rate={terms.acceptable} terms={terms} part_count={part_count}/>
-    <Case rate={terms.unacceptable} terms={terms} part_count={part_count}/>
+    <Case rate={terms.acceptable} terms={terms} bin_count={bin_count}/>
+    <Case rate={terms.unacceptable} terms={terms} bin_count={bin_count}/>
   </dl>
   if outcomes[0].keep == 0.0 {
     <p class="alert warning">
@@ -68,8 +67,8 @@ pub view Forecast(terms: Plan, part_count: Int) {
   <p class="note">"This assumes equal bins, with the rot spread evenly."</p>
 }
 
-view Case(rate: Rate, terms: Plan, part_count: Int) {
-  outcome = odds_at(fraction(rate), terms, part_count)
+view Case(rate: Rate, terms: Plan, bin_count: Size) {
+  outcome = odds_at(fraction(rate), terms, bin_count)
 
   <div>
     <dt>"A lot with {words.rate(rate)} rot"</dt>

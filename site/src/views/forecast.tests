@@ -1,4 +1,6 @@
 import test_tabs { css, open_tab }
+import ../helpers { open_lot }
+import ../rules/example { inspected }
 
 with test_tabs
 
@@ -19,6 +21,15 @@ test "the form gives the odds of the usual plan" {
   // Halfway across is 9% rot, where 14.4% are kept and 65.4% are shipped.
   expect (tab.attribute(css("polygon.keep"), "points") else "").contains(" 260,111.3 ")
   expect (tab.attribute(css("polygon.undecided"), "points") else "").contains(" 260,85.1 ")
+}
+
+test "with twenty bins, the odds allow for a cut in each before shipping" {
+  tab = open_lot(inspected(List.filled(20, 20), ""))
+  tab.visit("/?edit=1")
+  expect tab.texts(css(".cases dd")) == [
+    "is kept 83% of the time, shipped 2% and undecided 15%, after about 66 cuts.",
+    "is kept 2% of the time, shipped 89% and undecided 9%, after about 50 cuts.",
+  ]
 }
 
 test "a limit that could never keep a lot gets a warning" {

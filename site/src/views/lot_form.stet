@@ -3,7 +3,7 @@ import icons { Icon }
 import router
 import ../rules/draft { Draft }
 import ../rules/plan { Plan }
-import ../rules/queue { layers_in_bin, max_bins }
+import ../rules/queue { max_bins }
 import ../rules/shed { Lot }
 import ../saved
 import ./forecast { Forecast }
@@ -177,7 +177,7 @@ view PlanFields(edit entry: Draft, is_locked: Bool) {
       </label>
     </fieldset>
     match plan_so_far(@entry) {
-      :ready(terms) => <Forecast terms={terms} part_count={@entry.bins.size * layers_in_bin}/>
+      :ready(terms) => <Forecast terms={terms} bin_count={@entry.bins.size}/>
       :needs(message) => <p class="alert warning">{message}</p>
     }
   </section>

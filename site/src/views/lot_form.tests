@@ -6,7 +6,7 @@ import ../rules/plan { usual_plan }
 with test_tabs
 
 // The keep line is at ln(99/20) / ln(97.5/80) = 8.1 potatoes, and the ship line at
-// ln(80/1) / ln(20/2.5) = 2.1.
+// ln(80/1) / ln(20/2.5) = 2.1. Those three would come from one bin, and two bins would be left.
 test "a grower enters her bins and rates, and the test goes by them" {
   tab = open_tab("/")
   tab.click("Add your first lot")
@@ -25,7 +25,7 @@ test "a grower enters her bins and rates, and the test goes by them" {
   expect tab.texts(css("h1")) == ["Hill Field"]
   expect tab.is_visible("3 bins · 85 t · 2.5% rot is acceptable, 20% is not")
   expect tab.texts(css(".bin h3")) == ["Bin 2", "Box 17", "Box 18"]
-  expect tab.texts(css(".outlook dd")) == ["Keep after 9 more", "Ship after 3 more"]
+  expect tab.texts(css(".outlook dd")) == ["Keep after 9 more", "Ship after 5 more"]
   expect tab.is_visible("0 cut, of at most 50")
 
   tab.click("Shed")

@@ -1,5 +1,5 @@
 import test_tabs { BrowserTab, css, open_tab }
-import ../helpers { open_lot, open_saved, shed_text }
+import ../helpers { click_times, earlier_shed, open_lot, open_saved, shed_text }
 import ../rules/example { inspected }
 import ../rules/plan { Plan, usual_plan }
 
@@ -52,11 +52,11 @@ test "only a kept lot is called cleared, and a rot cluster is pulled early from 
   kept = inspected([100, 10], ".".repeat(15) + "rr" + ".".repeat(44))
   undecided =
     inspected([5, 5, 5], "bbb ... ... ... ... rrr", plan: Plan { ..usual_plan, limit: 18 })
-  (shipped, unfinished) = (inspected([7, 2], "rrr"), inspected([9], "rr"))
+  (shipped, unfinished) = (inspected([7, 2], "rrr."), inspected([9], "rr"))
   tab = open_saved(shed_text([kept, undecided, shipped, unfinished]), "/?show=report")
   expect order_lines(tab) == [
     "1. Bin 1 | Ship now | East | 7 t | 3 rotten of 3 | Too much rot in the lot",
-    "2. Bin 2 | Ship now | East | 2 t | Not sampled | Too much rot in the lot",
+    "2. Bin 2 | Ship now | East | 2 t | 1 sound of 1 | Too much rot in the lot",
     "3. Bin 3 | Pull early | South | 5 t | 3 rotten of 6 | Lot not cleared; rot cluster here",
     "4. Bin 2 | Pull early | North | 10 t | 2 rotten of 6 | Lot cleared; rot cluster here",
     "5. Bin 1 | Watch | South | 5 t | 3 bruised of 6 | Lot not cleared; bruise cluster here",
@@ -67,10 +67,29 @@ test "only a kept lot is called cleared, and a rot cluster is pulled early from 
     == ["Ship now", "9 t", "Pull early", "15 t", "Watch", "10 t", "Hold", "100 t"]
 }
 
+test "a lot with one bad bin in twenty is kept, and that bin is pulled early" {
+  set_time_limit(120s)
+  tab = open_lot(inspected(List.filled(20, 20), "rrr" + ".".repeat(13)))
+  click_times(tab, "Sound", 60)
+  expect tab.is_visible("Keep it in storage") and tab.is_visible("76 cut, of at most 90")
+  tab.click("Report")
+  expect tab.texts(css("tbody strong"))[0] == "1. Bin 1"
+  expect tab.texts(css("tbody .tag")).join(", ") == "Pull early" + ", Hold".repeat(19)
+}
+
+test "a saved lot that was shipped with bins unsampled is unfinished, and has its cuts" {
+  tab = open_saved(earlier_shed, "/?lot=2")
+  expect tab.texts(css(".outcome, .place h2, .layer, .count"))
+    == ["Bin 2", "Top layer", "0", "0", "3"]
+  tab.click("Report")
+  expect tab.has_text(css("main"), "not in this report: Corner.")
+  expect order_lines(tab).size == 30 and not tab.has_text(css("tbody"), "Corner")
+}
+
 test "an undo takes a lot back out of the report" {
-  tab = open_lot(inspected([5, 5], "rrr"))
+  tab = open_lot(inspected([5, 5], "rrr."))
   tab.click("See the report")
-  expect tab.is_visible("Not sampled")
+  expect tab.is_visible("1 sound of 1")
   expect tab.is_visible("No bin stands out from the rest of its lot.")
   tab.back()
   tab.click("Undo")
