@@ -110,8 +110,8 @@ Nor is a counter of ids that has been set by hand to the largest Int, after whic
 - Such a lot that's already saved still opens, and can be cut, undone and started over, and renamed if
   it has cuts. Its screen and its verdict in the report, on paper too, warn that its bins are too
   unequal for the stated risks.
-- Cuts that are made past the ship line count like any others. If they bring the evidence back from
-  the line, the usual order takes over again.
+- Past the ship line, the screen says why she's still cutting, and how many bins are left. Those cuts
+  count like any others. If they bring the evidence back from the line, the usual order takes over.
 - A lot that an earlier version shipped with a bin unsampled opens as unfinished, with all its cuts.
 - After the first cut, only names can be edited until the lot is started over. An undecided lot can be
   allowed 20 more cuts at a time.

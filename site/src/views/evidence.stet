@@ -50,6 +50,12 @@ pub view Evidence(lot: Inspection) {
 }
 
 view Outlook(lot: Inspection, clean_run: (Int, Verdict)) {
+  if lot.zone() == :ship {
+    <p class="alert warning">
+      "The ship line is reached, but the lot isn't shipped with "
+      "{lot.uncut_bins().size.with_noun("bin", "bins")} still to sample."
+    </p>
+  }
   if lot.zone() == :keep {
     <p class="alert warning">
       "The keep line is reached, but the lot isn't cleared with "

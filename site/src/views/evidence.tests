@@ -38,3 +38,23 @@ test "a lot that's past the keep line says why it isn't cleared" {
   click_times(tab, "Sound", 2)
   expect tab.is_visible("Keep it in storage") and tab.is_visible("6 of 6 parts sampled")
 }
+
+test "a lot that's past the ship line says why it isn't shipped, and how soon it could end" {
+  tab = open_lot(inspected(List.filled(8, 20), ""))
+  expect tab.texts(css(".alert, .outlook dd")) == ["Keep after 31 more", "Ship after 10 more"]
+  click_times(tab, "Rotten", 3)
+  expect tab.texts(css(".alert, .outlook dd")) == [
+    "The ship line is reached, but the lot isn't shipped with 7 bins still to sample.",
+    "Ship after 7 more",
+    "Ship after 7 more",
+  ]
+  click_times(tab, "Rotten", 6)
+  expect tab.has_text(css(".alert"), "with 1 bin still to sample.")
+  tab.click("Rotten")
+  expect tab.is_visible("Ship it early") and tab.count(css(".alert")) == 0
+}
+
+test "past the ship line, a lot with many bins left could still be kept" {
+  tab = open_lot(inspected(List.filled(20, 20), "rrr"))
+  expect tab.texts(css(".outlook dd")) == ["Keep after 73 more", "Ship after 19 more"]
+}
