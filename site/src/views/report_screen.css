@@ -6,6 +6,7 @@
 
 article { padding-top: 0.8rem; border-top: 1px solid var(--line) }
 article p { margin-top: 0.25rem }
+article p:not(:last-child) { margin-bottom: 0.5rem }
 h3 { font-size: 1.1rem }
 h3 a { color: inherit }
 .cluster { --size: 3rem; display: grid; grid-template-columns: auto minmax(0, 1fr); align-items: start; gap: 0.8rem }
