@@ -55,12 +55,11 @@ screen draws.
 **The report**
 
 - The shipping order lists every bin of every finished lot once, and nothing else. Each has its own
-  lot's verdict, and its own counts and cluster.
+  lot's verdict, and its own counts and cluster, and has given at least one potato.
 - Bins leave in this order: lots to ship, rot clusters in other lots, undecided lots, and kept lots.
   Only a kept lot's bin with no rot cluster is ever held.
 - At each urgency, the lot with the higher rate of rot goes first, or failing that, of bruising. A
-  lot's sampled bins go by their own rates in the same way. Where an unsampled bin goes, and that two
-  tied lots aren't mixed, are only tested.
+  lot's bins go by their own rates in the same way. That two tied lots aren't mixed is only tested.
 - A cluster has at least two troubled potatoes, is worse than the rest of its lot, and quotes the
   recorded cuts. Which of the bins that qualify are clusters is only tested.
 
@@ -118,7 +117,6 @@ Nor is a counter of ids that has been set by hand to the largest Int, after whic
 - A bin has a cluster if Fisher's exact test gives its rot, its bruises or the two together a chance of
   1 in 20 or less. That's a lead to follow up. Samples are small, and no allowance is made for testing
   many bins or for stopping early.
-- In the shipping order, a bin that wasn't sampled is taken to be like its lot as a whole.
 - The risks are Wald's approximations, and assume that each potato is a fair draw from its lot. They're
   rougher when bins differ a great deal in size or in rot.
 - A new lot starts with the last one's rates and risks, and a limit of at least 90.

@@ -69,10 +69,9 @@ proof fn rates_compare_exactly(found: Size, counts: Tally, other_found: Size, ot
     == lead * 1_000_000 - lost * other_size + other_lost * size
 }
 
-// At each urgency, the lot with the most rot goes first, and starts with its worst bin. A bin that
-// wasn't reached is taken to be like the rest of its lot, and not to be clean.
+// At each urgency, the lot with the most rot goes first, and starts with its worst bin.
 fn Shipment.rank(self) -> (Int, Int, Int, Int, Int, Int) {
-  (lot, bin) = (@lot_counts, if @counts.total() == 0 { @lot_counts } else { @counts })
+  (lot, bin) = (@lot_counts, @counts)
   (
     Int(@urgency()),
     -rate(lot.rotten, lot),

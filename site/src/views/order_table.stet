@@ -27,7 +27,6 @@ live columns = [
 ]
 
 fn found_in(counts: Tally) -> Text {
-  if counts.total() == 0 { return "Not sampled" }
   var trouble = List<Text>()
   if counts.rotten > 0 { trouble.push("{counts.rotten} rotten") }
   if counts.bruised > 0 { trouble.push("{counts.bruised} bruised") }
