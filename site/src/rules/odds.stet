@@ -17,9 +17,12 @@ pub fn odds_at(rate: F64, terms: Plan, bin_count: Size) -> Odds {
   // `furthest` is the last bin to have been reached, once the next cut is made.
   var running = List.filled(bin_count, List.filled(terms.limit + 1, 0.0))
   running[0][0] = 1.0
+
+  // No running test has found more than this, so the rest of each row can be skipped.
+  var most_rotten = 0
   for cuts in 1..=terms.limit {
     for furthest in reverse min((cuts - 1) / layers_in_bin, last)..=min(cuts - 1, last) {
-      for rotten in reverse 0..=cuts {
+      for rotten in reverse 0..=min(most_rotten + 1, cuts) {
         one_fewer = if rotten == 0 { 0.0 } else { running[furthest][rotten - 1] }
         chance = running[furthest][rotten] * (1.0 - rate) + one_fewer * rate
         running[furthest][rotten] = 0.0
@@ -31,6 +34,7 @@ pub fn odds_at(rate: F64, terms: Plan, bin_count: Size) -> Odds {
             moves_on = zone == :ship or cuts == (furthest + 1) * layers_in_bin
             next = if moves_on and furthest < last { furthest + 1 } else { furthest }
             running[next][rotten] += chance
+            most_rotten = max(most_rotten, rotten)
             continue
           }
         }

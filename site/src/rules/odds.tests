@@ -40,6 +40,13 @@ test "a lot with no rot is always kept, once every part is sampled" {
   expect odds_at(0.0, usual_plan, 15) == Odds { keep: 1.0, mean_cuts: 45.0 }
 }
 
+// These figures were worked out by a separate program, which keeps a count of cuts for each bin.
+test "the odds of the largest lot" {
+  odds = odds_at(0.12, Plan { ..usual_plan, limit: 500 }, max_bins)
+  expect odds.ship.is_near(0.9899641592, 1e-9) and odds.keep.is_near(0.0100356248, 1e-9)
+  expect odds.mean_cuts.is_near(75.4262817468, 1e-9)
+}
+
 type BinCount = Int where 1 <= it <= max_bins
 
 test "wrong verdicts stay within Wald's bounds" (terms: Plan, bin_count: BinCount) {
