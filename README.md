@@ -18,14 +18,16 @@ stet prove          # proves the claims
 stet release        # writes site/dist, to serve at the top of any static site
 ```
 
-## Open questions about the brief
+## Open question
 
-- **What's a "part" of a lot?** Here it's the top, middle or bottom layer of one bin.
-- **Does a bruise count as rot?** Not here. Bruises only affect the clusters and the shipping order.
-- **Can she take back *Allow 20 more*?** Not here. The lot is out of the report until it has a verdict
-  again, and Undo removes a cut and not the extra allowance.
+- **Does the ticket's case 5 mean Bin 2?** With twenty equal bins, 3 rotten potatoes and then 13 sound,
+  it gives the next place as "Bin 1, middle". Its rule is that the usual order takes over, and that
+  gives Bin 2, middle, since Bin 1 has had all three layers cut. The page follows the rule.
 
 ## The rules, and what's proved
+
+"Cleared" means kept. A part is one layer of one bin: its top, middle or bottom. A bruise isn't rot,
+and only affects the clusters and the shipping order.
 
 These are proved of the code in site/src/rules, for every call that returns. No proof covers what a
 screen draws.
@@ -96,8 +98,9 @@ These are only tested.
   and try stale tabs, damaged saves and full storage.
 
 Saved text is checked at run time, whenever it's read, against the ranges below and the rules on bins,
-limits and ids. Damage that leaves a valid lot, such as one finding changed to another, isn't noticed.
-Nor is a counter of ids that has been set by hand to the largest Int, after which no lot can be added.
+limits and ids. Saves that are edited by hand are a known limit. There's no checksum, so damage that
+leaves a valid lot, such as one finding changed to another, isn't noticed. Nor is a counter of ids that
+has been set to the largest Int, after which no lot can be added.
 
 ## Other rules that a grower would notice
 
@@ -113,12 +116,13 @@ Nor is a counter of ids that has been set by hand to the largest Int, after whic
   count like any others. If they bring the evidence back from the line, the usual order takes over.
 - A lot that an earlier version shipped with a bin unsampled opens as unfinished, with all its cuts.
 - After the first cut, only names can be edited until the lot is started over. An undecided lot can be
-  allowed 20 more cuts at a time.
+  allowed 20 more cuts at a time. That can't be taken back, since Undo only removes a cut, and the lot
+  is out of the report until it has a verdict again.
 - A bin has a cluster if Fisher's exact test gives its rot, its bruises or the two together a chance of
   1 in 20 or less. That's a lead to follow up. Samples are small, and no allowance is made for testing
   many bins or for stopping early.
 - The risks are Wald's approximations, and assume that each potato is a fair draw from its lot. They're
-  rougher when bins differ a great deal in size or in rot.
+  still rough where rot is patchy or the limit is tight, and the odds on the form assume equal bins.
 - A new lot starts with the last one's rates and risks, and a limit of at least 90.
 - A lot has at most 40 bins and 500 cuts. Rates run from 0.1% to 50%, and risks from 1% to 25%.
   Rates and weights have one decimal place, and risks have none.
@@ -126,10 +130,11 @@ Nor is a counter of ids that has been set by hand to the largest Int, after whic
   deleting it. A tab that hears of the change redraws at once. An open form keeps her typing, unless
   its lot is deleted, and can't replace the other tab's edit until she chooses to.
   Browsers have no lock on storage, so of two saves within a few milliseconds, one may be lost.
-- A half-filled form asks before it's left, but isn't kept if the browser discards the tab.
+- There are no saved drafts. A half-filled form asks before it's left, but isn't kept if the browser
+  discards the tab.
 - A saved lot that can't be read is set aside, and the others stay in use. If the list of lots can't be
   read at all, the whole text is set aside. A warning stays on every screen and on the printed report
-  until she discards it, and she can download a copy first. The page can't load that copy back.
+  until she discards it, and she can download a copy first. There's no import, for that or for a CSV.
 - If the browser won't save a change, a warning stays on every screen, and the browser asks before the
   tab is closed, though a phone may not. It's saved by *Try again*, or with the next change. If another
   tab has saved in the meantime it can't be, and she can only download the cuts.
