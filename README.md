@@ -94,10 +94,10 @@ These are only tested.
 - How bins and spots take turns, and how soon the test could end.
 - **Every lot that the page saved before still opens, with every cut.** That's tried on a shed that an
   earlier version saved, and on generated lots in its layout.
-- The form's other checks, saving, and what the screens show. Page tests read back the figures and drawings,
-  and try stale tabs, damaged saves and full storage.
+- The form's other checks, saving, and what the screens show. Page tests read back the figures and
+  drawings, and try stale tabs, damaged saves and full storage.
 
-Saved text is checked at run time, whenever it's read, against the ranges below and the rules on bins,
+Saved text is checked at run time, whenever it's read, against the ranges below and the rules on cuts,
 limits and ids. Saves that are edited by hand are a known limit. There's no checksum, so damage that
 leaves a valid lot, such as one finding changed to another, isn't noticed. Nor is a counter of ids that
 has been set to the largest Int, after which no lot can be added.
