@@ -10,6 +10,8 @@ are experimental, and has only been tried in Chromium.
    Wald's sequential probability ratio test moves toward a keep line or a ship line.
 3. **Read the report,** which has each lot's verdict, the bins with clustered trouble and a shipping
    order. It can be printed, and a lot's menu downloads its cuts as CSV.
+4. **Inspect again** when a lot is due, or to judge a suspect bin apart. The earlier inspections stay
+   in the lot's history.
 
 ```sh
 stet run --watch    # serves the page
@@ -17,12 +19,6 @@ stet test           # runs the tests
 stet prove          # proves the claims
 stet release        # writes site/dist, to serve at the top of any static site
 ```
-
-## Open question
-
-- **Does the ticket's case 5 mean Bin 2?** With twenty equal bins, 3 rotten potatoes and then 13 sound,
-  it gives the next place as "Bin 1, middle". Its rule is that the usual order takes over, and that
-  gives Bin 2, middle, since Bin 1 has had all three layers cut. The page follows the rule.
 
 ## The rules, and what's proved
 
@@ -101,6 +97,44 @@ Saved text is checked at run time, whenever it's read, against the ranges below 
 limits and ids. Saves that are edited by hand are a known limit. There's no checksum, so damage that
 leaves a valid lot, such as one finding changed to another, isn't noticed. Nor is a counter of ids that
 has been set to the largest Int, after which no lot can be added.
+
+## Following a lot through the season
+
+These must always hold:
+
+- A filed inspection never changes, and goes only when its lot is deleted.
+- A verdict rests only on its own inspection's cuts.
+- Inspecting again happens whole or not at all, and every bin ends up in exactly one place.
+
+**Inspecting again**
+
+- A lot with a verdict can be inspected again, which can't be undone. Each bin stays, is split off or
+  has left the shed, and the inspection is filed in the lot's history.
+- The bins that stay begin a new inspection. Those split off become one new lot, last in the shed,
+  with no history. Both have no cuts, and take the plan as it stood, with any raised limit.
+- It's refused, with the reason and her choices kept, if the new lot's name is blank or in use, if
+  either group has a bin that's too light, or if the lot is no longer as it was when she opened the
+  choices. The lot's own name counts as in use, even if every bin is split off.
+- A lot in which no bin stays is closed. It keeps its name, and can only be read, downloaded or
+  deleted. It's never in the report or offered as the next lot, and the shed counts it apart.
+
+**History**
+
+- A lot's screen lists its filed inspections, newest first, as they were when filed. Undo, Start over
+  and editing reach only the current inspection.
+- The report gives the last filed inspection under each verdict, and for each unfinished lot. Its
+  totals, clusters and order use only current inspections.
+- The download covers every inspection, oldest first. Each row has the lot's present name, and its
+  bin's name in that inspection.
+
+**Dates**
+
+- An inspection is dated by the day of its first cut, on the device's calendar, and a later change of
+  time zone doesn't shift that. With no cuts it has no date, so undoing them all takes its date away.
+  One that an earlier version began is undated for as long as it has a cut.
+- A kept lot's next check is 28 days after its date, or 7 with a rot cluster. A bruise or mixed cluster
+  doesn't shorten it. An undecided lot's is 7, and no other lot has one. From that day on the lot is
+  due, or at once if it's undated. That changes no verdict or order.
 
 ## Other rules that a grower would notice
 
