@@ -1,6 +1,7 @@
 // The shed as it's kept in this browser. Every change to it goes through this file.
 import storage
 import widgets/toasts
+import ./calendar
 import ./rules/cuts { Finding }
 import ./rules/example
 import ./rules/inspection { Inspection }
@@ -28,7 +29,11 @@ pub fn try_again() {
 }
 
 pub fn add(name: Str, fresh: Inspection) -> Int? { @slot.change(it => it.add(name, fresh)) }
-pub fn add_examples() { @slot.change(it => example.add_to(edit it)) }
+
+pub fn add_examples() {
+  today = calendar.read_today()
+  @slot.change(it => example.add_to(edit it, today))
+}
 
 fn say_it_had_changed(subject: Str) {
   toasts.show(
@@ -61,7 +66,11 @@ fn change(seen: Lot, make_change: pure fn(edit Lot)) -> ignorable Bool {
   was_made
 }
 
-pub fn record(seen: Lot, finding: Finding) { change(seen, it => it.inspection.record(finding)) }
+pub fn record(seen: Lot, finding: Finding) {
+  today = calendar.read_today()
+  change(seen, it => it.inspection.record(finding, today))
+}
+
 pub fn undo(seen: Lot) { change(seen, it => it.inspection.undo()) }
 pub fn start_over(seen: Lot) { change(seen, it => it.inspection.start_over()) }
 pub fn raise_limit(seen: Lot, limit: Limit) { change(seen, it => it.inspection.raise_limit(limit)) }

@@ -1,5 +1,5 @@
 import random
-import ./example { inspected }
+import ./example { first_of_march, inspected }
 import ./plan { Plan }
 
 test "Fisher's lady tasting tea gets three cups or more 17 times in 70" {
@@ -32,11 +32,13 @@ test "in evenly troubled lots, fewer than one bin in twenty is named" {
   for _ in 0..200 {
     var lot = inspected([5, 5, 5, 5, 5], "")
     while lot.verdict() is none {
-      lot.record(match rng.below(100) {
-        0..=5 => :rotten
+      finding = match rng.below(100) {
+        0..=5 => Finding.rotten
         6..=20 => :bruised
         else => :sound
-      })
+      }
+
+      lot.record(finding, first_of_march)
     }
 
     named += [0, 1, 2, 3, 4].count(bin => cluster_in(lot, bin) is not none)
@@ -79,7 +81,10 @@ fn two_bins(cut_count: Int, rotten: [Int]) -> Inspection {
   var lot = inspected([5, 5], "", plan: slow_plan)
   while lot.cuts.size < cut_count and lot.next_place() is some(place) {
     bin = place.part.bin
-    lot.record(if lot.counts_in(bin).rotten < rotten[bin] { :rotten } else { :sound })
+    lot.record(
+      if lot.counts_in(bin).rotten < rotten[bin] { :rotten } else { :sound },
+      first_of_march,
+    )
   }
 
   lot
@@ -110,7 +115,7 @@ test "a bin is named for rot first, then bruises, and then the two together" {
     for _ in 0..rng.below(46) {
       // Trouble is common in the middle bin, and rare in the others.
       is_prone = lot.next_place()?.part.bin == 1 or rng.below(8) == 0
-      lot.record(if is_prone { Finding.all[rng.below(3)] } else { :sound })
+      lot.record(if is_prone { Finding.all[rng.below(3)] } else { :sound }, first_of_march)
     }
 
     for bin in 0..3 {

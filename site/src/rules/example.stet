@@ -1,9 +1,13 @@
 // Made-up lots, which let a visitor see each outcome without cutting anything.
+import time { Date }
 import ./cuts { Finding }
 import ./inspection { Inspection }
 import ./plan { Plan, usual_plan }
 import ./queue { Bin, Load }
 import ./shed { Shed }
+
+// The day on which a test's clock starts.
+pub const first_of_march = Date { year: 2027, month: 3, day: 1 }
 
 // `findings` has a letter for each cut: "r" for rotten, "b" for bruised, and "." for sound.
 pub fn inspected(
@@ -11,10 +15,11 @@ pub fn inspected(
   findings: Str,
   plan: Plan = usual_plan,
   first_bin: Int = 1,
+  day: Date = first_of_march,
 ) -> Inspection {
   bins = List.filled_by(loads.size, i => Bin { name: "Bin {first_bin + i}", tonnes: loads[i] })
   var lot = Inspection(plan, bins)
-  for letter in findings.replace(" ", "").bytes { lot.record(finding_for(letter)) }
+  for letter in findings.replace(" ", "").bytes { lot.record(finding_for(letter), day) }
 
   lot
 }
@@ -25,15 +30,15 @@ table finding_for(letter: u8) -> Finding {
   else => :sound
 }
 
-pub fn add_to(edit store: Shed) {
-  _ = store.add("Long Acre Maris Piper", inspected([20, 20, 20, 20, 20, 20], "... .b. ... r.. ."))
+pub fn add_to(edit store: Shed, today: Date) {
+  _ = store.add("Long Acre Maris Piper", inspected([20, 20, 20, 20, 20, 20], "... .b. ... r.. .", day: today))
   _ = store.add(
     "Wet Corner King Edward",
-    inspected([18, 18, 18, 18], "... b.. ..r ... ... ... rrr", first_bin: 7),
+    inspected([18, 18, 18, 18], "... b.. ..r ... ... ... rrr", first_bin: 7, day: today),
   )
   _ = store.add(
     "Stony Field Desiree",
-    inspected([30, 30, 30], "... b.b ... ... .bb ... .b. b.. ... ... .", first_bin: 11),
+    inspected([30, 30, 30], "... b.b ... ... .bb ... .b. b.. ... ... .", first_bin: 11, day: today),
   )
   _ = store.add(
     "Church Piece Charlotte",
@@ -41,7 +46,7 @@ pub fn add_to(edit store: Shed) {
       [12, 12],
       "..r ... .b. ... .r. ... ... b.. ... r.. ... ... ... .",
       plan: Plan { ..usual_plan, limit: 40 },
-      first_bin: 14,
+      first_bin: 14, day: today,
     ),
   )
 }

@@ -1,5 +1,6 @@
 // One lot's test, from its first cut to its verdict. The brief's three rules are claimed here.
 import json { Json }
+import time { Date }
 import ./cuts { Cut, Finding, Layer, Part, Spot, Tally, tally }
 import ./plan { Limit, Plan, Scale, Zone, max_limit }
 import ./queue { Bin, layers_in_bin, max_bins }
@@ -11,7 +12,10 @@ pub type Inspection {
   pub readonly plan: Plan,
   pub readonly bins: List<Bin>,
   pub readonly cuts: List<Cut>,
+  // The day of the first cut. It's none if that was made before the page kept dates.
+  pub readonly date: Date? = none,
 }
+  claim @date is none or not @cuts.is_empty()
   claim 1 <= @bins.size <= max_bins and @bins.size * layers_in_bin <= @plan.limit
   claim every cut in @cuts { cut.part.bin < @bins.size }
   // The limit is never passed, and always leaves room for the parts that haven't been sampled.
@@ -191,14 +195,21 @@ pub fn Inspection.next_place(self) -> Place? {
 }
 
 // Records what was found at the next place. After a verdict, it does nothing.
-pub fn Inspection.record(edit self, finding: Finding) {
+pub fn Inspection.record(edit self, finding: Finding, today: Date) {
   claim match old @next_place() {
     some(place) => @cuts == old @cuts + [Cut { part: place.part, spot: place.spot, finding }]
     none => @cuts == old @cuts
   }
 
   claim @plan == old @plan and @bins == old @bins
+  claim @date == if old @cuts.is_empty() { some(today) } else { old @date }
 
+  is_first = @cuts.is_empty()
+  @add_cut(finding)
+  if is_first { @date = today }
+}
+
+fn Inspection.add_cut(edit self, finding: Finding) {
   place = @next_place() else return
   cut = Cut { part: place.part, spot: place.spot, finding }
   spec before = @cuts
@@ -209,9 +220,11 @@ pub fn Inspection.record(edit self, finding: Finding) {
 pub fn Inspection.undo(edit self) {
   claim @cuts == (old @cuts)[..max(0, old @cuts.size - 1)]
   claim @plan == old @plan and @bins == old @bins
+  claim @date == if @cuts.is_empty() { none } else { old @date }
 
   spec before = @cuts
   cut = @cuts.pop() else return
+  if @cuts.is_empty() { @date = none }
   proof queue.one_cut_samples_one_part(queue.parts(@bins.size), @cuts, before, cut)
 }
 
@@ -219,11 +232,12 @@ pub fn Inspection.start_over(edit self) {
   claim @cuts.is_empty() and @plan == old @plan and @bins == old @bins
 
   @cuts.clear()
+  @date = none
 }
 
 // Takes the bins and the plan of `fresh`. Once cutting has begun, it takes only the bins' names.
 pub fn Inspection.revise(edit self, fresh: Inspection) {
-  claim @cuts == old @cuts
+  claim @cuts == old @cuts and @date == old @date
   claim if @cuts.size > 0 { @plan == old @plan and @bins.size == old @bins.size }
   claim if @cuts.size > 0 {
     every i, bin in @bins { bin.tonnes == (old @bins)[i].tonnes }
@@ -243,7 +257,7 @@ pub fn Inspection.revise(edit self, fresh: Inspection) {
 
 // The lines don't depend on the limit, so an undecided test can fairly go on from where it stopped.
 pub fn Inspection.raise_limit(edit self, limit: Limit) {
-  claim @cuts == old @cuts and @zone() == old @zone()
+  claim @cuts == old @cuts and @date == old @date and @zone() == old @zone()
   claim @plan == Plan { ..old @plan, limit: max(old @plan.limit, limit) } and @bins == old @bins
 
   @plan.limit = max(@plan.limit, limit)
@@ -253,7 +267,7 @@ pub fn Inspection.raise_limit(edit self, limit: Limit) {
 pub fn Inspection.run_of(self, finding: Finding) -> (Int, Verdict) {
   var imagined = copy self
   while imagined.verdict() is none and not imagined.unsampled().is_empty() {
-    imagined.record(finding)
+    imagined.add_cut(finding)
   }
 
   so_far = imagined.cuts.size - @cuts.size

@@ -1,4 +1,4 @@
-import ./example { inspected }
+import ./example { first_of_march, inspected }
 import ./plan { usual_plan }
 import ./queue { Load }
 
@@ -32,9 +32,9 @@ test "past the ship line, an uncut bin goes first even when the limit only just 
   tight = Plan { ..usual_plan, acceptable: 1, unacceptable: 20, limit: 9 }
   var lot = inspected([20, 20, 20], "r", plan: tight)
   expect lot.zone() == :ship and lot.next_place()?.part == Part { bin: 1, layer: :top }
-  lot.record(:sound)
+  lot.record(:sound, first_of_march)
   expect lot.next_place()?.part == Part { bin: 0, layer: :middle }
-  for _ in 0..7 { lot.record(:sound) }
+  for _ in 0..7 { lot.record(:sound, first_of_march) }
 
   expect lot.verdict() == :undecided and lot.cuts.size == 9 and lot.unsampled().is_empty()
 }
@@ -44,7 +44,7 @@ test "a small bin holds up a keep until all its layers are sampled" {
   expect lot.zone() == :keep
   for layer in Layer.all {
     expect lot.next_place()?.part == Part { bin: 1, layer }
-    lot.record(:sound)
+    lot.record(:sound, first_of_march)
   }
 
   expect lot.verdict() == :keep
@@ -86,11 +86,11 @@ test "an undo puts everything back as it was" (first: Load, second: Load, findin
   for finding in findings {
     if lot.verdict() is not none { return }
     before = lot
-    lot.record(finding)
+    lot.record(finding, first_of_march)
     expect lot.counts().count(finding) == before.counts().count(finding) + 1
     lot.undo()
     expect lot == before
-    lot.record(finding)
+    lot.record(finding, first_of_march)
   }
 }
 
@@ -103,12 +103,12 @@ test "a run ends when and how it was foretold" (
 ) {
   set_time_limit(120s)
   var lot = inspected([first, second], "", plan: Plan { ..terms, limit: max(6, terms.limit) })
-  for earlier in start { lot.record(earlier) }
+  for earlier in start { lot.record(earlier, first_of_march) }
 
   foretold = lot.run_of(finding)
   var length = 0
   while lot.verdict() is none {
-    lot.record(finding)
+    lot.record(finding, first_of_march)
     length += 1
   }
 

@@ -1,4 +1,4 @@
-import ./example { inspected }
+import ./example { first_of_march, inspected }
 import ./inspection { Inspection }
 import ./plan { fraction, usual_plan }
 import ./queue { max_bins }
@@ -17,8 +17,8 @@ fn play_out(lot: Inspection, rate: F64, chance: F64, edit total: Odds) {
   }
 
   var sound = copy lot, rotten = copy lot
-  sound.record(:sound)
-  rotten.record(:rotten)
+  sound.record(:sound, first_of_march)
+  rotten.record(:rotten, first_of_march)
   play_out(sound, rate, chance * (1.0 - rate), edit total)
   play_out(rotten, rate, chance * rate, edit total)
 }

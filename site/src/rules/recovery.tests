@@ -1,10 +1,10 @@
 import ./cuts { Cut, Part }
-import ./example { inspected }
+import ./example { first_of_march, inspected }
 import ./queue { Load }
 
 fn example_shed() -> Shed {
   var store = Shed()
-  example.add_to(edit store)
+  example.add_to(edit store, first_of_march)
   store
 }
 
@@ -67,7 +67,7 @@ test "a lot that's spoiled is set aside whole, and its neighbors are kept" {
   spoiled = first_layout.replace(good, bad)
   var store = read_shed(shed_of([with_id(1), spoiled, with_id(3)], "7"))
   expect store.lots.map(lot => lot.id) == [1, 3]
-  expect store.lots.all(lot => lot.inspection == inspected([5, 5], "r"))
+  expect store.lots.map(lot => json.encode(lot)) == [with_id(1), with_id(3)]
 
   expect store.add("New", inspected([5], "")) == 7
   expect read_shed(json.encode(store)).set_aside == [spoiled]
@@ -94,7 +94,7 @@ test "damage to the list of what's set aside costs no lot" {
 
 test "later damage doesn't push out what was set aside before" {
   var store = read_shed("junk")
-  example.add_to(edit store)
+  example.add_to(edit store, first_of_march)
   again = read_shed(json.encode(store).replace(`"limit":40`, `"limit":0`))
   expect again.lots == store.lots[..3] and again.set_aside[0] == "junk"
   expect again.set_aside.map(piece => name_in(piece)) == [none, "Church Piece Charlotte"]

@@ -8,6 +8,7 @@ import ../rules/plan { max_limit }
 import ../rules/shed { Lot }
 import ../saved
 import ./crate { Crate }
+import ./dates { Dates }
 import ./potato { Potato }
 import ./words
 
@@ -42,6 +43,8 @@ pub view Bench(lot: Lot) {
       }
     </div>
     <LastCut lot={lot}/>
+    // The dates come and go, so they're below the buttons, which mustn't move.
+    <Dates lot={lot.inspection}/>
     <p class="keys note">
       for command in keys.commands key command.label {
         <span><shortcuts.KeyCaps keys={command.keys}/>" {command.label}"</span>

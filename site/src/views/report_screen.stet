@@ -7,6 +7,7 @@ import ../rules/inspection { Verdict }
 import ../rules/shed { Lot }
 import ../rules/shipping { Shipment, Urgency, shipping_order }
 import ../saved
+import ./dates { Dates }
 import ./order_table { OrderTable }
 import ./potato { Potato }
 import ./unequal_bins { UnequalBins }
@@ -71,6 +72,7 @@ view LotVerdict(lot: Lot, verdict: Verdict) {
       <span class="tag">{words.status(verdict)}</span>
     </div>
     <p class="note">{words.reason(lot.inspection, verdict)}</p>
+    <Dates lot={lot.inspection}/>
     <UnequalBins lot={lot.inspection}/>
   </article>
 }

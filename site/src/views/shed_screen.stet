@@ -4,6 +4,7 @@ import widgets/dialog
 import ../rules/cuts { Finding }
 import ../rules/shed { Lot }
 import ../saved
+import ./dates { Dates }
 import ./potato { Potato }
 import ./words
 
@@ -84,6 +85,7 @@ view LotCard(lot: Lot) {
       <span class="tag">{words.status(verdict)}</span>
     </div>
     <p class="note">"{words.size_of(lot.inspection)} · {words.rot_found(lot.inspection)}"</p>
+    <Dates lot={lot.inspection}/>
     <div class="tray">
       for i, cut in lot.inspection.cuts key i { <Potato finding={cut.finding}/> }
     </div>

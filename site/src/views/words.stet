@@ -1,4 +1,5 @@
 // Wording that several screens share.
+import time { Date }
 import ../rules/cuts { Part, Spot }
 import ../rules/inspection { Inspection, Verdict }
 import ../rules/plan { Percent }
@@ -26,6 +27,8 @@ fn tenths(count: Int) -> Text {
 pub fn rate(value: Percent) -> Text { "{tenths(value.units)}%" }
 pub fn weight(tonnes: Tonnes) -> Text { "{tenths(tonnes.units)} t" }
 pub fn potatoes(count: Int) -> Text { count.with_noun("potato", "potatoes") }
+
+pub fn day(date: Date) -> Text { "{date.day} {time.month_names[date.month - 1]} {date.year}" }
 
 pub fn size_of(lot: Inspection) -> Text {
   "{lot.bins.size.with_noun("bin", "bins")} · {weight(lot.tonnes())}"
