@@ -1,4 +1,4 @@
-import test_tabs { BrowserTab, css, open_tab, wait }
+import test_tabs { BrowserTab, css, open_blank_tab, open_tab, wait }
 import ../helpers { choose, click_times, earlier_shed, open_lot, open_saved }
 import ../rules/example { inspected }
 
@@ -39,4 +39,70 @@ test "an inspection that an earlier version began stays undated as the cutting g
   tab = open_saved(earlier_shed, "/?lot=2")
   click_times(tab, "Sound", 7)
   expect tab.is_visible("Ship it early") and dates(tab) == ["Undated"]
+}
+
+test "a kept lot that's undated is due at once, on every screen" {
+  tab = open_saved(earlier_shed, each("/?lot=1", "/?show=report"))
+  expect tab.texts(css(".bench .dates > *, .verdict .dates > *")) == ["Undated", "Due"]
+  tab.click("Shed")
+  expect dates(tab) == ["Undated", "Due", "Undated"]
+}
+
+test "only the example's kept and undecided lots have a next check" {
+  tab = open_tab("/")
+  tab.click("Try an example shed")
+  dated = "Dated 1 March 2027"
+  finished: List<Text> = [
+    dated,
+    dated,
+    "Next check 29 March 2027",
+    dated,
+    "Next check 8 March 2027",
+  ]
+  expect dates(tab) == [dated] + finished
+  tab.click("Report")
+  tab.set_printing(each(false, true))
+  expect tab.texts(css(".verdict .dates > *")) == finished
+  expect tab.is_visible("Today is 1 March 2027")
+}
+
+test "a kept lot falls due at midnight on an open page, and is still held" {
+  open_lot(inspected([20, 20, 20], ".".repeat(31))).close()
+  wait(27 * 24h)
+  tab = open_tab("/?show=report")
+  wait(14h + 59m)
+  expect tab.is_visible("Today is 28 March 2027")
+  expect dates(tab) == ["Dated 1 March 2027", "Next check 29 March 2027"]
+
+  wait(1m)
+  expect tab.is_visible("Today is 29 March 2027")
+  expect tab.texts(css(".totals dt, .totals dd")) == ["Hold", "60 t"]
+  for screen in ["Report", "Shed", "North"] {
+    tab.click(screen)
+    expect dates(tab) == ["Dated 1 March 2027", "Next check 29 March 2027", "Due"]
+  }
+}
+
+fn open_in(zone: Str, address: Str) -> BrowserTab {
+  tab = open_blank_tab()
+  tab.set_time_zone(zone)
+  tab.visit(address)
+  tab
+}
+
+// Auckland is 13 hours ahead of the test's clock, which starts at 09:00 on 1 March.
+test "the date is that of the device's own calendar, and doesn't move with its time zone" {
+  open_lot(inspected([20, 20, 20], "")).close()
+  wait(29 * 24h + 2h + 10m)
+  tab = open_in("Pacific/Auckland", "/?lot=1")
+  tab.click("Sound")
+  wait(48h)
+  click_times(tab, "Sound", 30)
+  expect dates(tab) == ["Dated 31 March 2027", "Next check 28 April 2027"]
+  tab.click("Report")
+  expect tab.is_visible("Today is 2 April 2027")
+
+  abroad = open_in("America/Los_Angeles", "/?show=report")
+  expect abroad.is_visible("Today is 1 April 2027")
+  expect dates(abroad) == ["Dated 31 March 2027", "Next check 28 April 2027"]
 }

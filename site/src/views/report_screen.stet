@@ -2,6 +2,7 @@
 // first.
 import icons { Icon }
 import locale
+import ../calendar
 import ../rules/clusters { Cluster }
 import ../rules/inspection { Verdict }
 import ../rules/shed { Lot }
@@ -21,6 +22,7 @@ pub view ReportScreen() {
   <div class="heading">
     <hgroup>
       <h1>"Shed report"</h1>
+      <p>"Today is {words.day(calendar.today)}"</p>
       <p>"Based on {words.potatoes(@order.sum(shipment => shipment.counts.total()))}"</p>
     </hgroup>
     <button class="primary screen-only" disabled={@order.is_empty()} on.click={Window.print()}>

@@ -1,0 +1,32 @@
+import ./example { inspected }
+import ./plan { Plan, usual_plan }
+
+fn day(text: Str) -> Date { Date.parse(text) else panic("it should be a date") }
+
+test "a rot cluster brings a kept lot's next check forward, whichever bin it's in" {
+  findings = each("rrr" + ".".repeat(73), ".".repeat(3) + "rrr" + ".".repeat(70))
+  lot = inspected(List.filled(20, 20), findings)
+  expect lot.verdict() == :keep and next_check(lot) == :from(day("2027-03-08"))
+}
+
+test "a cluster that's only of rot and bruises together doesn't" {
+  lot = inspected([5, 5, 5, 5, 5, 5], "rb" + ".".repeat(50))
+  expect lot.verdict() == :keep and cluster_in(lot, 0)?.trouble == :mixed
+  expect next_check(lot) == :from(day("2027-03-29"))
+}
+
+test "the days are counted across a leap day and a new year" {
+  (cut_on, next) = each(("2028-02-10", "2028-03-09"), ("2027-12-20", "2028-01-17"))
+  expect next_check(inspected([5], ".".repeat(31), day: day(cut_on))) == :from(day(next))
+}
+
+test "a next check that's past the end of the calendar never comes" {
+  expect next_check(inspected([5], ".".repeat(31), day: day("9999-12-31"))) is none
+}
+
+test "raising an undecided lot's limit takes its next check away" {
+  var lot = inspected([5], "...", plan: Plan { ..usual_plan, limit: 3 })
+  expect next_check(lot) == :from(day("2027-03-08"))
+  lot.raise_limit(23)
+  expect next_check(lot) is none
+}
