@@ -24,7 +24,8 @@ claim never uses Shed.discard except [saved.discard]
 
 // Nor does any other change to a lot, such as an edit, erase its cuts unasked.
 claim before Shed.replace(_, seen, changed) {
-  keeps_cuts(seen.inspection, changed.inspection) or dialog.confirm returned true
+  (seen.inspection is some(was) and changed.inspection is some(now) and keeps_cuts(was, now))
+    or dialog.confirm returned true
 }
 
 // Every cut is still there, unless just the last has been undone.
@@ -38,8 +39,10 @@ spec fn keeps_cuts(was: Inspection, now: Inspection) -> Bool {
 claim before Shed.add(_, _, fresh) { has_no_light_bin(fresh.bins) }
 
 claim before Shed.replace(_, seen, changed) {
-  (was, now) = (seen.inspection.bins, changed.inspection.bins)
-  has_no_light_bin(now) or now.map(bin => bin.tonnes) == was.map(bin => bin.tonnes)
+  seen.inspection is some(was)
+    and changed.inspection is some(now)
+    and (has_no_light_bin(now.bins)
+      or now.bins.map(bin => bin.tonnes) == was.bins.map(bin => bin.tonnes))
 }
 
 // A lot is looked up only to be drawn. Taps and keys are handed the one that was drawn.
@@ -90,7 +93,11 @@ view CurrentScreen() {
     :report => <ReportScreen/>
     :new_lot => <LotForm key="new" existing={none}/>
     :edit_lot(id) => if lot_to_draw(id) is some(lot) {
-      <LotForm key={id} existing={lot}/>
+      if lot.inspection is none {
+        <LotScreen key={id} lot={lot}/>
+      } else {
+        <LotForm key={id} existing={lot}/>
+      }
     } else {
       <NoSuchLot/>
     }

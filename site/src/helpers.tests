@@ -1,5 +1,6 @@
 import json
 import test_tabs { BrowserTab, open_tab }
+import ./rules/filing { Fate, Filed }
 import ./rules/inspection { Inspection }
 import ./rules/shed { Shed }
 
@@ -12,6 +13,18 @@ pub fn shed_text(inspections: [Inspection]) -> Text {
   names = ["North", "South", "East", "West"]
   var store = Shed()
   for i, inspection in inspections { _ = store.add(names[i], inspection) }
+
+  json.encode(store)
+}
+
+// Returns the saved shed once its first lot has been inspected again. Any new lot is "Hill".
+pub fn after_filing(text: Str, fates: [Fate]) -> Text {
+  var store = json.try_decode<Shed>(text) else panic("the shed should be readable")
+  seen = store.lots[0]
+  current = seen.inspection else panic("the lot should be open")
+  if store.inspect_again(seen, Filed(current, fates, "Hill")) is not none {
+    panic("it was refused")
+  }
 
   json.encode(store)
 }
@@ -30,6 +43,13 @@ pub fn open_lot(inspection: Inspection) -> BrowserTab {
 
 pub fn click_times(tab: BrowserTab, label: Str, times: Int) {
   for _ in 0..times { tab.click(label) }
+}
+
+// Downloads the cuts of the lot that's on screen, and returns the rows below the heading.
+pub fn download_rows(tab: BrowserTab) -> List<Text> {
+  choose(tab, "Download the cuts")
+  file = tab.downloads().last() else panic("there should be a download")
+  file.text().replace(`"`, "").lines()[1..].map(row => "{row}")
 }
 
 pub fn choose(tab: BrowserTab, item: Str) {

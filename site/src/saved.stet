@@ -58,9 +58,11 @@ pub fn lot(id: Int) -> Lot? { @lots.first_where(it => it.id == id) }
 
 // A tap is about the lot as it was on screen. If another tab has moved it on, the tap would be
 // recorded against the wrong place, so it's dropped and the grower is told.
-fn change(seen: Lot, make_change: pure fn(edit Lot)) -> ignorable Bool {
-  var changed = copy seen
-  make_change(edit changed)
+// A closed lot has no inspection, and so can't be changed.
+fn change(seen: Lot, make_change: pure fn(edit Inspection), name: Str? = none) -> ignorable Bool {
+  var inspection = copy seen.inspection else return false
+  make_change(edit inspection)
+  changed = Lot { ..seen, name: name else seen.name, inspection }
   was_made = @slot.change(it => it.replace(seen, changed))
   if not was_made { say_it_had_changed("This lot") }
   was_made
@@ -68,17 +70,14 @@ fn change(seen: Lot, make_change: pure fn(edit Lot)) -> ignorable Bool {
 
 pub fn record(seen: Lot, finding: Finding) {
   today = calendar.read_today()
-  change(seen, it => it.inspection.record(finding, today))
+  change(seen, it => it.record(finding, today))
 }
 
-pub fn undo(seen: Lot) { change(seen, it => it.inspection.undo()) }
-pub fn start_over(seen: Lot) { change(seen, it => it.inspection.start_over()) }
-pub fn raise_limit(seen: Lot, limit: Limit) { change(seen, it => it.inspection.raise_limit(limit)) }
+pub fn undo(seen: Lot) { change(seen, it => it.undo()) }
+pub fn start_over(seen: Lot) { change(seen, it => it.start_over()) }
+pub fn raise_limit(seen: Lot, limit: Limit) { change(seen, it => it.raise_limit(limit)) }
 
 // Returns false if it was refused.
 pub fn revise(seen: Lot, name: Str, fresh: Inspection) -> Bool {
-  change(seen, it => {
-    it.name = name
-    it.inspection.revise(fresh)
-  })
+  change(seen, it => it.revise(fresh), name: name)
 }

@@ -39,7 +39,7 @@ pub fn Draft.of(name: Str, bins: [Bin], plan: Plan) -> Draft {
 // A low limit isn't carried over, since it would quietly leave more lots undecided.
 pub fn Draft.after(lots: [Lot]) -> Draft {
   bins = [1, 2, 3].map(number => Bin { name: "Bin {number}", tonnes: 20 })
-  last = lots.last()?.inspection.plan else usual_plan
+  last = lots.last()?.inspections().last()?.plan else usual_plan
   Draft.of("", bins, Plan { ..last, limit: max(last.limit, usual_plan.limit) })
 }
 

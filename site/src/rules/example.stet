@@ -31,7 +31,10 @@ table finding_for(letter: u8) -> Finding {
 }
 
 pub fn add_to(edit store: Shed, today: Date) {
-  _ = store.add("Long Acre Maris Piper", inspected([20, 20, 20, 20, 20, 20], "... .b. ... r.. .", day: today))
+  _ = store.add(
+    "Long Acre Maris Piper",
+    inspected([20, 20, 20, 20, 20, 20], "... .b. ... r.. .", day: today),
+  )
   _ = store.add(
     "Wet Corner King Edward",
     inspected([18, 18, 18, 18], "... b.. ..r ... ... ... rrr", first_bin: 7, day: today),
@@ -46,7 +49,8 @@ pub fn add_to(edit store: Shed, today: Date) {
       [12, 12],
       "..r ... .b. ... .r. ... ... b.. ... r.. ... ... ... .",
       plan: Plan { ..usual_plan, limit: 40 },
-      first_bin: 14, day: today,
+      first_bin: 14,
+      day: today,
     ),
   )
 }

@@ -49,7 +49,8 @@ test "a saved lot opens with every cut, whatever its bins weigh and wherever it 
   text = start + `"bins":[` + bin_texts.join(",") + `],"cuts":[` + cut_texts.join(",") + `]}}`
 
   [lot] = read_shed(shed_of([text], "3")).lots else panic("the lot should open")
-  expect lot.inspection.bins.map(bin => bin.tonnes) == loads and lot.inspection.cuts == made
+  current = lot.inspection else panic("the lot should be open")
+  expect current.bins.map(bin => bin.tonnes) == loads and current.cuts == made
 }
 
 test "a lot that's spoiled is set aside whole, and its neighbors are kept" {
@@ -61,13 +62,15 @@ test "a lot that's spoiled is set aside whole, and its neighbors are kept" {
     (`"bin":0`, `"bin":2`),
     (`"rotten"`, `"green"`),
     (`"cuts"`, `"cats"`),
+    (`"inspection"`, `"inspector"`),
     (`"id":2`, `"id":1`),
     (`"id":2`, `"id":9223372036854775807`),
   )
   spoiled = first_layout.replace(good, bad)
   var store = read_shed(shed_of([with_id(1), spoiled, with_id(3)], "7"))
   expect store.lots.map(lot => lot.id) == [1, 3]
-  expect store.lots.map(lot => json.encode(lot)) == [with_id(1), with_id(3)]
+  undated = json.encode(inspected([5, 5], "r")).replace(`,"date":"2027-03-01"`, "")
+  expect store.lots.all(lot => json.encode(lot.inspection) == undated and lot.history.is_empty())
 
   expect store.add("New", inspected([5], "")) == 7
   expect read_shed(json.encode(store)).set_aside == [spoiled]

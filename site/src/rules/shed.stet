@@ -1,10 +1,31 @@
 // All of a grower's lots.
 import json { Json }
 import unicode
+import ./filing { Fate, Filed }
 import ./inspection { Inspection }
+import ./queue { Imbalance, has_no_light_bin, imbalance }
 
-pub data Lot { key id: Int, name: Text, inspection: Inspection }
+pub data Lot {
+  key id: Int,
+  name: Text,
+  // The current inspection. A closed lot has none.
+  inspection: Inspection?,
+  // The oldest is first.
+  history: List<Filed> = [],
+} where (inspection is none) == (history.last() is some(filed) and not filed.fates.has(:stays))
+
 Lot is Json
+
+pub fn Lot.is_unfinished(self) -> Bool {
+  @inspection is some(current) and current.verdict() is none
+}
+
+// The oldest is first, and any current one is last.
+pub fn Lot.inspections(self) -> List<Inspection> {
+  var all = @history.map(filed => filed.inspection)
+  if @inspection is some(current) { all.push(current) }
+  all
+}
 
 pub fn Lot.is_called(self, name: Str) -> Bool { unicode.name_key(@name) == unicode.name_key(name) }
 
@@ -22,6 +43,8 @@ pub type Shed {
   }
   // The report tells lots apart by name.
   claim every method { takes_no_name_in_use(old @lots, @lots) }
+  // A filed inspection never changes, and goes only when its lot is deleted.
+  claim every method except [remove] { keeps_every_history(old @lots, @lots) }
 
 pub Shed is Json
 
@@ -30,6 +53,14 @@ spec fn takes_no_name_in_use(before: [Lot], after: [Lot]) -> Bool {
   every lot in after {
     (any was in before { was.id == lot.id and was.name == lot.name })
       or every other in before { other.id == lot.id or not other.is_called(lot.name) }
+  }
+}
+
+spec fn keeps_every_history(before: [Lot], after: [Lot]) -> Bool {
+  before.size <= after.size and every i, was in before {
+    after[i].id == was.id
+      and was.history.size <= after[i].history.size
+      and after[i].history[..was.history.size] == was.history
   }
 }
 
@@ -91,7 +122,7 @@ pub fn Shed.add(edit self, name: Str, take inspection: Inspection) -> Int? {
 // Returns false, and changes nothing, unless the lot is still just as it was seen, and any new name
 // is free.
 pub fn Shed.replace(edit self, seen: Lot, changed: Lot) -> Bool {
-  require changed.id == seen.id
+  require changed.id == seen.id and changed.history == seen.history
   spec is_free = every lot in old @lots { lot.id == seen.id or not lot.is_called(changed.name) }
   claim result == ((old @lots).has(seen) and (changed.name == seen.name or is_free))
   claim @lots.size == old @lots.size and every i, lot in old @lots {
@@ -108,6 +139,66 @@ pub fn Shed.replace(edit self, seen: Lot, changed: Lot) -> Bool {
 
   @lots[position] = changed
   true
+}
+
+pub type Refusal = changed | no_name | name_in_use | light_bin(Fate, Imbalance)
+
+// Files the lot's inspection, and sends each bin where it's going. Returns none if that was done.
+pub fn Shed.inspect_again(edit self, seen: Lot, filed: Filed) -> Refusal? {
+  require seen.inspection == some(filed.inspection)
+  spec has_free_name = if filed.split_to is some(name) {
+    not name.is_empty() and every lot in old @lots { not lot.is_called(name) }
+  } else {
+    true
+  }
+
+  claim (result is none)
+    == ((old @lots).has(seen)
+      and has_free_name
+      and has_no_light_bin(filed.bins(:stays))
+      and has_no_light_bin(filed.bins(:split_off)))
+
+  // It happens whole or not at all.
+  claim if result is not none { identical(self, old self) }
+  claim if result is none {
+    every i, was in old @lots {
+      if was == seen {
+        @lots[i].name == seen.name
+          and @lots[i].inspection == filed.fresh_start(:stays)
+          and @lots[i].history == seen.history + [filed]
+      } else {
+        @lots[i] == was
+      }
+    }
+  }
+
+  claim if result is none and filed.split_to is some(name) {
+    @lots.size == old @lots.size + 1
+      and @lots.last() is some(added)
+      and added.name == name
+      and added.inspection == filed.fresh_start(:split_off)
+      and added.history.is_empty()
+  } else {
+    @lots.size == old @lots.size
+  }
+
+  claim @set_aside == old @set_aside
+
+  position = @lots.find(seen) else return :changed
+  if imbalance(filed.bins(:stays)) is some(found) { return :light_bin(:stays, found) }
+  if imbalance(filed.bins(:split_off)) is some(found) { return :light_bin(:split_off, found) }
+  if filed.split_to is some(name) and filed.fresh_start(:split_off) is some(fresh) {
+    if name.is_empty() { return :no_name }
+    if @add(name, fresh) is none { return :name_in_use }
+  }
+
+  @lots[position] = Lot {
+    ..seen,
+    inspection: filed.fresh_start(:stays),
+    history: seen.history + [filed],
+  }
+
+  none
 }
 
 // Returns false, and removes nothing, if any of the lots has changed since it was seen.

@@ -84,7 +84,8 @@ fn Shipment.rank(self) -> (Int, Int, Int, Int, Int, Int) {
 
 // Everything in the shipment is true of this lot, and of the one bin that it names.
 spec fn describes(shipment: Shipment, lot: Lot) -> Bool {
-  (found, position) = (lot.inspection, shipment.position)
+  found = lot.inspection else return false
+  position = shipment.position
   shipment.lot_id == lot.id
     and shipment.lot_name == lot.name
     and shipment.lot_counts == found.counts()
@@ -100,10 +101,10 @@ spec fn times_listed(order: [Shipment], lot_id: Int, position: Int) -> Int {
 }
 
 spec fn is_finished_bin(lot: Lot, position: Int) -> Bool {
-  lot.inspection.verdict() is not none and 0 <= position < lot.inspection.bins.size
+  lot.inspection is some(found) and found.verdict() is not none and 0 <= position < found.bins.size
 }
 
-// A lot has no place in the order until it has a verdict.
+// A lot has no place in the order unless its current inspection has a verdict.
 fn shipments_of(lot: Lot) -> List<Shipment> {
   claim every shipment in result { describes(shipment, lot) and shipment.counts.total() > 0 }
   claim every id: Int {
@@ -113,16 +114,17 @@ fn shipments_of(lot: Lot) -> List<Shipment> {
     }
   }
 
-  verdict = lot.inspection.verdict() else return []
-  List.filled_by(lot.inspection.bins.size, position => Shipment {
+  current = lot.inspection else return []
+  verdict = current.verdict() else return []
+  List.filled_by(current.bins.size, position => Shipment {
     lot_id: lot.id,
     lot_name: lot.name,
-    lot_counts: lot.inspection.counts(),
+    lot_counts: current.counts(),
     verdict,
     position,
-    bin: lot.inspection.bins[position],
-    counts: lot.inspection.counts_in(position),
-    cluster: cluster_in(lot.inspection, position),
+    bin: current.bins[position],
+    counts: current.counts_in(position),
+    cluster: cluster_in(current, position),
   })
 }
 

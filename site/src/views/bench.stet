@@ -14,15 +14,17 @@ import ./words
 
 const extra_cuts = 20
 
-pub view Bench(lot: Lot) {
-  verdict = lot.inspection.verdict()
+pub view Bench(lot: Lot, current: Inspection) {
+  verdict = current.verdict()
 
   <section class="panel bench" aria-label="Cutting bench">
     <div class="stage" aria-live="polite">
-      if lot.inspection.next_place() is some(place) {
-        <NextPlace lot={lot.inspection} place={place}/>
+      if current.next_place() is some(place) {
+        <NextPlace lot={current} place={place}/>
       }
-      if verdict is some(reached) { <Outcome lot={lot} verdict={reached}/> }
+      if verdict is some(reached) {
+        <Outcome lot={lot} current={current} verdict={reached}/>
+      }
     </div>
     // These stay after a verdict, so that one tap too many doesn't land on something else.
     <div class="findings">
@@ -36,15 +38,13 @@ pub view Bench(lot: Lot) {
         >
           <Potato finding={finding}/>
           <span>{finding.label}</span>
-          <span class="count" id="count-{finding.name}">
-            "{lot.inspection.counts().count(finding)}"
-          </span>
+          <span class="count" id="count-{finding.name}">"{current.counts().count(finding)}"</span>
         </button>
       }
     </div>
-    <LastCut lot={lot}/>
+    <LastCut lot={lot} current={current}/>
     // The dates come and go, so they're below the buttons, which mustn't move.
-    <Dates lot={lot.inspection}/>
+    <Dates lot={current}/>
     <p class="keys note">
       for command in keys.commands key command.label {
         <span><shortcuts.KeyCaps keys={command.keys}/>" {command.label}"</span>
@@ -65,19 +65,19 @@ view NextPlace(lot: Inspection, place: Place) {
   <Crate layer={place.part.layer} spot={place.spot}/>
 }
 
-view Outcome(lot: Lot, verdict: Verdict) {
-  limit = lot.inspection.plan.limit
+view Outcome(lot: Lot, current: Inspection, verdict: Verdict) {
+  limit = current.plan.limit
   extra = min(extra_cuts, max_limit - limit)
 
   <div class="outcome {words.tone(verdict)}">
     <p class="eyebrow">"Put the knife down"</p>
     <h2>{words.advice(verdict)}</h2>
-    <p class="reason">{words.reason(lot.inspection, verdict)}</p>
+    <p class="reason">{words.reason(current, verdict)}</p>
     <div class="row">
       if verdict == :undecided and extra > 0 {
         <button on.click={saved.raise_limit(lot, limit + extra)}>"Allow {extra} more"</button>
       }
-      if saved.lots.first_where(other => other.inspection.verdict() is none) is some(next) {
+      if saved.lots.first_where(other => other.is_unfinished()) is some(next) {
         <a class="button primary" href="/?lot={next.id}">"Next lot"</a>
       } else {
         <a class="button primary" href="/?show=report">"See the report"</a>
@@ -86,13 +86,13 @@ view Outcome(lot: Lot, verdict: Verdict) {
   </div>
 }
 
-view LastCut(lot: Lot) {
-  cuts = lot.inspection.cuts
+view LastCut(lot: Lot, current: Inspection) {
+  cuts = current.cuts
 
   <div class="last">
     <p class="note">
       if cuts.last() is some(cut) {
-        "Potato {cuts.size} was {cut.finding.name}: {words.place(lot.inspection, cut.part, cut.spot)}."
+        "Potato {cuts.size} was {cut.finding.name}: {words.place(current, cut.part, cut.spot)}."
       } else {
         "Take the first one you touch, without looking. If it has both a bruise and rot, it's rotten."
       }

@@ -9,8 +9,11 @@ import ../saved
 import ./forecast { Forecast }
 
 fn first_draft(existing: Lot?) -> Draft {
-  lot = existing else return Draft.after(saved.lots)
-  Draft.of(lot.name, lot.inspection.bins, lot.inspection.plan)
+  if existing is some(lot) and lot.inspection is some(current) {
+    Draft.of(lot.name, current.bins, current.plan)
+  } else {
+    Draft.after(saved.lots)
+  }
 }
 
 pub view LotForm(existing: Lot?) {
@@ -18,7 +21,7 @@ pub view LotForm(existing: Lot?) {
   var entry = @untouched
   var has_tried = false
   live others = saved.lots.filter(lot => lot.id != existing?.id)
-  live is_locked = existing is some(lot) and not lot.inspection.cuts.is_empty()
+  live is_locked = existing?.inspection is some(current) and not current.cuts.is_empty()
   live newest = if existing is none { @untouched } else { first_draft(existing) }
 
   // Another tab has edited the lot since she began, or has locked it with terms that aren't hers.

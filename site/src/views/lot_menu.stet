@@ -8,10 +8,10 @@ import ../rules/shed { Lot }
 import ../saved
 import ./words
 
-action start_over(lot: Lot) {
+action start_over(lot: Lot, cut_count: Int) {
   skip if running
 
-  detail = "This erases what you found in {words.potatoes(lot.inspection.cuts.size)}. The bins and rates stay."
+  detail = "This erases what you found in {words.potatoes(cut_count)}. The bins and rates stay."
   if await dialog.confirm(
     "Start {lot.name} over?",
     detail,
@@ -32,18 +32,24 @@ action delete(lot: Lot) {
 }
 
 pub view LotMenu(lot: Lot) {
-  has_no_cuts = lot.inspection.cuts.is_empty()
+  has_no_cuts = lot.inspections().all(inspection => inspection.cuts.is_empty())
 
   <menus.Menu aria-label="Lot options" class="button icon screen-only">
     view label() { <Icon name={icons.ellipsis}/> }
-    <menus.MenuLink href="/?edit={lot.id}">"Edit lot"</menus.MenuLink>
+    if lot.inspection is not none {
+      <menus.MenuLink href="/?edit={lot.id}">"Edit lot"</menus.MenuLink>
+    }
     <menus.MenuItem
       disabled={has_no_cuts}
       on.click={Files.download(File([record_sheet(lot)], "{lot.name}.csv"))}
     >
       "Download the cuts"
     </menus.MenuItem>
-    <menus.MenuItem disabled={has_no_cuts} on.click={start_over(lot)}>"Start over"</menus.MenuItem>
+    if lot.inspection?.cuts.size is some(cut_count) {
+      <menus.MenuItem disabled={cut_count == 0} on.click={start_over(lot, cut_count)}>
+        "Start over"
+      </menus.MenuItem>
+    }
     <menus.MenuItem on.click={delete(lot)}>"Delete lot"</menus.MenuItem>
   </menus.Menu>
 }

@@ -1,5 +1,5 @@
 import test_tabs { css, open_tab }
-import ../helpers { choose, open_lot }
+import ../helpers { after_filing, choose, download_rows, open_lot, open_saved, shed_text }
 import ../rules/example { inspected }
 
 with test_tabs
@@ -39,9 +39,12 @@ test "the download has a row for each cut" {
   tab = open_lot(inspected([5], ".r"))
   choose(tab, "Download the cuts")
   [file] = tab.downloads() else panic("there should be one download")
-  expect file.name == "North.csv"
-  expect file.body.utf8_lossy().replace(`"`, "").lines()[1..]
-    == ["North,1,Bin 1,top,front center,sound", "North,2,Bin 1,middle,left side,rotten"]
+  expect file.name == "North.csv" and file.body.starts_with("\u{feff}")
+  expect file.body.utf8_lossy().replace(`"`, "").lines() == [
+    "Lot,Potato,Bin,Layer,Spot,Finding,Inspection,Date",
+    "North,1,Bin 1,top,front center,sound,1,2027-03-01",
+    "North,2,Bin 1,middle,left side,rotten,1,2027-03-01",
+  ]
 }
 
 test "the download names each cut's own bin" {
@@ -50,4 +53,15 @@ test "the download names each cut's own bin" {
   rows = tab.downloads()[0].text().replace(`"`, "")
   expect rows.lines().map(row => row.split(',').list()[2])
     == ["Bin", "Bin 2", "Bin 2", "Bin 2", "Bin 1"]
+}
+
+test "the download covers every inspection, oldest first, with each one's own bins" {
+  tab = open_saved(after_filing(shed_text([inspected([5, 5], "rrr.")]), [:left, :stays]), "/?lot=1")
+  expect download_rows(tab).size == 4
+  tab.click("Bruised")
+  expect download_rows(tab)[2..] == [
+    "North,3,Bin 1,bottom,front right,rotten,1,2027-03-01",
+    "North,4,Bin 2,top,back left,sound,1,2027-03-01",
+    "North,1,Bin 2,top,front center,bruised,2,2027-03-01",
+  ]
 }

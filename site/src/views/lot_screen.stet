@@ -8,23 +8,27 @@ import ./unequal_bins { UnequalBins }
 import ./words
 
 pub view LotScreen(lot: Lot) {
-  plan = lot.inspection.plan
-
   <title>"{lot.name} · One More Potato"</title>
   <div class="heading">
     <hgroup>
       <h1>{lot.name}</h1>
       <p class="note">
-        "{words.size_of(lot.inspection)} · {words.rate(plan.acceptable)} rot is acceptable, "
-        "{words.rate(plan.unacceptable)} is not"
+        if lot.inspection is some(current) {
+          "{words.size_of(current)} · {words.rate(current.plan.acceptable)} rot is acceptable, "
+          "{words.rate(current.plan.unacceptable)} is not"
+        } else {
+          <span class="tag tone-open">"Closed"</span>" {words.why_closed}"
+        }
       </p>
     </hgroup>
     <LotMenu lot={lot}/>
   </div>
-  <UnequalBins lot={lot.inspection}/>
-  <div class="work">
-    <Bench lot={lot}/>
-    <Evidence lot={lot.inspection}/>
-  </div>
-  <BinMap lot={lot.inspection}/>
+  if lot.inspection is some(current) {
+    <UnequalBins lot={current}/>
+    <div class="work">
+      <Bench lot={lot} current={current}/>
+      <Evidence lot={current}/>
+    </div>
+    <BinMap lot={current}/>
+  }
 }

@@ -4,7 +4,7 @@ import icons { Icon }
 import locale
 import ../calendar
 import ../rules/clusters { Cluster }
-import ../rules/inspection { Verdict }
+import ../rules/inspection { Inspection, Verdict }
 import ../rules/shed { Lot }
 import ../rules/shipping { Shipment, Urgency, shipping_order }
 import ../saved
@@ -16,7 +16,7 @@ import ./words
 
 pub view ReportScreen() {
   live order = shipping_order(saved.store)
-  live unfinished = saved.lots.filter(lot => lot.inspection.verdict() is none)
+  live unfinished = saved.lots.filter(lot => lot.is_unfinished())
 
   <title>"Report · One More Potato"</title>
   <div class="heading">
@@ -45,7 +45,9 @@ pub view ReportScreen() {
       <section class="panel">
         <h2>"Verdicts"</h2>
         for lot in saved.lots {
-          if lot.inspection.verdict() is some(verdict) { <LotVerdict lot={lot} verdict={verdict}/> }
+          if lot.inspection is some(current) and current.verdict() is some(verdict) {
+            <LotVerdict lot={lot} current={current} verdict={verdict}/>
+          }
         }
       </section>
       <Clusters order={@order}/>
@@ -67,15 +69,15 @@ view Totals(order: [Shipment]) {
   </dl>
 }
 
-view LotVerdict(lot: Lot, verdict: Verdict) {
+view LotVerdict(lot: Lot, current: Inspection, verdict: Verdict) {
   <article class="verdict {words.tone(verdict)}">
     <div class="heading">
       <h3><a href="/?lot={lot.id}">{lot.name}</a></h3>
       <span class="tag">{words.status(verdict)}</span>
     </div>
-    <p class="note">{words.reason(lot.inspection, verdict)}</p>
-    <Dates lot={lot.inspection}/>
-    <UnequalBins lot={lot.inspection}/>
+    <p class="note">{words.reason(current, verdict)}</p>
+    <Dates lot={current}/>
+    <UnequalBins lot={current}/>
   </article>
 }
 

@@ -18,16 +18,28 @@ action empty_shed() {
   }
 }
 
+fn progress(lots: [Lot]) -> Text {
+  closed = lots.count(lot => lot.inspection is none)
+  open = lots.size - closed
+  finished = open - lots.count(lot => lot.is_unfinished())
+  var parts = List<Text>()
+  if open > 0 {
+    parts.push("{finished} of {open.with_noun("lot", "lots")} finished")
+  }
+
+  if closed > 0 { parts.push("{closed.with_noun("lot", "lots")} closed") }
+  parts.join(" · ")
+}
+
 pub view ShedScreen() {
   <title>"One More Potato"</title>
   if saved.lots.is_empty() {
     <Welcome/>
   } else {
-    finished = saved.lots.count(lot => lot.inspection.verdict() is not none)
     <div class="heading">
       <hgroup>
         <h1>"Your shed"</h1>
-        <p>"{finished} of {saved.lots.size.with_noun("lot", "lots")} finished"</p>
+        <p>{progress(saved.lots)}</p>
       </hgroup>
       <a class="button primary" href="/?show=new"><Icon name={icons.plus}/>"Add a lot"</a>
     </div>
@@ -77,17 +89,23 @@ view Welcome() {
 }
 
 view LotCard(lot: Lot) {
-  verdict = lot.inspection.verdict()
+  verdict = lot.inspection?.verdict()
 
   <article class="panel lot {words.tone(verdict)}">
     <div class="heading">
       <h2><a href="/?lot={lot.id}">{lot.name}</a></h2>
-      <span class="tag">{words.status(verdict)}</span>
+      <span class="tag">
+        {if lot.inspection is none { "Closed" } else { words.status(verdict) }}
+      </span>
     </div>
-    <p class="note">"{words.size_of(lot.inspection)} · {words.rot_found(lot.inspection)}"</p>
-    <Dates lot={lot.inspection}/>
-    <div class="tray">
-      for i, cut in lot.inspection.cuts key i { <Potato finding={cut.finding}/> }
-    </div>
+    if lot.inspection is some(current) {
+      <p class="note">"{words.size_of(current)} · {words.rot_found(current)}"</p>
+      <Dates lot={current}/>
+      <div class="tray">
+        for i, cut in current.cuts key i { <Potato finding={cut.finding}/> }
+      </div>
+    } else {
+      <p class="note">{words.why_closed}</p>
+    }
   </article>
 }

@@ -19,6 +19,8 @@ pub table tone(verdict: Verdict?) -> Literal {
   some(:undecided) => "tone-undecided"
 }
 
+pub const why_closed = "Every bin has left or been split off."
+
 fn tenths(count: Int) -> Text {
   whole = (count / 10).with_commas()
   if count % 10 == 0 { whole } else { "{whole}.{count % 10}" }

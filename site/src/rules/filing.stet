@@ -1,0 +1,73 @@
+// A finished inspection as it's kept in a lot's history, with where each of its bins went.
+import json { Json }
+import unicode
+import ./inspection { Inspection, Verdict }
+import ./queue { Bin }
+
+pub table Fate | label: Str {
+  stays        | "Stays"
+  split_off    | "Split off"
+  left         | "Has left the shed"
+}
+
+// No method changes one of these.
+pub type Filed {
+  pub readonly inspection: Inspection,
+  // There's one for each bin, in the same order.
+  pub readonly fates: List<Fate>,
+  // The name that the new lot was given. That lot may since have been renamed or deleted.
+  pub readonly split_to: Text?,
+}
+  claim @inspection.verdict() is not none and @fates.size == @inspection.bins.size
+  claim (@split_to is not none) == @fates.has(:split_off)
+
+pub Filed is Json
+
+pub fn Filed.new(inspection: Inspection, fates: [Fate], new_name: Str) -> Filed {
+  require inspection.verdict() is not none and fates.size == inspection.bins.size
+  claim result.inspection == inspection and result.fates == fates
+
+  split_to: Text? = if fates.has(:split_off) { unicode.trim(new_name) } else { none }
+  Filed { inspection, fates, split_to }
+}
+
+pub fn Filed.verdict(self) -> Verdict {
+  @inspection.verdict() else panic("only a finished inspection is filed")
+}
+
+pub fn Filed.bins(self, fate: Fate) -> List<Bin> {
+  claim result
+    == range_list(0, @fates.size).filter(i => @fates[i] == fate).map(i => @inspection.bins[i])
+  claim result.is_empty() == not @fates.has(fate)
+
+  var bins = List<Bin>()
+  for i, bin in @inspection.bins {
+    if @fates[i] == fate { bins.push(bin) }
+  }
+
+  bins
+}
+
+// No bin is lost, and none is in two places.
+pub proof fn every_bin_has_one_place(filed: Filed, bin: Bin) {
+  claim filed.inspection.bins.count(other => other == bin)
+    == (filed.bins(:stays) + filed.bins(:split_off) + filed.bins(:left)).count(
+      other => other == bin
+    )
+}
+
+// Returns the inspection that the bins with this fate begin, or none if there aren't any.
+pub fn Filed.fresh_start(self, fate: Fate) -> Inspection? {
+  claim (result is none) == not @fates.has(fate)
+
+  // Nothing that was found before carries over.
+  claim if result is some(fresh) {
+    fresh.cuts.is_empty() and fresh.date is none and fresh.verdict() is none
+  }
+
+  claim if result is some(fresh) { fresh.plan == @inspection.plan and fresh.bins == @bins(fate) }
+
+  bins = @bins(fate)
+  if bins.is_empty() { return none }
+  Inspection(@inspection.plan, bins)
+}
