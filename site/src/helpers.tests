@@ -1,5 +1,5 @@
 import json
-import test_tabs { BrowserTab, open_tab }
+import test_tabs { BrowserTab, in_row, open_tab }
 import ./rules/filing { Fate, Filed }
 import ./rules/inspection { Inspection }
 import ./rules/shed { Shed }
@@ -39,6 +39,21 @@ pub fn open_saved(text: Str, address: Str) -> BrowserTab {
 // Opens the screen of a shed's only lot, which is called "North".
 pub fn open_lot(inspection: Inspection) -> BrowserTab {
   open_saved(shed_text([inspection]), "/?lot=1")
+}
+
+// Adds the example shed, and opens the lot whose rot is all in Bin 9.
+pub fn open_wet_corner() -> BrowserTab {
+  tab = open_tab("/")
+  tab.click("Try an example shed")
+  tab.click("Wet Corner King Edward")
+  tab
+}
+
+// Opens the choices, and makes these for the bins that don't stay. It doesn't confirm them.
+pub fn mark_bins(tab: BrowserTab, choices: [(Str, Str)], new_name: Str? = none) {
+  tab.click("Inspect again")
+  for (bin, fate) in choices { tab.click(in_row(bin, fate)) }
+  if new_name is some(name) { tab.type("Name of the new lot", name) }
 }
 
 pub fn click_times(tab: BrowserTab, label: Str, times: Int) {

@@ -4,10 +4,11 @@ import widgets/toasts
 import ./calendar
 import ./rules/cuts { Finding }
 import ./rules/example
+import ./rules/filing { Filed }
 import ./rules/inspection { Inspection }
 import ./rules/plan { Limit }
 import ./rules/recovery
-import ./rules/shed { Lot, Shed }
+import ./rules/shed { Lot, Refusal, Shed }
 
 live slot = storage.slot(
   "shed",
@@ -80,4 +81,9 @@ pub fn raise_limit(seen: Lot, limit: Limit) { change(seen, it => it.raise_limit(
 // Returns false if it was refused.
 pub fn revise(seen: Lot, name: Str, fresh: Inspection) -> Bool {
   change(seen, it => it.revise(fresh), name: name)
+}
+
+// Returns none if it was done. Both lots are in one save, so neither can be kept without the other.
+pub fn inspect_again(seen: Lot, filed: Filed) -> Refusal? {
+  @slot.change(it => it.inspect_again(seen, filed))
 }

@@ -14,7 +14,7 @@ import ./words
 
 const extra_cuts = 20
 
-pub view Bench(lot: Lot, current: Inspection) {
+pub view Bench(lot: Lot, current: Inspection, on.inspect_again) {
   verdict = current.verdict()
 
   <section class="panel bench" aria-label="Cutting bench">
@@ -23,7 +23,12 @@ pub view Bench(lot: Lot, current: Inspection) {
         <NextPlace lot={current} place={place}/>
       }
       if verdict is some(reached) {
-        <Outcome lot={lot} current={current} verdict={reached}/>
+        <Outcome
+          lot={lot}
+          current={current}
+          verdict={reached}
+          on.inspect_again={on.inspect_again()}
+        />
       }
     </div>
     // These stay after a verdict, so that one tap too many doesn't land on something else.
@@ -65,7 +70,7 @@ view NextPlace(lot: Inspection, place: Place) {
   <Crate layer={place.part.layer} spot={place.spot}/>
 }
 
-view Outcome(lot: Lot, current: Inspection, verdict: Verdict) {
+view Outcome(lot: Lot, current: Inspection, verdict: Verdict, on.inspect_again) {
   limit = current.plan.limit
   extra = min(extra_cuts, max_limit - limit)
 
@@ -77,6 +82,7 @@ view Outcome(lot: Lot, current: Inspection, verdict: Verdict) {
       if verdict == :undecided and extra > 0 {
         <button on.click={saved.raise_limit(lot, limit + extra)}>"Allow {extra} more"</button>
       }
+      <button on.click={on.inspect_again()}>"Inspect again"</button>
       if saved.lots.first_where(other => other.is_unfinished()) is some(next) {
         <a class="button primary" href="/?lot={next.id}">"Next lot"</a>
       } else {

@@ -72,7 +72,7 @@ test "the limit can be raised as far as 500, and no further" {
   tab.click("Allow 2 more")
   click_times(tab, "Sound", 2)
   expect tab.texts(css(".outcome h2, .count")) == ["Undecided", "500", "0", "0"]
-  expect tab.count(css(".outcome button")) == 0
+  expect tab.texts(css(".outcome button")) == ["Inspect again"]
 }
 
 test "Next lot leads to one that's unfinished, even if it's earlier in the shed" {

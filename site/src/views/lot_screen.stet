@@ -3,11 +3,15 @@ import ../rules/shed { Lot }
 import ./bench { Bench }
 import ./bin_map { BinMap }
 import ./evidence { Evidence }
+import ./inspect_again { InspectAgain }
 import ./lot_menu { LotMenu }
 import ./unequal_bins { UnequalBins }
 import ./words
 
 pub view LotScreen(lot: Lot) {
+  // The choices stay open on the lot as she saw it, whatever another tab does to it.
+  var under_review: Lot? = none
+
   <title>"{lot.name} · One More Potato"</title>
   <div class="heading">
     <hgroup>
@@ -26,9 +30,12 @@ pub view LotScreen(lot: Lot) {
   if lot.inspection is some(current) {
     <UnequalBins lot={current}/>
     <div class="work">
-      <Bench lot={lot} current={current}/>
+      <Bench lot={lot} current={current} on.inspect_again={@under_review = lot}/>
       <Evidence lot={current}/>
     </div>
     <BinMap lot={current}/>
+  }
+  if @under_review is some(seen) and seen.inspection is some(finished) {
+    <InspectAgain seen={seen} finished={finished} on.close={@under_review = none}/>
   }
 }

@@ -1,6 +1,6 @@
 // Wording that several screens share.
 import time { Date }
-import ../rules/cuts { Part, Spot }
+import ../rules/cuts { Part, Spot, Tally }
 import ../rules/inspection { Inspection, Verdict }
 import ../rules/plan { Percent }
 import ../rules/queue { Tonnes }
@@ -34,6 +34,10 @@ pub fn day(date: Date) -> Text { "{date.day} {time.month_names[date.month - 1]} 
 
 pub fn size_of(lot: Inspection) -> Text {
   "{lot.bins.size.with_noun("bin", "bins")} · {weight(lot.tonnes())}"
+}
+
+pub fn counts(found: Tally) -> Text {
+  "{found.sound} sound, {found.bruised} bruised and {found.rotten} rotten"
 }
 
 pub fn rot_found(lot: Inspection) -> Text {
