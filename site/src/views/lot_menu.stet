@@ -25,7 +25,7 @@ action start_over(lot: Lot, cut_count: Int) {
 action delete(lot: Lot) {
   skip if running
 
-  detail = "Its bins and its cuts will be gone for good."
+  detail = "Its bins and its cuts will be gone for good, and its history goes too."
   if await dialog.confirm("Delete {lot.name}?", detail, accept: "Delete", is_destructive: true) {
     if saved.remove([lot]) { router.replace("/") }
   }

@@ -3,6 +3,7 @@ import ../rules/shed { Lot }
 import ./bench { Bench }
 import ./bin_map { BinMap }
 import ./evidence { Evidence }
+import ./history { History }
 import ./inspect_again { InspectAgain }
 import ./lot_menu { LotMenu }
 import ./unequal_bins { UnequalBins }
@@ -35,6 +36,7 @@ pub view LotScreen(lot: Lot) {
     </div>
     <BinMap lot={current}/>
   }
+  <History history={lot.history}/>
   if @under_review is some(seen) and seen.inspection is some(finished) {
     <InspectAgain seen={seen} finished={finished} on.close={@under_review = none}/>
   }

@@ -12,7 +12,7 @@ action empty_shed() {
   skip if running
 
   seen = saved.lots
-  detail = "Every lot, with its bins and its cuts, will be gone for good."
+  detail = "Every lot, with its bins, its cuts and its history, will be gone for good."
   if await dialog.confirm("Empty the shed?", detail, accept: "Delete all", is_destructive: true) {
     _ = saved.remove(seen)
   }

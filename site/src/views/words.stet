@@ -32,6 +32,10 @@ pub fn potatoes(count: Int) -> Text { count.with_noun("potato", "potatoes") }
 
 pub fn day(date: Date) -> Text { "{date.day} {time.month_names[date.month - 1]} {date.year}" }
 
+pub fn day_of(lot: Inspection) -> Text {
+  if lot.date is some(date) { day(date) } else { "Undated" }
+}
+
 pub fn size_of(lot: Inspection) -> Text {
   "{lot.bins.size.with_noun("bin", "bins")} · {weight(lot.tonnes())}"
 }

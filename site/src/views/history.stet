@@ -1,0 +1,39 @@
+// A lot's filed inspections.
+import locale
+import ../rules/clusters { cluster_in }
+import ../rules/filing { Fate, Filed }
+import ./words
+
+pub view History(history: [Filed]) {
+  if not history.is_empty() {
+    <section class="panel history">
+      <h2>"History"</h2>
+      for i, filed in reverse history key i { <Entry filed={filed} number={i + 1}/> }
+    </section>
+  }
+}
+
+fn names(filed: Filed, fate: Fate) -> Text { locale.list(filed.bins(fate).map(bin => bin.name)) }
+
+view Entry(filed: Filed, number: Int) {
+  (lot, verdict) = (filed.inspection, filed.verdict())
+
+  <article class={words.tone(verdict)}>
+    <div class="heading">
+      <h3>{words.day_of(lot)}</h3>
+      <span class="tag">{words.status(verdict)}</span>
+    </div>
+    <p class="note">
+      "Inspection {number} · {words.size_of(lot)} · "
+      "{words.rate(lot.plan.acceptable)} against {words.rate(lot.plan.unacceptable)}"
+    </p>
+    <p>{words.counts(lot.counts())}</p>
+    for position, bin in lot.bins key position {
+      if cluster_in(lot, position) is some(cluster) {
+        <p>"{cluster.trouble.label} in {bin.name}"</p>
+      }
+    }
+    if filed.split_to is some(name) { <p>"{names(filed, :split_off)} split off to {name}"</p> }
+    if filed.fates.has(:left) { <p>"{names(filed, :left)} left the shed"</p> }
+  </article>
+}
