@@ -20,6 +20,11 @@ pub fn Lot.is_unfinished(self) -> Bool {
   @inspection is some(current) and current.verdict() is none
 }
 
+// A filed inspection always has some.
+pub fn Lot.has_cuts(self) -> Bool {
+  not @history.is_empty() or (@inspection is some(current) and not current.cuts.is_empty())
+}
+
 // The oldest is first, and any current one is last.
 pub fn Lot.inspections(self) -> List<Inspection> {
   var all = @history.map(filed => filed.inspection)

@@ -13,6 +13,15 @@ pub view History(history: [Filed]) {
   }
 }
 
+pub view LastFiled(history: [Filed]) {
+  if history.last() is some(filed) {
+    lot = filed.inspection
+    <p class="note last-filed">
+      "Last inspection: {words.status(filed.verdict())}, {words.day_of(lot)}, {words.rot_found(lot)}"
+    </p>
+  }
+}
+
 fn names(filed: Filed, fate: Fate) -> Text { locale.list(filed.bins(fate).map(bin => bin.name)) }
 
 view Entry(filed: Filed, number: Int) {

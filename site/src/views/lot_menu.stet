@@ -32,15 +32,13 @@ action delete(lot: Lot) {
 }
 
 pub view LotMenu(lot: Lot) {
-  has_no_cuts = lot.inspections().all(inspection => inspection.cuts.is_empty())
-
   <menus.Menu aria-label="Lot options" class="button icon screen-only">
     view label() { <Icon name={icons.ellipsis}/> }
     if lot.inspection is not none {
       <menus.MenuLink href="/?edit={lot.id}">"Edit lot"</menus.MenuLink>
     }
     <menus.MenuItem
-      disabled={has_no_cuts}
+      disabled={not lot.has_cuts()}
       on.click={Files.download(File([record_sheet(lot)], "{lot.name}.csv"))}
     >
       "Download the cuts"

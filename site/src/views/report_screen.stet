@@ -9,6 +9,7 @@ import ../rules/shed { Lot }
 import ../rules/shipping { Shipment, Urgency, shipping_order }
 import ../saved
 import ./dates { Dates }
+import ./history { LastFiled }
 import ./order_table { OrderTable }
 import ./potato { Potato }
 import ./unequal_bins { UnequalBins }
@@ -17,6 +18,7 @@ import ./words
 pub view ReportScreen() {
   live order = shipping_order(saved.store)
   live unfinished = saved.lots.filter(lot => lot.is_unfinished())
+  live with_record = @unfinished.filter(lot => lot.has_cuts())
 
   <title>"Report · One More Potato"</title>
   <div class="heading">
@@ -25,7 +27,11 @@ pub view ReportScreen() {
       <p>"Today is {words.day(calendar.today)}"</p>
       <p>"Based on {words.potatoes(@order.sum(shipment => shipment.counts.total()))}"</p>
     </hgroup>
-    <button class="primary screen-only" disabled={@order.is_empty()} on.click={Window.print()}>
+    <button
+      class="primary screen-only"
+      disabled={@order.is_empty() and @with_record.is_empty()}
+      on.click={Window.print()}
+    >
       <Icon name={icons.printer}/>"Print"
     </button>
   </div>
@@ -54,6 +60,20 @@ pub view ReportScreen() {
     </div>
     <OrderTable order={@order}/>
   }
+  if not @with_record.is_empty() { <Unfinished lots={@with_record}/> }
+}
+
+view Unfinished(lots: [Lot]) {
+  <section class="panel unfinished">
+    <h2>"Unfinished lots"</h2>
+    for lot in lots {
+      <article>
+        <h3><a href="/?lot={lot.id}">{lot.name}</a></h3>
+        if lot.inspection is some(current) { <Dates lot={current}/> }
+        <LastFiled history={lot.history}/>
+      </article>
+    }
+  </section>
 }
 
 view Totals(order: [Shipment]) {
@@ -77,6 +97,7 @@ view LotVerdict(lot: Lot, current: Inspection, verdict: Verdict) {
     </div>
     <p class="note">{words.reason(current, verdict)}</p>
     <Dates lot={current}/>
+    <LastFiled history={lot.history}/>
     <UnequalBins lot={current}/>
   </article>
 }

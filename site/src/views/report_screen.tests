@@ -1,5 +1,8 @@
-import test_tabs { BrowserTab, css, open_tab }
-import ../helpers { click_times, earlier_shed, open_lot, open_saved, shed_text }
+import test_tabs { BrowserTab, css, open_tab, wait }
+import ../helpers {
+  after_filing, click_times, earlier_shed, mark_bins, open_lot, open_saved, open_wet_corner,
+  shed_text,
+}
 import ../rules/example { inspected }
 import ../rules/plan { Plan, usual_plan }
 
@@ -105,4 +108,43 @@ test "the shipping order fits a tablet, and a sheet of paper" {
   tab.set_printing(each(false, true))
   box = tab.bounding_box(css("table"))
   expect box.x + box.width < 720.0
+}
+
+test "the report gives an unfinished lot's last inspection, and leaves it out of the figures" {
+  tab = open_wet_corner()
+  mark_bins(tab, [("Bin 9", "Split off")], new_name: "Wet Nine")
+  tab.click("Confirm")
+  tab.click("Report")
+  tab.set_printing(each(false, true))
+  expect tab.is_visible("Based on 71 potatoes")
+  expect tab.texts(css(".unfinished :is(h3, p)")) == [
+    "Long Acre Maris Piper",
+    "Dated 1 March 2027",
+    "Wet Corner King Edward",
+    "Last inspection: Ship, 1 March 2027, 4 rotten in 21 potatoes",
+  ]
+}
+
+test "under a verdict is the last filed inspection, and not an earlier one" {
+  set_time_limit(120s)
+  text =
+    after_filing(shed_text([inspected([20, 20, 20], ".".repeat(31))]), [:stays, :stays, :stays])
+  open_saved(text, "/").close()
+  wait(28 * 24h)
+  tab = open_tab("/?lot=1")
+  click_times(tab, "Rotten", 5)
+  tab.click("Report")
+  expect tab.texts(css(".verdict :is(.tag, .dates, .last-filed)")) == [
+    "Ship",
+    "Dated 29 March 2027",
+    "Last inspection: Keep, 1 March 2027, 0 rotten in 31 potatoes",
+  ]
+
+  tab.click("North")
+  tab.click("Inspect again")
+  tab.click("Confirm")
+  tab.click("Report")
+  expect tab.texts(css(".last-filed"))
+    == ["Last inspection: Ship, 29 March 2027, 5 rotten in 5 potatoes"]
+  expect tab.is_enabled("Print")
 }
