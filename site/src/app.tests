@@ -1,6 +1,7 @@
 import test_tabs { css, open_tab }
-import ./helpers { open_lot }
+import ./helpers { after_filing, mark_bins, open_lot, open_saved, shed_text }
 import ./rules/example { inspected }
+import ./rules/plan { Plan, usual_plan }
 
 with test_tabs
 
@@ -45,6 +46,41 @@ test "on a phone the buttons are in view, and stay put when the verdict comes" {
   expect before.y + before.height < 700.0
   tab.click("Sound")
   expect tab.is_visible("Keep it in storage") and tab.bounding_box("Sound") == before
+}
+
+test "nor do they move for the first date, or for an undecided lot's three choices" {
+  tab = open_lot(inspected([5], "", plan: Plan { ..usual_plan, limit: 3 }))
+  tab.resize(360, 700)
+  before = tab.bounding_box("Sound")
+  for _ in 0..3 {
+    tab.click("Sound")
+    expect tab.bounding_box("Sound") == before
+  }
+
+  expect tab.is_visible("Allow 20 more") and tab.is_visible("Inspect again")
+}
+
+test "on a phone, a refusal and the buttons are in view however many bins there are" {
+  set_time_limit(120s)
+  tab = open_lot(inspected(List.filled(30, 20), "r".repeat(32)))
+  tab.resize(360, 700)
+  mark_bins(tab, [("Bin 1", "Split off")])
+  tab.click("Confirm")
+  expect not tab.overflows_horizontally(css("dialog[open]"))
+  for target in [css("dialog .alert"), "Name of the new lot", "Confirm"] {
+    box = tab.bounding_box(target)
+    expect box.y > 0.0 and box.y + box.height < 680.0
+  }
+}
+
+test "a history fits a phone, even with the longest names" {
+  text = after_filing(shed_text([inspected([5, 5], "rrr.")]), [each(:stays, :left), :split_off])
+  tab = open_saved(text.replace("Hill", "W".repeat(60)).replace("Bin 2", "W".repeat(24)), "/")
+  tab.resize(360, 700)
+  for address in ["/", "/?lot=1", "/?show=report"] {
+    tab.visit(address)
+    expect not tab.overflows_horizontally(css("html"))
+  }
 }
 
 test "random use breaks nothing" {

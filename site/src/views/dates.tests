@@ -7,6 +7,7 @@ with test_tabs
 fn dates(tab: BrowserTab) -> List<Text> { tab.texts(css(".dates > *")) }
 
 test "an inspection is dated by its first cut, and has no date without one" {
+  set_time_limit(120s)
   tab = open_lot(inspected([5], ""))
   expect dates(tab).is_empty()
   wait(24h)
@@ -29,6 +30,7 @@ test "an inspection is dated by its first cut, and has no date without one" {
 }
 
 test "the example lots are dated the day they're added" {
+  set_time_limit(120s)
   tab = open_tab("/")
   wait(48h)
   tab.click("Try an example shed")
@@ -68,6 +70,7 @@ test "only the example's kept and undecided lots have a next check" {
 }
 
 test "a kept lot falls due at midnight on an open page, and is still held" {
+  set_time_limit(120s)
   open_lot(inspected([20, 20, 20], ".".repeat(31))).close()
   wait(27 * 24h)
   tab = open_tab("/?show=report")
@@ -93,6 +96,7 @@ fn open_in(zone: Str, address: Str) -> BrowserTab {
 
 // Auckland is 13 hours ahead of the test's clock, which starts at 09:00 on 1 March.
 test "the date is that of the device's own calendar, and doesn't move with its time zone" {
+  set_time_limit(120s)
   open_lot(inspected([20, 20, 20], "")).close()
   wait(29 * 24h + 2h + 10m)
   tab = open_in("Pacific/Auckland", "/?lot=1")

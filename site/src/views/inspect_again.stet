@@ -37,16 +37,18 @@ pub view InspectAgain(seen: Lot, finished: Inspection, on.close) {
   }
 
   // It isn't a form, so that holding Enter on the button that opens it can't confirm it too.
-  <dialog.AlertDialog class="choices" aria-labelledby="choices-title" on.close={on.close()}>
-    <div class="stack" on.input={@problem = none}>
+  <dialog.AlertDialog aria-labelledby="choices-title" on.close={on.close()}>
+    <div class="choices" on.input={@problem = none}>
       <h2 id="choices-title">"Inspect {seen.name} again"</h2>
-      <p class="note">
-        "This inspection is filed in the lot's history, and the bins that stay begin a new one. "
-        "Those you split off become a new lot."
-      </p>
-      for position in 0..finished.bins.size {
-        <BinChoice lot={finished} position={position} fate={edit @fates[position]}/>
-      }
+      <div class="bins">
+        <p class="note">
+          "This inspection is filed in the lot's history, and the bins that stay begin a new one. "
+          "Those you split off become a new lot."
+        </p>
+        for position in 0..finished.bins.size {
+          <BinChoice lot={finished} position={position} fate={edit @fates[position]}/>
+        }
+      </div>
       if @fates.has(:split_off) {
         <label>
           "Name of the new lot"
