@@ -167,3 +167,14 @@ test "a saved lot with too light a bin has to be split before it's inspected aga
     "1 bin · 500 t · Nothing cut yet",
   ]
 }
+
+test "a double tap on Confirm records no cut, and the keys work afterward" {
+  tab = open_lot(inspected([5], "rrr"))
+  tab.resize(360, 700)
+  rotten = tab.bounding_box("Rotten")
+  tab.click("Inspect again")
+  expect tab.bounding_box("Confirm").overlaps(rotten)
+  tab.double_click("Confirm")
+  tab.press("b")
+  expect tab.texts(css(".count")) == ["0", "1", "0"]
+}

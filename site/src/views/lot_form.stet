@@ -16,22 +16,39 @@ fn first_draft(existing: Lot?) -> Draft {
   }
 }
 
+fn bins_moved_out(existing: Lot?) -> Int {
+  lot = existing else return 0
+  lot.history.sum(filed => filed.fates.count(fate => fate != :stays))
+}
+
 pub view LotForm(existing: Lot?) {
   var untouched = first_draft(existing)
   var entry = @untouched
+  var moved_before = bins_moved_out(existing)
   var has_tried = false
   live others = saved.lots.filter(lot => lot.id != existing?.id)
   live is_locked = existing?.inspection is some(current) and not current.cuts.is_empty()
   live newest = if existing is none { @untouched } else { first_draft(existing) }
+  live moved_now = bins_moved_out(existing)
 
-  // Another tab has edited the lot since she began, or has locked it with terms that aren't hers.
-  live is_too_late = @is_locked and @entry.terms() != @newest.terms()
-  live has_conflict = @is_too_late or @newest != @untouched
+  // Another tab may have edited the lot since she began, and some edits can't be replaced. Her
+  // version would put a bin that has moved out in two places.
+  live why_too_late: Text? = if @moved_now != @moved_before {
+    "Another tab has moved bins out of this lot"
+  } else if @is_locked and @entry.terms() != @newest.terms() {
+    "Another tab is cutting this lot on different terms"
+  } else {
+    none
+  }
 
-  fn start_again() { (@untouched, @entry) = (@newest, @newest) }
+  live has_conflict = @why_too_late is not none or @newest != @untouched
+
+  fn start_again() {
+    (@untouched, @entry, @moved_before) = (@newest, @newest, @moved_now)
+  }
 
   task follow_other_tabs {
-    restart on @newest, @entry == @untouched
+    restart on @newest, @moved_now, @entry == @untouched
 
     if @entry == @untouched { start_again() }
   }
@@ -70,7 +87,7 @@ pub view LotForm(existing: Lot?) {
     <footer>
       if @has_conflict {
         <Conflict
-          is_too_late={@is_too_late}
+          why_too_late={@why_too_late}
           on.keep={@untouched = @newest}
           on.give_up={start_again()}
         />
@@ -90,15 +107,15 @@ pub view LotForm(existing: Lot?) {
   </form>
 }
 
-view Conflict(is_too_late: Bool, on.keep, on.give_up) {
+view Conflict(why_too_late: Text?, on.keep, on.give_up) {
   <div class="alert warning heading" role="alert">
-    if is_too_late {
-      <p>"Another tab is cutting this lot on different terms, so this form can't be saved."</p>
+    if why_too_late is some(reason) {
+      <p>"{reason}, so this form can't be saved."</p>
     } else {
       <p>"Another tab has edited this lot. Saving this form would replace that edit."</p>
     }
     <div class="row">
-      if not is_too_late {
+      if why_too_late is none {
         <button type="button" on.click={on.keep()}>"Keep my version"</button>
       }
       <button type="button" on.click={on.give_up()}>"Drop my changes"</button>

@@ -1,5 +1,5 @@
 import test_tabs { BrowserTab, css, open_tab }
-import ../helpers { click_times, open_lot, shed_text }
+import ../helpers { after_filing, click_times, open_lot, open_saved, shed_text }
 import ../rules/example { inspected }
 import ../rules/plan { usual_plan }
 
@@ -250,4 +250,33 @@ test "a lot with too light a bin can't be saved once another tab has started it 
   tab.click("Save")
   expect tab.texts(css(".danger")) == [too_unequal]
   expect tab.stored(:unsent, "shed") == theirs
+}
+
+test "a form that was left open can't bring back a bin that another tab has moved out" {
+  set_time_limit(120s)
+  text = shed_text([inspected([5, 5], "rrr.")])
+  tab = open_saved(text, "/?edit=1")
+  tab.type("Lot name", "North End")
+  theirs = after_filing(text, [each(:split_off, :left), :stays])
+  is_heard = each(true, false)
+  tab.store(:unsent, "shed", theirs, is_heard: is_heard)
+  if not is_heard { tab.click("Save") }
+  expect tab.is_disabled("Save") and not tab.is_visible("Keep my version")
+  expect tab.is_visible("Another tab has moved bins out of this lot, so this form can't be saved.")
+  expect tab.value("Lot name") == "North End" and tab.stored(:unsent, "shed") == theirs
+
+  tab.click("Drop my changes")
+  tab.type("Lot name", "North End")
+  tab.click("Save")
+  expect tab.texts(css("h1, .bin h3")) == ["North End", "Bin 2"]
+}
+
+test "a form can still be saved if another tab inspects the lot again with every bin staying" {
+  text = shed_text([inspected([5, 5], "rrr.")])
+  tab = open_saved(text, "/?edit=1")
+  tab.type("Lot name", "North End")
+  theirs = after_filing(text, [:stays, :stays])
+  tab.store(:unsent, "shed", theirs)
+  tab.click("Save")
+  expect tab.stored(:unsent, "shed") == theirs.replace("North", "North End")
 }
