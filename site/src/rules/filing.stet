@@ -39,6 +39,9 @@ pub fn Filed.bins(self, fate: Fate) -> List<Bin> {
   claim result
     == range_list(0, @fates.size).filter(i => @fates[i] == fate).map(i => @inspection.bins[i])
   claim result.is_empty() == not @fates.has(fate)
+  claim every bin: Bin {
+    result.count(other => other == bin) == times_sent(self, bin, fate, @fates.size)
+  }
 
   var bins = List<Bin>()
   for i, bin in @inspection.bins {
@@ -51,9 +54,27 @@ pub fn Filed.bins(self, fate: Fate) -> List<Bin> {
 // No bin is lost, and none is in two places.
 pub proof fn every_bin_has_one_place(filed: Filed, bin: Bin) {
   claim filed.inspection.bins.count(other => other == bin)
-    == (filed.bins(:stays) + filed.bins(:split_off) + filed.bins(:left)).count(
-      other => other == bin
-    )
+    == filed.bins(:stays).count(other => other == bin)
+      + filed.bins(:split_off).count(other => other == bin)
+      + filed.bins(:left).count(other => other == bin)
+
+  fates_add_up(filed, bin, filed.fates.size)
+}
+
+// How many of the first `end` bins are this one, and had this fate.
+spec fn times_sent(filed: Filed, bin: Bin, fate: Fate, end: Int) -> Int {
+  range_list(0, end)
+    .count(i => filed.fates.get(i) == some(fate) and filed.inspection.bins.get(i) == some(bin))
+}
+
+proof fn fates_add_up(filed: Filed, bin: Bin, end: Size) {
+  require end <= filed.fates.size
+  claim filed.inspection.bins[..end].count(other => other == bin)
+    == times_sent(filed, bin, :stays, end)
+      + times_sent(filed, bin, :split_off, end)
+      + times_sent(filed, bin, :left, end)
+
+  if end > 0 { fates_add_up(filed, bin, end - 1) }
 }
 
 // Returns the inspection that the bins with this fate begin, or none if there aren't any.
