@@ -50,10 +50,29 @@ screen draws.
 - Once there's a cut, editing can't change the plan or a bin's weight, but can rename the bins.
   Raising the limit changes nothing else, and starting over clears only the cuts.
 
+**The season**
+
+- **A filed inspection never changes, and goes only when its lot is deleted.** Every other change to
+  the shed keeps each lot's history, and can only add to its end.
+- **A verdict rests only on its own inspection's cuts.** The bins that stay, and those split off, begin
+  with no cuts, date or verdict, under the same plan.
+- **Inspecting again happens whole or not at all, and every bin ends up in exactly one place,** with its
+  name and weight, and in order. No other lot changes. It's done exactly when the lot is still as it
+  was seen, any new name is free and not empty, and neither group has a bin that's too light. That the
+  dialog passes on her choices and the lot as she opened it, which reason she's given, and that both
+  lots are saved together, are only tested.
+- No screen changes a closed lot, except to delete it. That's claimed in site/src/app.stet.
+- The first cut sets an inspection's date, and nothing else moves it while a cut is left. With no cuts
+  there's no date. That the day is the device's own is only tested.
+- Only a kept or undecided lot has a next check. It's 28 or 7 days after its date, as below, for any
+  date before the year 9999. Such a lot is due from that day on, or at once if it's undated, so none
+  goes four weeks without being due. That an open page notices the new day is only tested.
+
 **The report**
 
-- The shipping order lists every bin of every finished lot once, and nothing else. Each has its own
-  lot's verdict, and its own counts and cluster, and has given at least one potato.
+- The shipping order lists every bin of every finished lot once, and nothing else. Each has the verdict
+  of its lot's current inspection, and its own counts and cluster from that, and has given at least one
+  potato.
 - Bins leave in this order: lots to ship, rot clusters in other lots, undecided lots, and kept lots.
   Only a kept lot's bin with no rot cluster is ever held.
 - At each urgency, the lot with the higher rate of rot goes first, or failing that, of bruising. A
@@ -70,14 +89,14 @@ screen draws.
   bins it names, are only tested.
 - No two lots share an id, and no lot is added or renamed under a name that's in use. Which spellings
   count as one name is only tested.
-- A change reaches one lot, exactly when that's still as it was seen and any new name is free, and no
+- A tap or an edit reaches one lot, exactly when that's still as it was seen and any new name is free, and no
   lot is deleted if it has changed. That a tap passes on the lot that was drawn is only tested, though
   the compiler stops the screens from looking one up again by `saved.lot`.
 - When a damaged shed is read lot by lot, each lot is kept or set aside, and none is made up. One that
   can be read is kept, unless its id is taken or too large. Adding, changing and deleting lots leave
   what's set aside alone. Splitting the saved text into lots is only tested.
 - Deleting a lot, starting one over and discarding what was set aside each come after a yes in a
-  dialog. Without one, no change to a lot alters a cut, or removes any but the last. These are claimed
+  dialog. Without one, no tap or edit alters a cut, or removes any but the last. These are claimed
   in site/src/app.stet, and rely on Stet's experimental model of a page. That a yes deletes only what
   she was asked about, and that nothing saves a new shed over the old one, are only tested.
 
@@ -90,21 +109,18 @@ These are only tested.
 - How bins and spots take turns, and how soon the test could end.
 - **Every lot that the page saved before still opens, with every cut.** That's tried on a shed that an
   earlier version saved, and on generated lots in its layout.
-- The form's other checks, saving, and what the screens show. Page tests read back the figures and
-  drawings, and try stale tabs, damaged saves and full storage.
+- The form's other checks, saving, the download, and what the screens show. Page tests read back the
+  figures and drawings, and try stale tabs, damaged saves, full storage and other time zones.
 
 Saved text is checked at run time, whenever it's read, against the ranges below and the rules on cuts,
-limits and ids. Saves that are edited by hand are a known limit. There's no checksum, so damage that
-leaves a valid lot, such as one finding changed to another, isn't noticed. Nor is a counter of ids that
-has been set to the largest Int, after which no lot can be added.
+limits, ids and histories. Saves that are edited by hand are a known limit. There's no checksum, so
+damage that leaves a valid lot, such as one finding changed to another, isn't noticed. Nor is a counter
+of ids that has been set to the largest Int, after which no lot can be added.
+
+An earlier version of the page doesn't know of dates or histories, and drops them when it saves. So
+reload any tab that was open before this version came, and don't go back to an earlier one.
 
 ## Following a lot through the season
-
-These must always hold:
-
-- A filed inspection never changes, and goes only when its lot is deleted.
-- A verdict rests only on its own inspection's cuts.
-- Inspecting again happens whole or not at all, and every bin ends up in exactly one place.
 
 **Inspecting again**
 
@@ -123,9 +139,12 @@ These must always hold:
 - A lot's screen lists its filed inspections, newest first, as they were when filed. Undo, Start over
   and editing reach only the current inspection.
 - The report gives the last filed inspection under each verdict, and for each unfinished lot. Its
-  totals, clusters and order use only current inspections.
+  totals, clusters and order use only current inspections. It can be printed once any open lot has a
+  cut, filed or not.
 - The download covers every inspection, oldest first. Each row has the lot's present name, and its
   bin's name in that inspection.
+- A history has no limit, but a browser's storage does. It has room for about 130 of the largest
+  inspections, or over a thousand short ones.
 
 **Dates**
 
@@ -162,13 +181,15 @@ These must always hold:
   Rates and weights have one decimal place, and risks have none.
 - If another tab has changed a lot since it was drawn, a tap on it is refused with a notice, and so is
   deleting it. A tab that hears of the change redraws at once. An open form keeps her typing, unless
-  its lot is deleted, and can't replace the other tab's edit until she chooses to.
+  its lot is deleted or closed, and can't replace the other tab's edit until she chooses to. It can't
+  be saved at all once bins have been split off or have left, since that would bring them back.
   Browsers have no lock on storage, so of two saves within a few milliseconds, one may be lost.
 - There are no saved drafts. A half-filled form asks before it's left, but isn't kept if the browser
   discards the tab.
-- A saved lot that can't be read is set aside, and the others stay in use. If the list of lots can't be
-  read at all, the whole text is set aside. A warning stays on every screen and on the printed report
-  until she discards it, and she can download a copy first. There's no import, for that or for a CSV.
+- A saved lot that can't be read is set aside with its history, and the others stay in use. If the list
+  of lots can't be read at all, the whole text is set aside. A warning stays on every screen and on the
+  printed report until she discards it, and she can download a copy first. There's no import, for that
+  or for a CSV.
 - If the browser won't save a change, a warning stays on every screen, and the browser asks before the
   tab is closed, though a phone may not. It's saved by *Try again*, or with the next change. If another
   tab has saved in the meantime it can't be, and she can only download the cuts.
@@ -180,6 +201,8 @@ makes every change to the saved lots, and views/ has the screens, each with its 
 
 The page uses Stet's look, data table, dialog, menus, toasts, shortcuts and icons. It leaves out:
 
+- the data table for the history and for the choices on inspecting again, since those are a few
+  sentences and a group of radio buttons for each, with nothing to sort or line up.
 - extra/undo, since the list of cuts is its own history, and that survives a reload.
 - range_slider, since the rates are typed to a tenth of a percent.
 - tabs, since each screen has an address, and tooltips, since the page is meant for a touch screen.

@@ -31,6 +31,7 @@ test "one lot can be deleted, and then all the rest" {
   tab.click("Delete")
   expect tab.is_visible("2 of 3 lots finished") and not tab.is_visible("Wet Corner King Edward")
   tab.click("Empty the shed")
+  expect tab.has_text(css("dialog"), "and its history, will be gone")
   tab.click("Delete all")
   expect tab.is_visible("Add your first lot")
 }
