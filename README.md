@@ -7,7 +7,8 @@ are experimental, and has only been tried in Chromium.
 1. **Add a lot.** List its bins, and the rates of rot that are acceptable and unacceptable. The form
    shows the odds of each verdict before anything is cut. To look around, choose *Try an example shed*.
 2. **Cut where it says,** and tap Sound, Bruised or Rotten. The keys are S, B and R, and U undoes.
-   Wald's sequential probability ratio test moves toward a keep line or a ship line.
+   Wald's sequential probability ratio test moves toward a keep line or a ship line. If a layer is
+   buried, tap *Can't reach it*.
 3. **Read the report,** which has each lot's verdict, the bins with clustered trouble and a shipping
    order. It can be printed, and a lot's menu downloads its cuts as CSV.
 4. **Inspect again** when a lot is due, or to judge a suspect bin apart. The earlier inspections stay
@@ -19,6 +20,13 @@ stet test           # runs the tests
 stet prove          # proves the claims
 stet release        # writes site/dist, to serve at the top of any static site
 ```
+
+## An open question
+
+**Should a lot be kept with a layer that she could never reach?** The ticket on passing over a place
+asks that she can finish the lot, but the brief clears no lot until every part has been sampled. The
+brief's rule stands, so such a lot is [held up](#places-that-she-cant-reach) until the layer is back in
+reach. It can't be called undecided either, since the limit keeps room for that layer.
 
 ## The rules, and what's proved
 
@@ -138,9 +146,10 @@ reload any tab that was open before this version came, and don't go back to an e
 
 - A lot's screen lists its filed inspections, newest first, as they were when filed. Undo, Start over
   and editing reach only the current inspection.
-- The report gives the last filed inspection under each verdict, and for each unfinished lot. Its
-  totals, clusters and order use only current inspections. It can be printed once any open lot has a
-  cut, filed or not.
+- The report gives the last filed inspection under each verdict, and for each unfinished lot. It lists
+  every unfinished lot, with "Nothing cut yet" if its current inspection has no cut. Its totals,
+  clusters and order use only current inspections that have a verdict. It can be printed once any open
+  lot has a cut, filed or not.
 - The download covers every inspection, oldest first. Each row has the lot's present name, and its
   bin's name in that inspection.
 - A history has no limit, but a browser's storage does. It has room for about 130 of the largest
@@ -154,6 +163,23 @@ reload any tab that was open before this version came, and don't go back to an e
 - A kept lot's next check is 28 days after its date, or 7 with a rot cluster. A bruise or mixed cluster
   doesn't shorten it. An undecided lot's is 7, and no other lot has one. From that day on the lot is
   due, or at once if it's undated. That changes no verdict or order.
+
+## Places that she can't reach
+
+- *Can't reach it* marks the named layer of that bin, and the page stops sending her there. The lot's
+  last layer in reach can't be marked, and the page says why.
+- Bins take their turns as usual. When the layer that's due is out of reach, the next one down that's in
+  reach gives the potato, going round from the bottom to the top. A bin with none in reach is passed
+  over, and catches up on its stops once it's back.
+- **A mark never excuses a part from being sampled.** She carries on with what she can reach, and a lot
+  can be shipped with a layer unsampled, as ever. But the lot is *held up*, with no place and no
+  verdict, when all that it needs next is out of reach. That's an unsampled part at the keep line or
+  when the limit only just has room, or a bin with no cut at the ship line. The page says what it's
+  waiting for, and the lot counts as unfinished.
+- The Bins panel shows the marks, and offers *Back in reach* for each until there's a verdict.
+- Marks are saved, and Undo and renaming a lot that has cuts leave them alone. Start over, Inspect again
+  and saving an edit before the first cut clear them all. A lot with marks can be started over even if
+  it has no cuts.
 
 ## Other rules that a grower would notice
 
@@ -175,7 +201,8 @@ reload any tab that was open before this version came, and don't go back to an e
   1 in 20 or less. That's a lead to follow up. Samples are small, and no allowance is made for testing
   many bins or for stopping early.
 - The risks are Wald's approximations, and assume that each potato is a fair draw from its lot. They're
-  still rough where rot is patchy or the limit is tight, and the odds on the form assume equal bins.
+  still rough where rot is patchy, the limit is tight or layers are out of reach, and the odds on the
+  form assume equal bins.
 - A new lot starts with the last one's rates and risks, and a limit of at least 90.
 - A lot has at most 40 bins and 500 cuts. Rates run from 0.1% to 50%, and risks from 1% to 25%.
   Rates and weights have one decimal place, and risks have none.
