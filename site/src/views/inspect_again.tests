@@ -85,7 +85,10 @@ test "a lot whose bins have all left is closed, and keeps its name" {
 
   tab.click("Report")
   expect tab.texts(css(".totals dt")) == ["Watch", "Hold"]
-  expect tab.has_text(css(".warning"), "not in this report: Long Acre Maris Piper.")
+  expect tab.has_text(
+    css(".warning"),
+    "not in the totals or the shipping order: Long Acre Maris Piper.",
+  )
   tab.visit("/?show=new")
   tab.type("Lot name", "Wet Corner King Edward")
   tab.click("Start cutting")

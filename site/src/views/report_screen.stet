@@ -18,7 +18,6 @@ import ./words
 pub view ReportScreen() {
   live order = shipping_order(saved.store)
   live unfinished = saved.lots.filter(lot => lot.is_unfinished())
-  live with_record = @unfinished.filter(lot => lot.has_cuts())
 
   <title>"Report · One More Potato"</title>
   <div class="heading">
@@ -29,7 +28,7 @@ pub view ReportScreen() {
     </hgroup>
     <button
       class="primary screen-only"
-      disabled={@order.is_empty() and @with_record.is_empty()}
+      disabled={@order.is_empty() and not @unfinished.any(lot => lot.has_cuts())}
       on.click={Window.print()}
     >
       <Icon name={icons.printer}/>"Print"
@@ -38,7 +37,8 @@ pub view ReportScreen() {
   if @unfinished.first() is some(next) {
     <p class="alert warning">
       <span>
-        "Not finished, and so not in this report: {locale.list(@unfinished.map(lot => lot.name))}. "
+        "Not finished, and so not in the totals or the shipping order: "
+        "{locale.list(@unfinished.map(lot => lot.name))}. "
         <a class="screen-only" href="/?lot={next.id}">"Carry on cutting"</a>
       </span>
     </p>
@@ -60,7 +60,7 @@ pub view ReportScreen() {
     </div>
     <OrderTable order={@order}/>
   }
-  if not @with_record.is_empty() { <Unfinished lots={@with_record}/> }
+  if not @unfinished.is_empty() { <Unfinished lots={@unfinished}/> }
 }
 
 view Unfinished(lots: [Lot]) {
@@ -69,7 +69,10 @@ view Unfinished(lots: [Lot]) {
     for lot in lots {
       <article>
         <h3><a href="/?lot={lot.id}">{lot.name}</a></h3>
-        if lot.inspection is some(current) { <Dates lot={current}/> }
+        if lot.inspection is some(current) {
+          if current.cuts.is_empty() { <p class="note">"Nothing cut yet"</p> }
+          <Dates lot={current}/>
+        }
         <LastFiled history={lot.history}/>
       </article>
     }

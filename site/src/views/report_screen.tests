@@ -18,7 +18,10 @@ test "the report gives the example's totals, verdicts and clusters" {
   tab.click("Try an example shed")
   tab.click("Report")
   expect tab.is_visible("Based on 92 potatoes")
-  expect tab.has_text(css(".warning"), "not in this report: Long Acre Maris Piper.")
+  expect tab.has_text(
+    css(".warning"),
+    "not in the totals or the shipping order: Long Acre Maris Piper.",
+  )
   expect tab.texts(css(".totals dt, .totals dd"))
     == ["Ship now", "72 t", "Watch", "24 t", "Hold", "90 t"]
   expect tab.texts(css(".verdict h3, .verdict .tag")) == [
@@ -85,7 +88,7 @@ test "a saved lot that was shipped with bins unsampled is unfinished, and has it
   expect tab.texts(css(".outcome, .place h2, .layer, .count"))
     == ["Bin 2", "Top layer", "0", "0", "3"]
   tab.click("Report")
-  expect tab.has_text(css("main"), "not in this report: Corner.")
+  expect tab.has_text(css("main"), "not in the totals or the shipping order: Corner.")
   expect order_lines(tab).size == 30 and not tab.has_text(css("tbody"), "Corner")
 }
 
@@ -110,19 +113,32 @@ test "the shipping order fits a tablet, and a sheet of paper" {
   expect box.x + box.width < 720.0
 }
 
-test "the report gives an unfinished lot's last inspection, and leaves it out of the figures" {
+test "the report lists every unfinished lot with its last inspection, outside the figures" {
   tab = open_wet_corner()
   mark_bins(tab, [("Bin 9", "Split off")], new_name: "Wet Nine")
   tab.click("Confirm")
   tab.click("Report")
   tab.set_printing(each(false, true))
   expect tab.is_visible("Based on 71 potatoes")
+  expect tab.texts(css(".warning"))[0].starts_with(
+    "Not finished, and so not in the totals or the shipping order: "
+      + "Long Acre Maris Piper, Wet Corner King Edward"
+  )
   expect tab.texts(css(".unfinished :is(h3, p)")) == [
     "Long Acre Maris Piper",
     "Dated 1 March 2027",
     "Wet Corner King Edward",
+    "Nothing cut yet",
     "Last inspection: Ship, 1 March 2027, 4 rotten in 21 potatoes",
+    "Wet Nine",
+    "Nothing cut yet",
   ]
+}
+
+test "a shed with no cuts lists its lots, but has nothing to print" {
+  tab = open_saved(shed_text([inspected([5], "")]), "/?show=report")
+  expect tab.texts(css(".unfinished :is(h3, p)")) == ["North", "Nothing cut yet"]
+  expect tab.is_disabled("Print")
 }
 
 test "under a verdict is the last filed inspection, and not an earlier one" {
