@@ -188,7 +188,7 @@ pub fn Inspection.next_place(self) -> Place? {
   } else if is_urgent and missed.size > 0 {
     missed[0]
   } else {
-    queue.next_in_turn(@bins, @cuts)
+    queue.next_in_turn(@bins, @cuts, [])
   }
 
   Place { part, spot: queue.next_spot(part, @cuts) }

@@ -74,24 +74,41 @@ pub proof fn one_cut_samples_one_part(among: [Part], before: [Cut], after: [Cut]
   }
 }
 
+pub fn has_layer_in_reach(bin: Size, out_of_reach: [Part]) -> Bool {
+  claim result == any layer: Layer { not out_of_reach.has(Part { bin, layer }) }
+
+  Layer.all.any(layer => not out_of_reach.has(Part { bin, layer }))
+}
+
 // The test treats the lot as one heap, so each bin has to give potatoes in proportion to its
 // weight. To save walking, a stop at a bin takes one from each layer. Stops are shared out as seats
 // are by the Sainte-Laguë method, which favors neither large bins nor small ones.
-pub fn next_in_turn(bins: [Bin], cuts: [Cut]) -> Part {
-  require bins.size > 0
-  claim result.bin < bins.size
+pub fn next_in_turn(bins: [Bin], cuts: [Cut], out_of_reach: [Part]) -> Part {
+  require any bin in 0..bins.size { has_layer_in_reach(bin, out_of_reach) }
+  claim result.bin < bins.size and not out_of_reach.has(result)
 
   var taken = List.filled(bins.size, 0)
   for cut in cuts { taken[cut.part.bin] += 1 }
 
-  var chosen: Size = 0, highest = 0.0
+  var chosen: Size? = none, highest = 0.0
   for position, bin in bins {
+    if not has_layer_in_reach(position, out_of_reach) { continue }
     stops = taken[position] / layers_in_bin
     priority = F64(bin.tonnes.units) / F64(2 * stops + 1)
-    if priority > highest { (chosen, highest) = (position, priority) }
+    if chosen is none or priority > highest { (chosen, highest) = (position, priority) }
   }
 
-  Part { bin: chosen, layer: Layer.all[taken[chosen] % layers_in_bin] }
+  bin = chosen else panic("some bin is in reach")
+  var layer = Layer.all[taken[bin] % layers_in_bin]
+  while out_of_reach.has(Part { bin, layer }) { layer = next_down(layer) }
+
+  Part { bin, layer }
+}
+
+table next_down(layer: Layer) -> Layer {
+  :top    => :middle
+  :middle => :bottom
+  :bottom => :top
 }
 
 // Each part starts at a different spot from its neighbors. A stride of 4 then visits all 9 spots
