@@ -9,7 +9,8 @@ import ./shed { Shed }
 // The day on which a test's clock starts.
 pub const first_of_march = Date { year: 2027, month: 3, day: 1 }
 
-// `findings` has a letter for each cut: "r" for rotten, "b" for bruised, and "." for sound.
+// `findings` has a letter for each cut: "r" for rotten, "b" for bruised, and "." for sound. An "x"
+// marks the named layer as out of reach.
 pub fn inspected(
   loads: [Load],
   findings: Str,
@@ -19,7 +20,9 @@ pub fn inspected(
 ) -> Inspection {
   bins = List.filled_by(loads.size, i => Bin { name: "Bin {first_bin + i}", tonnes: loads[i] })
   var lot = Inspection(plan, bins)
-  for letter in findings.replace(" ", "").bytes { lot.record(finding_for(letter), day) }
+  for letter in findings.replace(" ", "").bytes {
+    if letter == 'x' { lot.pass_over() } else { lot.record(finding_for(letter), day) }
+  }
 
   lot
 }

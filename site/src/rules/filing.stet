@@ -86,6 +86,8 @@ pub fn Filed.fresh_start(self, fate: Fate) -> Inspection? {
     fresh.cuts.is_empty() and fresh.date is none and fresh.verdict() is none
   }
 
+  claim if result is some(fresh) { fresh.out_of_reach.is_empty() }
+
   claim if result is some(fresh) { fresh.plan == @inspection.plan and fresh.bins == @bins(fate) }
 
   bins = @bins(fate)

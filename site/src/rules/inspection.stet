@@ -14,10 +14,14 @@ pub type Inspection {
   pub readonly cuts: List<Cut>,
   // The day of the first cut. It's none if that was made before the page kept dates.
   pub readonly date: Date? = none,
+  // The parts that she has marked, since she can't get at them.
+  pub readonly out_of_reach: List<Part> = [],
 }
   claim @date is none or not @cuts.is_empty()
   claim 1 <= @bins.size <= max_bins and @bins.size * layers_in_bin <= @plan.limit
   claim every cut in @cuts { cut.part.bin < @bins.size }
+  claim every part in @out_of_reach { part.bin < @bins.size }
+  claim any bin in 0..@bins.size { queue.has_layer_in_reach(bin, @out_of_reach) }
   // The limit is never passed, and always leaves room for the parts that haven't been sampled.
   claim @cuts.size + queue.unsampled(@bins.size, @cuts).size <= @plan.limit
 
@@ -26,6 +30,7 @@ pub Inspection is Json
 pub fn Inspection.new(plan: Plan, take bins: List<Bin>) -> Inspection {
   require 1 <= bins.size <= max_bins and bins.size * layers_in_bin <= plan.limit
   claim result.plan == plan and result.bins == old bins and result.cuts.is_empty()
+  claim result.out_of_reach.is_empty()
 
   Inspection { plan, bins, cuts: [] }
 }
@@ -164,44 +169,110 @@ pub proof fn more_rot_never_helps(lot: Inspection, worse: Inspection) {
 }
 
 // The bins or parts that have been missed go to the front of the queue once they're all that holds
-// up a verdict, or once the limit has only just enough room for them.
+// up a verdict, or once the limit has only just enough room for them. No other part will do then.
+pub fn Inspection.urgent_parts(self) -> List<Part> {
+  missed = @unsampled()
+  match @zone() {
+    :ship => {
+      uncut = @uncut_bins()
+      missed.filter(part => uncut.has(part.bin))
+    }
+    :keep => missed
+    :between => if @cuts.size + missed.size == @plan.limit { missed } else { [] }
+  }
+}
+
+// All that the lot still needs is out of reach. A mark never excuses a part from being sampled.
+spec fn is_held_up(lot: Inspection) -> Bool {
+  lot.verdict() is none
+    and (lot.zone() != :between or lot.cuts.size + lot.unsampled().size == lot.plan.limit)
+    and every part in lot.unsampled() {
+      lot.out_of_reach.has(part) or (lot.zone() == :ship and has_a_cut(part.bin, lot.cuts))
+    }
+}
+
 pub fn Inspection.next_place(self) -> Place? {
-  claim (result is none) == (@verdict() is not none)
+  claim (result is none) == (@verdict() is not none or is_held_up(self))
+
+  // She's never sent where she can't reach, and only a marked part with no cut can stop her.
+  claim if result is some(place) { not @out_of_reach.has(place.part) }
+  claim if result is none and @verdict() is none {
+    any part in @out_of_reach { not queue.is_sampled(part, @cuts) }
+  }
 
   // Past the keep line, no potato is wasted on a part that has had one.
   claim if result is some(place) and @zone() == :keep {
     every cut in @cuts { cut.part != place.part }
   }
 
-  // Past the ship line, it's the top of the first bin that has had no cut, however tight the limit.
+  // Past the ship line, it's the highest layer in reach of the first bin that has one and has had
+  // no cut, however tight the limit.
   claim if result is some(place) and @zone() == :ship {
-    place.part.layer == :top
-      and not has_a_cut(place.part.bin, @cuts)
-      and every earlier in 0..place.part.bin { has_a_cut(earlier, @cuts) }
+    not has_a_cut(place.part.bin, @cuts)
+      and (every above: Layer {
+        Int(above) >= Int(place.part.layer)
+          or @out_of_reach.has(Part { ..place.part, layer: above })
+      })
+      and every earlier in 0..place.part.bin {
+        has_a_cut(earlier, @cuts) or not queue.has_layer_in_reach(earlier, @out_of_reach)
+      }
   }
 
   if @verdict() is not none { return none }
-  missed = @unsampled()
-  is_urgent = @zone() == :keep or @cuts.size + missed.size == @plan.limit
-  part = if @zone() == :ship {
-    Part { bin: @uncut_bins()[0], layer: :top }
-  } else if is_urgent and missed.size > 0 {
-    missed[0]
+  urgent = @urgent_parts()
+  part = if urgent.is_empty() {
+    queue.next_in_turn(@bins, @cuts, @out_of_reach)
   } else {
-    queue.next_in_turn(@bins, @cuts, [])
+    try urgent.first_where(it => not @out_of_reach.has(it))
   }
 
   Place { part, spot: queue.next_spot(part, @cuts) }
 }
 
-// Records what was found at the next place. After a verdict, it does nothing.
+pub fn Inspection.is_last_in_reach(self, part: Part) -> Bool {
+  claim result == every other: Part {
+    other.bin >= @bins.size or other == part or @out_of_reach.has(other)
+  }
+
+  queue.parts(@bins.size).all(other => other == part or @out_of_reach.has(other))
+}
+
+// Marks the layer that's named as out of reach, unless it's the last in reach.
+pub fn Inspection.pass_over(edit self) {
+  claim if old @next_place() is some(place) and not old @is_last_in_reach(place.part) {
+    @out_of_reach == old @out_of_reach + [place.part]
+  } else {
+    @out_of_reach == old @out_of_reach
+  }
+
+  claim identical(self, Inspection { ..old self, out_of_reach: @out_of_reach })
+  claim @verdict() == old @verdict()
+
+  place = @next_place() else return
+  if not @is_last_in_reach(place.part) { @out_of_reach.push(place.part) }
+}
+
+// Takes a part's mark away. After a verdict, it does nothing.
+pub fn Inspection.bring_back(edit self, part: Part) {
+  claim every other: Part {
+    @out_of_reach.has(other)
+      == ((old @out_of_reach).has(other) and (other != part or old @verdict() is not none))
+  }
+
+  claim identical(self, Inspection { ..old self, out_of_reach: @out_of_reach })
+  claim @verdict() == old @verdict()
+
+  if @verdict() is none { @out_of_reach.retain(other => other != part) }
+}
+
+// Records what was found at the next place. If there isn't one, it does nothing.
 pub fn Inspection.record(edit self, finding: Finding, today: Date) {
   claim match old @next_place() {
     some(place) => @cuts == old @cuts + [Cut { part: place.part, spot: place.spot, finding }]
     none => @cuts == old @cuts
   }
 
-  claim @plan == old @plan and @bins == old @bins
+  claim @plan == old @plan and @bins == old @bins and @out_of_reach == old @out_of_reach
   claim @date == if old @cuts.is_empty() { some(today) } else { old @date }
 
   is_first = @cuts.is_empty()
@@ -219,7 +290,7 @@ fn Inspection.add_cut(edit self, finding: Finding) {
 
 pub fn Inspection.undo(edit self) {
   claim @cuts == (old @cuts)[..max(0, old @cuts.size - 1)]
-  claim @plan == old @plan and @bins == old @bins
+  claim @plan == old @plan and @bins == old @bins and @out_of_reach == old @out_of_reach
   claim @date == if @cuts.is_empty() { none } else { old @date }
 
   spec before = @cuts
@@ -230,8 +301,10 @@ pub fn Inspection.undo(edit self) {
 
 pub fn Inspection.start_over(edit self) {
   claim @cuts.is_empty() and @plan == old @plan and @bins == old @bins
+  claim @out_of_reach.is_empty()
 
   @cuts.clear()
+  @out_of_reach.clear()
   @date = none
 }
 
@@ -244,12 +317,14 @@ pub fn Inspection.revise(edit self, fresh: Inspection) {
   }
 
   claim if @cuts.is_empty() { @plan == fresh.plan and @bins == fresh.bins }
+  claim if @cuts.is_empty() { @out_of_reach.is_empty() } else { @out_of_reach == old @out_of_reach }
   claim if fresh.bins.map(bin => bin.tonnes) == (old @bins).map(bin => bin.tonnes) {
     @bins == fresh.bins
   }
 
   if @cuts.is_empty() {
     (@plan, @bins) = (fresh.plan, fresh.bins)
+    @out_of_reach.clear()
   } else if fresh.bins.map(bin => bin.tonnes) == @bins.map(bin => bin.tonnes) {
     @bins = fresh.bins
   }
@@ -259,21 +334,25 @@ pub fn Inspection.revise(edit self, fresh: Inspection) {
 pub fn Inspection.raise_limit(edit self, limit: Limit) {
   claim @cuts == old @cuts and @date == old @date and @zone() == old @zone()
   claim @plan == Plan { ..old @plan, limit: max(old @plan.limit, limit) } and @bins == old @bins
+  claim @out_of_reach == old @out_of_reach
 
   @plan.limit = max(@plan.limit, limit)
 }
 
 // Returns how many more potatoes like this one, in a row, would end the test, and how it would end.
-pub fn Inspection.run_of(self, finding: Finding) -> (Int, Verdict) {
+// There's no verdict if it would be held up.
+pub fn Inspection.run_of(self, finding: Finding) -> (Int, Verdict?) {
   var imagined = copy self
-  while imagined.verdict() is none and not imagined.unsampled().is_empty() {
+  while imagined.unsampled().any(part => not @out_of_reach.has(part))
+      and imagined.next_place() is not none {
     imagined.add_cut(finding)
   }
 
   so_far = imagined.cuts.size - @cuts.size
-  if imagined.verdict() is some(verdict) { return (so_far, verdict) }
+  if imagined.next_place() is none { return (so_far, imagined.verdict()) }
 
-  // With every part sampled, only the distance to a line matters, so a long run needn't be played.
+  // With every part in reach sampled, only the distance to a line matters, so a long run needn't be
+  // played.
   (scale, evidence) = (@plan.scale(), imagined.evidence())
   (to_line, verdict) = if finding == :rotten {
     ((scale.to_ship - evidence).ceil_div(scale.rot), Verdict.ship)
@@ -281,6 +360,14 @@ pub fn Inspection.run_of(self, finding: Finding) -> (Int, Verdict) {
     ((scale.to_keep + evidence).ceil_div(scale.clean), Verdict.keep)
   }
 
-  left = @plan.limit - @cuts.size
-  if so_far + to_line <= left { (so_far + to_line, verdict) } else { (left, :undecided) }
+  missed = imagined.unsampled().size
+  left = @plan.limit - @cuts.size - missed
+  (length, ending) = if so_far + to_line <= left {
+    (so_far + to_line, verdict)
+  } else {
+    (left, Verdict.undecided)
+  }
+
+  can_end = if ending == :ship { imagined.uncut_bins().is_empty() } else { missed == 0 }
+  (length, if can_end { ending } else { none })
 }

@@ -114,3 +114,41 @@ test "a run ends when and how it was foretold" (
 
   expect length == foretold.0 and lot.verdict() == foretold.1
 }
+
+const first_top = Part { bin: 0, layer: :top }
+
+test "a layer that was never reached holds up a keep, until it's back and has been sampled" {
+  var lot = inspected([20, 20, 20], "x" + ".".repeat(40))
+  expect lot.cuts.size == 31 and lot.verdict() is none and lot.next_place() is none
+  lot.bring_back(first_top)
+  expect lot.next_place()?.part == first_top
+  lot.record(:sound, first_of_march)
+  expect lot.verdict() == :keep
+}
+
+test "such a layer doesn't hold up shipping, but a bin with no cut does" {
+  expect inspected([20, 20], "x rrr r").verdict() == :ship
+  lot = inspected([20, 20, 20], "xxx rrr rrr")
+  expect lot.cuts.map(cut => cut.part.bin) == [1, 1, 1, 2]
+  expect lot.verdict() is none and lot.next_place() is none
+}
+
+test "past the ship line, an uncut bin gives its highest layer in reach" {
+  lot = inspected([20, 20, 20], "rrr xx.")
+  expect lot.cuts[3].part == Part { bin: 1, layer: :bottom }
+  expect lot.next_place()?.part == Part { bin: 2, layer: :top }
+}
+
+test "the limit keeps room for a layer that was never reached" {
+  var lot = inspected([20], "x" + ".".repeat(9), plan: Plan { ..usual_plan, limit: 6 })
+  expect lot.cuts.size == 5 and lot.verdict() is none and lot.next_place() is none
+  lot.bring_back(first_top)
+  lot.record(:sound, first_of_march)
+  expect lot.verdict() == :undecided and lot.unsampled().is_empty()
+}
+
+test "a marked layer whose only cut is undone has to be sampled again" {
+  var lot = inspected([20], "... x")
+  for _ in 0..3 { lot.undo() }
+  expect lot.out_of_reach == [first_top] and lot.run_of(:sound) == (31, none)
+}

@@ -1,4 +1,4 @@
-import ./cuts { Cut, Part }
+import ./cuts { Cut, Layer, Part }
 import ./example { first_of_march, inspected }
 import ./queue { Load }
 
@@ -101,4 +101,23 @@ test "later damage doesn't push out what was set aside before" {
   again = read_shed(json.encode(store).replace(`"limit":40`, `"limit":0`))
   expect again.lots == store.lots[..3] and again.set_aside[0] == "junk"
   expect again.set_aside.map(piece => name_in(piece)) == [none, "Church Piece Charlotte"]
+}
+
+// The page saved this before it knew of marks, so don't regenerate it.
+const shed_before_marks: Str = embed "shed_before_marks.json"
+
+test "a history that was saved before there were marks still opens" {
+  store = read_shed(shed_before_marks)
+  expect store.set_aside.is_empty()
+  expect store.lots[0].inspections() == [inspected([20, 20], "rrr."), inspected([20], "")]
+}
+
+test "a lot is set aside if it marks a bin that it doesn't have, or every layer" {
+  (bins, is_readable) = each(("1", true), ("2", false), ("0 1", false))
+  marks = bins.split(' ').list().flat_map(bin => {
+    Layer.all.map(layer => `{"bin":` + bin + `,"layer":"` + layer.name + `"}`)
+  })
+
+  piece = first_layout.replace(`"cuts"`, `"out_of_reach":[` + marks.join(",") + `],"cuts"`)
+  expect read_shed(shed_of([piece], "3")).set_aside.is_empty() == is_readable
 }

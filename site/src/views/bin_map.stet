@@ -9,6 +9,7 @@ import ./words
 pub view BinMap(lot: Inspection) {
   part_count = lot.bins.size * layers_in_bin
   next = lot.next_place()?.part
+  is_finished = lot.verdict() is not none
 
   <section class="panel">
     <div class="heading">
@@ -28,7 +29,7 @@ pub view BinMap(lot: Inspection) {
             }
           </div>
           // Looking for clusters after every cut would turn up many that are only luck.
-          if next is none and cluster_in(lot, position) is some(cluster) {
+          if is_finished and cluster_in(lot, position) is some(cluster) {
             <span class="tag tone-{cluster.trouble.name}">{cluster.trouble.label}</span>
           }
         </div>

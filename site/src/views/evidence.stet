@@ -49,7 +49,7 @@ pub view Evidence(lot: Inspection) {
   </section>
 }
 
-view Outlook(lot: Inspection, clean_run: (Int, Verdict)) {
+view Outlook(lot: Inspection, clean_run: (Int, Verdict?)) {
   if lot.zone() == :ship {
     <p class="alert warning">
       "The ship line is reached, but the lot isn't shipped with "
@@ -61,7 +61,7 @@ view Outlook(lot: Inspection, clean_run: (Int, Verdict)) {
       "The keep line is reached, but the lot isn't cleared with "
       "{lot.unsampled().size.with_noun("part", "parts")} still to sample."
     </p>
-  } else {
+  } else if lot.next_place() is not none {
     <dl class="outlook">
       <Ending run={clean_run} condition="If you find no more rot"/>
       <Ending run={lot.run_of(:rotten)} condition="If the next are all rotten"/>
@@ -69,14 +69,13 @@ view Outlook(lot: Inspection, clean_run: (Int, Verdict)) {
   }
 }
 
-view Ending(run: (Int, Verdict), condition: Str) {
+view Ending(run: (Int, Verdict?), condition: Str) {
   (more, verdict) = run
+  ending = if verdict is none { "Held up" } else { words.status(verdict) }
 
   <div class={words.tone(verdict)}>
     <dt class="note">{condition}</dt>
-    <dd>
-      "{words.status(verdict)} after {if more == 1 { "one more potato" } else { "{more} more" }}"
-    </dd>
+    <dd>"{ending} after {if more == 1 { "one more potato" } else { "{more} more" }}"</dd>
   </div>
 }
 

@@ -58,3 +58,9 @@ test "past the ship line, a lot with many bins left could still be kept" {
   tab = open_lot(inspected(List.filled(20, 20), "rrr"))
   expect tab.texts(css(".outlook dd")) == ["Keep after 73 more", "Ship after 19 more"]
 }
+
+test "the outlook doesn't promise a verdict that needs what's out of reach" {
+  (marks, after_rot) = each(("x", "Ship after 5 more"), ("xxx", "Held up after 4 more"))
+  tab = open_lot(inspected([20, 20, 20], marks))
+  expect tab.texts(css(".outlook dd")) == ["Held up after 31 more", after_rot]
+}
