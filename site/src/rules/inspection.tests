@@ -1,3 +1,4 @@
+import random
 import ./example { first_of_march, inspected }
 import ./plan { usual_plan }
 import ./queue { Load }
@@ -151,4 +152,78 @@ test "a marked layer whose only cut is undone has to be sampled again" {
   var lot = inspected([20], "... x")
   for _ in 0..3 { lot.undo() }
   expect lot.out_of_reach == [first_top] and lot.run_of(:sound) == (31, none)
+}
+
+// A slow model, from the README's words. With no marks, it's the order from before there were any.
+fn modeled_part(lot: Inspection, marks: [Part]) -> Part? {
+  if lot.verdict() is not none { return none }
+  var missed = List<Part>(), due: Part? = none, best = (0, 1)
+  for bin in 0..lot.bins.size {
+    here = lot.cuts.filter(cut => cut.part.bin == bin)
+    for layer in Layer.all {
+      is_needed = if lot.zone() == :ship {
+        here.is_empty()
+      } else {
+        here.all(cut => cut.part.layer != layer)
+      }
+
+      if is_needed { missed.push(Part { bin, layer }) }
+    }
+
+    round = [0, 1, 2].map(down => Part { bin, layer: Layer.all[(here.size + down) % 3] })
+    part = round.first_where(it => not marks.has(it)) else continue
+    share = (lot.bins[bin].tonnes.units, 2 * (here.size / 3) + 1)
+    if share.0 * best.1 > best.0 * share.1 { (due, best) = (part, share) }
+  }
+
+  if lot.zone() == :between and lot.cuts.size + missed.size < lot.plan.limit { return due }
+  missed.first_where(it => not marks.has(it))
+}
+
+// Generated lists are too short to reach the lines, so the steps are drawn from a seed.
+fn wander(seed: u16, has_marks: Bool, check: fn(Inspection, [Part])) {
+  var rng = random.new(seed), loads = List<Load>(), marks = List<Part>()
+  weights: List<Load> = [10, 20, 20, 60]
+  for _ in 0..=rng.below(4) { loads.push(weights[rng.below(4)]) }
+
+  limit = 3 * loads.size + rng.below(20)
+  var lot = inspected(loads, "", plan: Plan { ..usual_plan, unacceptable: 25, limit })
+  for _ in 0..50 {
+    match rng.below(if has_marks { 16 } else { 12 }) {
+      0 => lot.record(:rotten, first_of_march)
+      1 => lot.undo()
+      2..=11 => lot.record(:sound, first_of_march)
+      12 => {
+        part = Part { bin: rng.below(loads.size), layer: Layer.all[rng.below(3)] }
+        if lot.verdict() is none { marks.retain(it => it != part) }
+        lot.bring_back(part)
+      }
+      else => {
+        if modeled_part(lot, marks) is some(part) and marks.size < 3 * loads.size - 1 {
+          marks.push(part)
+        }
+
+        lot.pass_over()
+      }
+    }
+
+    check(lot, marks)
+  }
+}
+
+test "places and marks match a slow model" (seed: u16, has_marks: Bool) {
+  set_time_limit(120s)
+  wander(seed, has_marks, (lot, marks) => {
+    expect lot.out_of_reach == marks and lot.next_place()?.part == modeled_part(lot, marks)
+  })
+}
+
+test "with marks too, a run ends when and how it was foretold" (seed: u16, finding: Finding) {
+  set_time_limit(120s)
+  wander(seed, true, (lot, _) => {
+    var played = copy lot
+    while played.next_place() is not none { played.record(finding, first_of_march) }
+
+    expect lot.run_of(finding) == (played.cuts.size - lot.cuts.size, played.verdict())
+  })
 }
