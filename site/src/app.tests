@@ -60,6 +60,26 @@ test "nor do they move for the first date, or for an undecided lot's three choic
   expect tab.is_visible("Allow 20 more") and tab.is_visible("Inspect again")
 }
 
+test "nor for a mark, its refusal or a lot that's held up, even with the longest name" {
+  tab = open_saved(shed_text([inspected([5], "")]).replace("Bin 1", "W".repeat(24)), "/?lot=1")
+  tab.resize(each(320, 360, 430), 700)
+  before = tab.bounding_box("Sound")
+  expect before.y + before.height < 700.0
+  for _ in 0..3 {
+    tab.click("Can't reach it")
+    expect tab.bounding_box("Sound") == before
+  }
+
+  expect tab.has_text(css(".stage"), "last layer in reach")
+  tab.store(
+    :unsent,
+    "shed",
+    shed_text([inspected([5], "xx" + ".".repeat(31))]).replace("Bin 1", "W".repeat(24)),
+  )
+  expect tab.is_visible("Held up") and tab.bounding_box("Sound") == before
+  expect not tab.overflows_horizontally(css("html"))
+}
+
 test "on a phone, a refusal and the buttons are in view however many bins there are" {
   set_time_limit(120s)
   tab = open_lot(inspected(List.filled(30, 20), "r".repeat(32)))

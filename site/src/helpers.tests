@@ -1,5 +1,5 @@
 import json
-import test_tabs { BrowserTab, in_row, open_tab }
+import test_tabs { BrowserTab, css, in_row, open_tab }
 import ./rules/filing { Fate, Filed }
 import ./rules/inspection { Inspection }
 import ./rules/shed { Shed }
@@ -55,6 +55,9 @@ pub fn mark_bins(tab: BrowserTab, choices: [(Str, Str)], new_name: Str? = none) 
   for (bin, fate) in choices { tab.click(in_row(bin, fate)) }
   if new_name is some(name) { tab.type("Name of the new lot", name) }
 }
+
+// Returns the place that's named, such as "Bin 1, Top layer", or "" if there isn't one.
+pub fn named_place(tab: BrowserTab) -> Text { tab.texts(css(".place h2, .layer")).join(", ") }
 
 pub fn click_times(tab: BrowserTab, label: Str, times: Int) {
   for _ in 0..times { tab.click(label) }

@@ -75,6 +75,10 @@ pub fn record(seen: Lot, finding: Finding) {
 }
 
 pub fn undo(seen: Lot) { change(seen, it => it.undo()) }
+
+// Returns false if another tab has changed the lot.
+pub fn pass_over(seen: Lot) -> Bool { change(seen, it => it.pass_over()) }
+
 pub fn start_over(seen: Lot) { change(seen, it => it.start_over()) }
 pub fn raise_limit(seen: Lot, limit: Limit) { change(seen, it => it.raise_limit(limit)) }
 

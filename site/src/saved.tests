@@ -36,6 +36,23 @@ test "an undo never removes a cut that wasn't on screen" {
   })
 }
 
+test "a mark is never put on a place that wasn't on screen" {
+  tab = open_lot(inspected([20, 20, 20], ".".repeat(9)))
+  expect_refused(tab, [inspected([20, 20, 20], ".".repeat(10))], () => tab.click("Can't reach it"))
+  expect tab.texts(css(".count")) == ["10", "0", "0"]
+}
+
+test "a cut is refused if another tab has just marked its place" {
+  tab = open_lot(inspected([5], "."))
+  expect_refused(tab, [inspected([5], ".x")], () => tab.click("Sound"))
+}
+
+test "a stale screen isn't told that a layer is the last in reach" {
+  tab = open_lot(inspected([5], "xx"))
+  expect_refused(tab, [inspected([5], "x")], () => tab.click("Can't reach it"))
+  expect tab.count(css(".reach .alert")) == 0
+}
+
 test "a stale screen can't raise a limit, or save a form" {
   short = Plan { ..usual_plan, limit: 3 }
   tab = open_lot(inspected([5], "...", plan: short))

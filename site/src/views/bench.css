@@ -12,9 +12,22 @@
 
 .place { flex: 1; min-width: 0 }
 .place h2 { margin-block: 0.3rem 0.6rem; font-size: clamp(2rem, 5vw, 3rem); line-height: 1 }
-.place h2.long { font-size: 1.5rem }
+.place h2.long { font-size: min(1.5rem, 6vw) }
 .layer, .spot { font-size: clamp(1.25rem, 3vw, 1.6rem); line-height: 1.25 }
 .layer { font-weight: 700 }
+
+.reach {
+  display: grid;
+  flex: none;
+  grid-template: minmax(0, 1fr) auto / minmax(0, 1fr);
+  place-items: center;
+  gap: 0.25rem;
+  width: 54%;
+  height: var(--stage-height);
+}
+
+.reach button { min-height: 2.75rem; touch-action: manipulation }
+.held-up { display: grid; gap: 0.4rem; overflow-wrap: anywhere }
 
 .outcome {
   display: grid;

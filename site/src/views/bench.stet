@@ -4,7 +4,7 @@ import widgets/shortcuts
 import ../keys
 import ../rules/cuts { Finding }
 import ../rules/inspection { Inspection, Place, Verdict }
-import ../rules/plan { max_limit }
+import ../rules/plan { Zone, max_limit }
 import ../rules/shed { Lot }
 import ../saved
 import ./crate { Crate }
@@ -15,20 +15,22 @@ import ./words
 const extra_cuts = 20
 
 pub view Bench(lot: Lot, current: Inspection, on.inspect_again) {
-  verdict = current.verdict()
+  (next, verdict) = (current.next_place(), current.verdict())
 
   <section class="panel bench" aria-label="Cutting bench">
     <div class="stage" aria-live="polite">
-      if current.next_place() is some(place) {
+      if next is some(place) {
         <NextPlace lot={current} place={place}/>
-      }
-      if verdict is some(reached) {
+        <Reach lot={lot} current={current} place={place}/>
+      } else if verdict is some(reached) {
         <Outcome
           lot={lot}
           current={current}
           verdict={reached}
           on.inspect_again={on.inspect_again()}
         />
+      } else {
+        <HeldUp lot={current}/>
       }
     </div>
     // These stay after a verdict, so that one tap too many doesn't land on something else.
@@ -38,7 +40,7 @@ pub view Bench(lot: Lot, current: Inspection, on.inspect_again) {
           class="finding {finding.name}"
           aria-label={finding.label}
           aria-describedby="count-{finding.name}"
-          disabled={verdict is not none}
+          disabled={next is none}
           on.click={saved.record(lot, finding)}
         >
           <Potato finding={finding}/>
@@ -67,7 +69,51 @@ view NextPlace(lot: Inspection, place: Place) {
     <p class="layer">"{place.part.layer.label} layer"</p>
     <p class="spot">{place.spot.words}</p>
   </div>
-  <Crate layer={place.part.layer} spot={place.spot}/>
+}
+
+// A refusal takes the picture's room, since a toast could cover the buttons on a phone.
+view Reach(lot: Lot, current: Inspection, place: Place) {
+  var refused: Inspection? = none
+
+  fn pass_over() {
+    is_last = current.is_last_in_reach(place.part)
+    if saved.pass_over(lot) and is_last { @refused = current }
+  }
+
+  <div class="reach">
+    if @refused == current {
+      <p class="alert warning">"This is the lot's last layer in reach, so it can't be marked."</p>
+    } else {
+      <Crate layer={place.part.layer} spot={place.spot}/>
+    }
+    <button on.click={pass_over()}>"Can't reach it"</button>
+  </div>
+}
+
+table why_held_up(zone: Zone) -> Str {
+  :keep    => "A lot isn't kept until every part has been sampled."
+  :ship    => "A lot isn't shipped until every bin has given a potato."
+  :between => "The last cuts before the limit go to unsampled parts."
+}
+
+view HeldUp(lot: Inspection) {
+  needed = lot.urgent_parts()
+  first = needed.first() else return
+  name = "{lot.bins[first.bin].name}, {first.layer.name} layer"
+  others = (needed.size - 1).with_noun("more part", "more parts")
+
+  <div class="held-up">
+    <p class="eyebrow">"No verdict yet"</p>
+    <h2>"Held up"</h2>
+    <p>{why_held_up(lot.zone())}</p>
+    <p>
+      "Out of reach: "
+      <strong>
+        if needed.size == 1 { "{name}" } else { "{name}, and {others}" }
+      </strong>
+    </p>
+    <p class="note">"When you can get there, choose Back in reach under Bins."</p>
+  </div>
 }
 
 view Outcome(lot: Lot, current: Inspection, verdict: Verdict, on.inspect_again) {

@@ -1,5 +1,5 @@
 import test_tabs { css, open_tab }
-import ../helpers { click_times, open_lot, open_saved, shed_text }
+import ../helpers { click_times, download_rows, named_place, open_lot, open_saved, shed_text }
 import ../rules/example { inspected }
 import ../rules/plan { Plan, usual_plan }
 
@@ -96,4 +96,74 @@ test "two tabs work on the same lot" {
 
 test "a link to a lot that isn't there says so" {
   expect open_tab(each("/?lot=7", "/?edit=7")).is_visible("That lot isn't in this shed")
+}
+
+test "the next layer down gives the potato for one that she can't reach" {
+  tab = open_lot(inspected([20, 20, 20], ".".repeat(9)))
+  expect named_place(tab) == "Bin 1, Top layer"
+  tab.click("Can't reach it")
+  expect tab.texts(css(".count")) == ["9", "0", "0"]
+  expect tab.texts(css(".place > *"))
+    == ["Take potato 10 from", "Bin 1", "Middle layer", "front center"]
+  tab.click("Sound")
+  expect named_place(tab) == "Bin 1, Middle layer" and tab.texts(css(".spot")) == ["back right"]
+  for place in ["Bin 1, Bottom layer", "Bin 2, Top layer"] {
+    tab.click("Sound")
+    expect named_place(tab) == place
+  }
+
+  click_times(tab, "Sound", 19)
+  expect tab.is_visible("Keep it in storage")
+  rows = download_rows(tab)
+  expect rows.size == 31 and rows.count(row => row.contains("Bin 1,top")) == 1
+  expect [1, 2, 3].map(bin => rows.count(row => row.contains("Bin {bin}"))) == [12, 10, 9]
+}
+
+test "a bin with no layer in reach is passed over" {
+  tab = open_lot(inspected([20, 20, 20], ".".repeat(9)))
+  click_times(tab, "Can't reach it", 3)
+  expect named_place(tab) == "Bin 2, Top layer"
+  click_times(tab, "Sound", 22)
+  expect tab.is_visible("Keep it in storage")
+  rows = download_rows(tab)
+  expect [1, 2, 3].map(bin => rows.count(row => row.contains("Bin {bin}"))) == [3, 15, 13]
+}
+
+test "the last layer in reach can't be marked, and the page says why" {
+  reason = "This is the lot's last layer in reach, so it can't be marked."
+  tab = open_lot(inspected([20], "..."))
+  click_times(tab, "Can't reach it", 2)
+  expect not tab.is_visible(reason)
+  tab.click("Can't reach it")
+  expect tab.is_visible(reason) and named_place(tab) == "Bin 1, Bottom layer"
+  tab.click("Sound")
+  expect not tab.is_visible(reason) and named_place(tab) == "Bin 1, Bottom layer"
+}
+
+test "a mark doesn't date an inspection" {
+  tab = open_lot(inspected([20], ""))
+  tab.click("Can't reach it")
+  expect tab.count(css(".dates")) == 0 and tab.is_disabled("Undo")
+  tab.click("Sound")
+  expect tab.is_visible("Dated 1 March 2027")
+}
+
+test "a lot that's held up says what it's waiting for, and takes no cut" {
+  (lot, why, parts) = each(
+    (inspected([20, 20], "x" + ".".repeat(31)), "isn't kept until every part", ""),
+    (inspected([20, 20], "xxx rrr"), "isn't shipped until every bin", ", and 2 more parts"),
+    (
+      inspected([20, 20], "xx ....", plan: Plan { ..usual_plan, limit: 6 }),
+      "The last cuts before the limit",
+      ", and 1 more part",
+    ),
+  )
+  tab = open_lot(lot)
+  expect tab.has_text(css(".held-up"), why)
+  expect tab.is_visible("Out of reach: Bin 1, top layer{parts}")
+  expect tab.is_disabled("Sound") and tab.count(css(".place, .reach, .outcome, .outlook")) == 0
+  tab.press("s")
+  expect tab.stored(:unsent, "shed") == shed_text([lot])
+  tab.click("Report")
+  expect tab.texts(css(".unfinished h3")) == ["North"]
 }

@@ -1,4 +1,4 @@
-.crate { flex: none; width: 54%; height: var(--stage-height) }
+.crate { width: 100%; height: 100% }
 .tray { opacity: 0.3; transition: opacity 0.2s }
 .tray.chosen { opacity: 1 }
 .inside { fill: #4c321c }
