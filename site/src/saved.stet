@@ -2,7 +2,7 @@
 import storage
 import widgets/toasts
 import ./calendar
-import ./rules/cuts { Finding }
+import ./rules/cuts { Finding, Part }
 import ./rules/example
 import ./rules/filing { Filed }
 import ./rules/inspection { Inspection }
@@ -79,6 +79,7 @@ pub fn undo(seen: Lot) { change(seen, it => it.undo()) }
 // Returns false if another tab has changed the lot.
 pub fn pass_over(seen: Lot) -> Bool { change(seen, it => it.pass_over()) }
 
+pub fn bring_back(seen: Lot, part: Part) { change(seen, it => it.bring_back(part)) }
 pub fn start_over(seen: Lot) { change(seen, it => it.start_over()) }
 pub fn raise_limit(seen: Lot, limit: Limit) { change(seen, it => it.raise_limit(limit)) }
 

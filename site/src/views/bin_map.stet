@@ -6,7 +6,7 @@ import ../rules/queue { layers_in_bin }
 import ./potato { Potato }
 import ./words
 
-pub view BinMap(lot: Inspection) {
+pub view BinMap(lot: Inspection, on.bring_back: Part) {
   part_count = lot.bins.size * layers_in_bin
   next = lot.next_place()?.part
   is_finished = lot.verdict() is not none
@@ -18,7 +18,7 @@ pub view BinMap(lot: Inspection) {
     </div>
     <div class="bins">
       for position, bin in lot.bins key position {
-        <div class="bin">
+        <div class="bin" tabindex="-1">
           <div class="heading">
             <h3>{bin.name}</h3><span class="note">{words.weight(bin.tonnes)}</span>
           </div>
@@ -28,6 +28,21 @@ pub view BinMap(lot: Inspection) {
               <Shelf lot={lot} part={part} is_next={next == part}/>
             }
           </div>
+          for layer in Layer.all {
+            part = Part { bin: position, layer }
+            if not lot.out_of_reach.has(part) { continue }
+            <div class="mark">
+              <p class="note">"{layer.label} is out of reach"</p>
+              if not is_finished {
+                <button
+                  aria-label="Back in reach: {bin.name}, {layer.name}"
+                  on.click={on.bring_back(part)}
+                >
+                  "Back in reach"
+                </button>
+              }
+            </div>
+          }
           // Looking for clusters after every cut would turn up many that are only luck.
           if is_finished and cluster_in(lot, position) is some(cluster) {
             <span class="tag tone-{cluster.trouble.name}">{cluster.trouble.label}</span>
@@ -50,6 +65,7 @@ view Shelf(lot: Inspection, part: Part, is_next: Bool) {
     class="shelf"
     class.unsampled={taken.is_empty()}
     class.next={is_next}
+    class.out-of-reach={lot.out_of_reach.has(part)}
     role="img"
     aria-label="{lot.bins[part.bin].name}, {part.layer.name}: {found}"
   >

@@ -1,5 +1,6 @@
 // The screen where one lot is inspected.
 import ../rules/shed { Lot }
+import ../saved
 import ./bench { Bench }
 import ./bin_map { BinMap }
 import ./evidence { Evidence }
@@ -34,7 +35,7 @@ pub view LotScreen(lot: Lot) {
       <Bench lot={lot} current={current} on.inspect_again={@under_review = lot}/>
       <Evidence lot={current}/>
     </div>
-    <BinMap lot={current}/>
+    <BinMap lot={current} on.bring_back={saved.bring_back(lot, value)}/>
   }
   <History history={lot.history}/>
   if @under_review is some(seen) and seen.inspection is some(finished) {
