@@ -3,19 +3,25 @@ import icons { Icon }
 import router
 import widgets/dialog
 import widgets/menus
+import ../rules/inspection { Inspection }
 import ../rules/record_sheet { record_sheet }
 import ../rules/shed { Lot }
 import ../saved
 import ./words
 
-action start_over(lot: Lot, cut_count: Int) {
+action start_over(lot: Lot, current: Inspection) {
   skip if running
 
-  detail = "This erases what you found in {words.potatoes(cut_count)}. The bins and rates stay."
+  var detail = ""
+  if not current.cuts.is_empty() {
+    detail += "This erases what you found in {words.potatoes(current.cuts.size)}. "
+  }
+
+  if not current.out_of_reach.is_empty() { detail += "Every layer goes back in reach. " }
   if await dialog.confirm(
     "Start {lot.name} over?",
-    detail,
-    accept: "Erase the cuts",
+    "{detail}The bins and rates stay.",
+    accept: if current.cuts.is_empty() { "Clear the marks" } else { "Erase the cuts" },
     is_destructive: true,
   ) {
     saved.start_over(lot)
@@ -43,8 +49,11 @@ pub view LotMenu(lot: Lot) {
     >
       "Download the cuts"
     </menus.MenuItem>
-    if lot.inspection?.cuts.size is some(cut_count) {
-      <menus.MenuItem disabled={cut_count == 0} on.click={start_over(lot, cut_count)}>
+    if lot.inspection is some(current) {
+      <menus.MenuItem
+        disabled={current.cuts.is_empty() and current.out_of_reach.is_empty()}
+        on.click={start_over(lot, current)}
+      >
         "Start over"
       </menus.MenuItem>
     }

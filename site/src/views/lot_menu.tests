@@ -14,6 +14,26 @@ test "starting over asks first" {
   expect tab.texts(css(".count")) == ["0", "0", "0"]
 }
 
+test "starting over clears the marks, even with no cuts" {
+  (steps, accept) = each(("...xx", "Erase the cuts"), ("xx", "Clear the marks"))
+  tab = open_lot(inspected([20], steps))
+  expect tab.count(css(".mark")) == 2
+  choose(tab, "Start over")
+  expect tab.has_text(css("dialog"), "Every layer goes back in reach.")
+  tab.click(accept)
+  expect tab.stored(:unsent, "shed") == shed_text([inspected([20], "")])
+  tab.click("Lot options")
+  expect tab.is_disabled("Start over")
+}
+
+test "saving an edit clears the marks only before the first cut" {
+  (steps, marks_left) = each(("xxxx", 0), (".xxxx", 4))
+  tab = open_lot(inspected([20, 20], steps))
+  choose(tab, "Edit lot")
+  tab.click("Save")
+  expect tab.is_visible("Can't reach it") and tab.count(css(".mark")) == marks_left
+}
+
 test "a cut that another tab makes during the question isn't erased" {
   tab = open_lot(inspected([5], "."))
   choose(tab, "Start over")
