@@ -171,6 +171,16 @@ pub proof fn more_rot_never_helps(lot: Inspection, worse: Inspection) {
 // The bins or parts that have been missed go to the front of the queue once they're all that holds
 // up a verdict, or once the limit has only just enough room for them. No other part will do then.
 pub fn Inspection.urgent_parts(self) -> List<Part> {
+  claim queue.is_in_order(result)
+  claim every part: Part {
+    result.has(part)
+      == (@unsampled().has(part) and match @zone() {
+        :ship => not has_a_cut(part.bin, @cuts)
+        :keep => true
+        :between => @cuts.size + @unsampled().size == @plan.limit
+      })
+  }
+
   missed = @unsampled()
   match @zone() {
     :ship => {
@@ -200,6 +210,19 @@ pub fn Inspection.next_place(self) -> Place? {
     any part in @out_of_reach { not queue.is_sampled(part, @cuts) }
   }
 
+  claim if @cuts.is_empty() { result is not none }
+
+  // With nothing out of reach, it's the first missed part if that's urgent, or else the one in
+  // turn.
+  claim if result is some(place) and @out_of_reach.is_empty() and @zone() != :ship {
+    is_urgent = @zone() == :keep or @cuts.size + @unsampled().size == @plan.limit
+    if is_urgent {
+      @unsampled().first() == some(place.part)
+    } else {
+      place.part == queue.next_in_turn(@bins, @cuts, @out_of_reach)
+    }
+  }
+
   // Past the keep line, no potato is wasted on a part that has had one.
   claim if result is some(place) and @zone() == :keep {
     every cut in @cuts { cut.part != place.part }
@@ -226,6 +249,21 @@ pub fn Inspection.next_place(self) -> Place? {
     try urgent.first_where(it => not @out_of_reach.has(it))
   }
 
+  prove if @zone() == :ship { urgent.has(Part { bin: @uncut_bins()[0], layer: :top }) }
+  prove if @zone() == :ship {
+    every other in urgent {
+      queue.rank(other) >= queue.rank(part) or @out_of_reach.has(other)
+    }
+  }
+
+  prove if @zone() == :ship {
+    every earlier in 0..part.bin {
+      every layer: Layer {
+        has_a_cut(earlier, @cuts) or urgent.has(Part { bin: earlier, layer })
+      }
+    }
+  }
+
   Place { part, spot: queue.next_spot(part, @cuts) }
 }
 
@@ -249,7 +287,13 @@ pub fn Inspection.pass_over(edit self) {
   claim @verdict() == old @verdict()
 
   place = @next_place() else return
-  if not @is_last_in_reach(place.part) { @out_of_reach.push(place.part) }
+  if @is_last_in_reach(place.part) { return }
+  spec other =
+    queue.parts(@bins.size).first_where(it => it != place.part and not @out_of_reach.has(it))
+  @out_of_reach.push(place.part)
+  prove other is some(spare)
+    and spare.bin < @bins.size
+    and queue.has_layer_in_reach(spare.bin, @out_of_reach)
 }
 
 // Takes a part's mark away. After a verdict, it does nothing.

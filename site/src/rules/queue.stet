@@ -32,9 +32,17 @@ pub fn imbalance(bins: [Bin]) -> Imbalance? {
 
 pub fn is_sampled(part: Part, cuts: [Cut]) -> Bool { cuts.any(cut => cut.part == part) }
 
-// Lists a lot's parts bin by bin, from the top down.
+// Bin by bin, and from the top down.
+pub spec fn is_in_order(listed: [Part]) -> Bool {
+  every later in 0..listed.size {
+    every earlier in 0..later { rank(listed[earlier]) < rank(listed[later]) }
+  }
+}
+
+pub spec fn rank(part: Part) -> Int { part.bin * layers_in_bin + Int(part.layer) }
+
 pub fn parts(bin_count: Size) -> List<Part> {
-  claim result.size == bin_count * layers_in_bin
+  claim result.size == bin_count * layers_in_bin and is_in_order(result)
   claim every part: Part { result.has(part) == (part.bin < bin_count) }
   claim every part: Part { result.count(other => other == part) <= 1 }
 
@@ -49,6 +57,7 @@ pub fn parts(bin_count: Size) -> List<Part> {
 }
 
 pub fn unsampled(bin_count: Size, cuts: [Cut]) -> List<Part> {
+  claim is_in_order(result)
   claim every part: Part {
     result.has(part) == (part.bin < bin_count and every cut in cuts { cut.part != part })
   }
@@ -80,6 +89,15 @@ pub fn has_layer_in_reach(bin: Size, out_of_reach: [Part]) -> Bool {
   Layer.all.any(layer => not out_of_reach.has(Part { bin, layer }))
 }
 
+// Going down and round from the layer that's due, every one before this part's is out of reach.
+spec fn skips_only_marks(part: Part, taken: Int, out_of_reach: [Part]) -> Bool {
+  due = taken % 3
+  every layer: Layer {
+    (Int(layer) + 3 - due) % 3 >= (Int(part.layer) + 3 - due) % 3
+      or out_of_reach.has(Part { bin: part.bin, layer })
+  }
+}
+
 // The test treats the lot as one heap, so each bin has to give potatoes in proportion to its
 // weight. To save walking, a stop at a bin takes one from each layer. Stops are shared out as seats
 // are by the Sainte-Laguë method, which favors neither large bins nor small ones.
@@ -87,11 +105,22 @@ pub fn next_in_turn(bins: [Bin], cuts: [Cut], out_of_reach: [Part]) -> Part {
   require any bin in 0..bins.size { has_layer_in_reach(bin, out_of_reach) }
   claim result.bin < bins.size and not out_of_reach.has(result)
 
+  claim skips_only_marks(result, cuts.count(cut => cut.part.bin == result.bin), out_of_reach)
+
   var taken = List.filled(bins.size, 0)
-  for cut in cuts { taken[cut.part.bin] += 1 }
+  for i, cut in cuts {
+    invariant every bin in 0..bins.size { taken[bin] == cuts[..i].count(it => it.part.bin == bin) }
+
+    taken[cut.part.bin] += 1
+  }
 
   var chosen: Size? = none, highest = 0.0
   for position, bin in bins {
+    invariant match chosen {
+      some(best) => best < bins.size and has_layer_in_reach(best, out_of_reach)
+      none => every earlier in 0..position { not has_layer_in_reach(earlier, out_of_reach) }
+    }
+
     if not has_layer_in_reach(position, out_of_reach) { continue }
     stops = taken[position] / layers_in_bin
     priority = F64(bin.tonnes.units) / F64(2 * stops + 1)
@@ -99,16 +128,15 @@ pub fn next_in_turn(bins: [Bin], cuts: [Cut], out_of_reach: [Part]) -> Part {
   }
 
   bin = chosen else panic("some bin is in reach")
-  var layer = Layer.all[taken[bin] % layers_in_bin]
-  while out_of_reach.has(Part { bin, layer }) { layer = next_down(layer) }
-
-  Part { bin, layer }
+  layer = going_round(Layer.all[taken[bin] % layers_in_bin])
+    .first_where(it => not out_of_reach.has(Part { bin, layer: it }))
+  Part { bin, layer: layer else panic("this bin has a layer in reach") }
 }
 
-table next_down(layer: Layer) -> Layer {
-  :top    => :middle
-  :middle => :bottom
-  :bottom => :top
+table going_round(due: Layer) -> [Layer; 3] {
+  :top    => [:top, :middle, :bottom]
+  :middle => [:middle, :bottom, :top]
+  :bottom => [:bottom, :top, :middle]
 }
 
 // Each part starts at a different spot from its neighbors. A stride of 4 then visits all 9 spots
