@@ -76,10 +76,19 @@ spec fn weighed(cuts: [Cut], scale: Scale) -> Int {
   })
 }
 
+proof fn weighed_by_count(cuts: [Cut], scale: Scale) {
+  spec rotten = cuts.count(cut => cut.finding == :rotten)
+  claim weighed(cuts, scale) == rotten * scale.rot - (cuts.size - rotten) * scale.clean
+
+  if cuts.size > 0 { weighed_by_count(cuts[..cuts.size - 1], scale) }
+}
+
 fn Inspection.evidence(self) -> Int {
   claim result == weighed(@cuts, @plan.scale())
 
   counts = @counts()
+  proof weighed_by_count(@cuts, @plan.scale())
+  prove counts.sound + counts.bruised == @cuts.size - counts.rotten
   @plan.scale().evidence(counts.rotten, counts.sound + counts.bruised)
 }
 
