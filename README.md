@@ -42,21 +42,36 @@ screen draws.
 - **No lot is cleared until every part of it has been sampled.** A lot is kept exactly when its
   evidence is at or past the keep line, and every layer of every bin has had a cut.
 - **The counts always equal the recorded verdicts, including after an undo.** That holds for each lot
-  and each bin. Recording adds one cut, at the place that was named, or nothing once there's a verdict.
-  An undo removes just the last cut.
+  and each bin. Recording adds one cut, at the place that was named, or nothing if none is. An undo
+  removes just the last cut.
 - **Reaching the sample limit between the two lines is undecided,** and nothing else is.
 - The limit is never passed. A lot that reaches it has a verdict, and has had every part sampled.
 - A lot is shipped exactly when its evidence is at or past the ship line and every bin has given a
   potato, and never without a rotten one.
-- While the evidence is there and some bin has no cut, the next place is the top layer of the first
-  such bin in the list, even when the limit only just has room.
+- While the evidence is there and some bin has no cut, the next place is the highest layer in reach of
+  the first such bin in the list that has one, even when the limit only just has room.
 - The evidence, for the verdict and for the chart, is a sum over the recorded cuts. A rotten potato
   adds one weight, and a sound or bruised one takes away another. The sizes of those two weights, and
   the positions of the lines, are only tested.
 - Among cuts from the same parts, rot in place of a clean potato never gives a kinder verdict, and
   bruises never change one. Rot can change which parts are named next, and that isn't covered.
 - Once there's a cut, editing can't change the plan or a bin's weight, but can rename the bins.
-  Raising the limit changes nothing else, and starting over clears only the cuts.
+  Raising the limit changes nothing else, and starting over leaves the plan and the bins.
+
+**Out of reach**
+
+- **Marking a layer, or bringing it back, changes nothing but the marks:** no cut, date or verdict.
+- The page never names a part that's out of reach, and some part is always in reach. Marking takes just
+  the named layer, unless that's the last in reach. Bringing one back takes away just its mark, unless
+  there's a verdict.
+- A lot with no verdict always has a place, unless it's held up as described below. That takes a marked
+  part that has had no cut.
+- When a bin has its turn, the first layer in reach gives the potato, going down and round from the one
+  that's due. Which bin has its turn is only tested.
+- No verdict depends on the marks. With nothing out of reach, missed parts go first just when they
+  always did. That the bins then take the same turns as before is only tested, against a slow model.
+- Cutting, undoing, raising the limit and editing after the first cut leave the marks alone. Starting
+  over, inspecting again and editing before the first cut leave none.
 
 **The season**
 
@@ -114,19 +129,20 @@ These are only tested.
   and on both sides of each line in four fixed ones.
 - Fisher's test and its threshold, which are compared with exact counting.
 - The odds on the form, which are compared with every way that a small inspection can go.
-- How bins and spots take turns, and how soon the test could end.
-- **Every lot that the page saved before still opens, with every cut.** That's tried on a shed that an
-  earlier version saved, and on generated lots in its layout.
+- How bins and spots take turns, and how soon the test could end or be held up.
+- **Every lot that the page saved before still opens, with every cut.** That's tried on two sheds that
+  earlier versions saved, and on generated lots in the first one's layout.
 - The form's other checks, saving, the download, and what the screens show. Page tests read back the
   figures and drawings, and try stale tabs, damaged saves, full storage and other time zones.
 
 Saved text is checked at run time, whenever it's read, against the ranges below and the rules on cuts,
-limits, ids and histories. Saves that are edited by hand are a known limit. There's no checksum, so
+limits, marks, ids and histories. Saves that are edited by hand are a known limit. There's no checksum, so
 damage that leaves a valid lot, such as one finding changed to another, isn't noticed. Nor is a counter
 of ids that has been set to the largest Int, after which no lot can be added.
 
-An earlier version of the page doesn't know of dates or histories, and drops them when it saves. So
-reload any tab that was open before this version came, and don't go back to an earlier one.
+An earlier version of the page doesn't know of marks, or perhaps of dates and histories, and drops them
+when it saves. So reload any tab that was open before this version came, and don't go back to an earlier
+one.
 
 ## Following a lot through the season
 
@@ -176,7 +192,7 @@ reload any tab that was open before this version came, and don't go back to an e
   verdict, when all that it needs next is out of reach. That's an unsampled part at the keep line or
   when the limit only just has room, or a bin with no cut at the ship line. The page says what it's
   waiting for, and the lot counts as unfinished.
-- The Bins panel shows the marks, and offers *Back in reach* for each until there's a verdict.
+- The Bins panel shows the marks, even after a verdict. Until then, it offers *Back in reach* for each.
 - Marks are saved, and Undo and renaming a lot that has cuts leave them alone. Start over, Inspect again
   and saving an edit before the first cut clear them all. A lot with marks can be started over even if
   it has no cuts.
@@ -230,6 +246,7 @@ The page uses Stet's look, data table, dialog, menus, toasts, shortcuts and icon
 
 - the data table for the history and for the choices on inspecting again, since those are a few
   sentences and a group of radio buttons for each, with nothing to sort or line up.
+- a toast for the last layer in reach, since on a phone it could cover the cutting buttons.
 - extra/undo, since the list of cuts is its own history, and that survives a reload.
 - range_slider, since the rates are typed to a tenth of a percent.
 - tabs, since each screen has an address, and tooltips, since the page is meant for a touch screen.
