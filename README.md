@@ -34,7 +34,9 @@ reach. It can't be called undecided either, since the limit keeps room for that 
 and only affects the clusters and the shipping order.
 
 These are proved of the code in site/src/rules, for every call that returns. No proof covers what a
-screen draws.
+screen draws, or that a button, key or form passes on just what she entered. The rules on closed lots,
+light bins and asking before erasing cover every screen, but rely on Stet's experimental model of a
+page. They're claimed in site/src/app.stet.
 
 **Verdicts**
 
@@ -48,8 +50,8 @@ screen draws.
 - The limit is never passed. A lot that reaches it has a verdict, and has had every part sampled.
 - A lot is shipped exactly when its evidence is at or past the ship line and every bin has given a
   potato, and never without a rotten one.
-- While the evidence is there and some bin has no cut, the next place is the highest layer in reach of
-  the first such bin in the list that has one, even when the limit only just has room.
+- At or past the ship line, she's sent to the first bin that has had no cut and that she can reach, and
+  to its highest layer in reach.
 - The evidence, for the verdict and for the chart, is a sum over the recorded cuts. A rotten potato
   adds one weight, and a sound or bruised one takes away another. The sizes of those two weights, and
   the positions of the lines, are only tested.
@@ -66,10 +68,13 @@ screen draws.
   there's a verdict.
 - A lot with no verdict always has a place, unless it's held up as described below. That takes a marked
   part that has had no cut.
-- When a bin has its turn, the first layer in reach gives the potato, going down and round from the one
-  that's due. Which bin has its turn is only tested.
-- No verdict depends on the marks. With nothing out of reach, missed parts go first just when they
-  always did. That the bins then take the same turns as before is only tested, against a slow model.
+- When the layer that's due is out of reach, the next one down that's in reach gives the potato, going
+  round from the bottom to the top. That's proved of the code that picks the layer. That the page follows
+  its pick while a layer is marked is only tested, and so is which bin has its turn.
+- The same cuts give the same verdict, with or without marks. But marks change which potatoes are cut,
+  so **the stated risks don't hold for a lot with places out of reach.** Rot there can be missed.
+- With nothing out of reach, unsampled parts go first at the keep line, or when the limit has only just
+  enough room for them. Otherwise, short of the ship line, the bins take turns.
 - Cutting, undoing, raising the limit and editing after the first cut leave the marks alone. Starting
   over, inspecting again and editing before the first cut leave none.
 
@@ -84,12 +89,12 @@ screen draws.
   was seen, any new name is free and not empty, and neither group has a bin that's too light. That the
   dialog passes on her choices and the lot as she opened it, which reason she's given, and that both
   lots are saved together, are only tested.
-- No screen changes a closed lot, except to delete it. That's claimed in site/src/app.stet.
+- No screen changes a closed lot, except to delete it.
 - The first cut sets an inspection's date, and nothing else moves it while a cut is left. With no cuts
   there's no date. That the day is the device's own is only tested.
-- Only a kept or undecided lot has a next check. It's 28 or 7 days after its date, as below, for any
-  date before the year 9999. Such a lot is due from that day on, or at once if it's undated, so none
-  goes four weeks without being due. That an open page notices the new day is only tested.
+- A kept or undecided lot is due 28 or 7 days after its date, as below, or at once if it's undated.
+  That's for any date before the year 9999. No other lot is due, not even one that has been held up for
+  months. That an open page notices the new day is only tested.
 
 **The report**
 
@@ -101,27 +106,25 @@ screen draws.
 - At each urgency, the lot with the higher rate of rot goes first, or failing that, of bruising. A
   lot's bins go by their own rates in the same way. That two tied lots aren't mixed is only tested.
 - A cluster has at least two troubled potatoes, is worse than the rest of its lot, and quotes the
-  recorded cuts. Which of the bins that qualify are clusters is only tested.
+  recorded cuts. Finding the clusters is only tested, and both the order and the next check rely on it.
 
 **The shed**
 
 - **The form never makes a lot with a bin that's too light,** which is one that weighs both less than
   half as much as the lot's heaviest and less than 5% of the lot. No screen adds such a lot, or changes
-  a lot's weights to such ones. This is claimed in site/src/app.stet, and relies on Stet's experimental
-  model of a page. The check objects to exactly those lots. That the form saves the others, and which
-  bins it names, are only tested.
+  a lot's weights to such ones. The check objects to exactly those lots. That the form saves the others,
+  and which bins it names, are only tested.
 - No two lots share an id, and no lot is added or renamed under a name that's in use. Which spellings
   count as one name is only tested.
-- A tap or an edit reaches one lot, exactly when that's still as it was seen and any new name is free, and no
-  lot is deleted if it has changed. That a tap passes on the lot that was drawn is only tested, though
-  the compiler stops the screens from looking one up again by `saved.lot`.
+- A tap or an edit reaches just one lot, and does so exactly when that lot is still as she saw it and any
+  new name is free. No lot is deleted if it has changed. That each tap is checked against the lot that
+  was on her screen is only tested.
 - When a damaged shed is read lot by lot, each lot is kept or set aside, and none is made up. One that
   can be read is kept, unless its id is taken or too large. Adding, changing and deleting lots leave
   what's set aside alone. Splitting the saved text into lots is only tested.
 - Deleting a lot, starting one over and discarding what was set aside each come after a yes in a
-  dialog. Without one, no tap or edit alters a cut, or removes any but the last. These are claimed
-  in site/src/app.stet, and rely on Stet's experimental model of a page. That a yes deletes only what
-  she was asked about, and that nothing saves a new shed over the old one, are only tested.
+  dialog. Without one, no tap or edit alters a cut, or removes any but the last. That a yes deletes only
+  what she was asked about, and that nothing saves a new shed over the old one, are only tested.
 
 These are only tested.
 
@@ -217,8 +220,9 @@ one.
   1 in 20 or less. That's a lead to follow up. Samples are small, and no allowance is made for testing
   many bins or for stopping early.
 - The risks are Wald's approximations, and assume that each potato is a fair draw from its lot. They're
-  still rough where rot is patchy, the limit is tight or layers are out of reach, and the odds on the
-  form assume equal bins.
+  still rough where rot is patchy or the limit is tight, and the odds on the form assume equal bins.
+  With places out of reach they can be far off, and the report doesn't say so. In a simulation, a bad
+  lot whose rot was all in one bin was kept 95% of the time if that bin was marked after its first stop.
 - A new lot starts with the last one's rates and risks, and a limit of at least 90.
 - A lot has at most 40 bins and 500 cuts. Rates run from 0.1% to 50%, and risks from 1% to 25%.
   Rates and weights have one decimal place, and risks have none.
