@@ -1,0 +1,79 @@
+import test_tabs { BrowserTab, css }
+import ../helpers { after_filing, click_times, open_lot, open_saved }
+import ../rules/example { inspected }
+
+with test_tabs
+
+const warning =
+  "Some places were out of reach, so the stated risks don't hold. Rot there may have been missed."
+
+// The page saved this before it kept when the marks were made, so don't regenerate it. "North" was
+// kept with Bin 1 passed over. "South" has 9 sound, Bin 1's three marks and 21 more sound. "East"
+// has 9 sound and no mark.
+const shed_with_bare_marks: Str = embed "shed_with_bare_marks.json"
+
+fn is_warned(tab: BrowserTab, within: Str) -> Bool { tab.has_text(css(within), warning) }
+
+fn cuts_by_bin(tab: BrowserTab) -> List<Int> {
+  [1, 2, 3].map(bin => tab.count(css(".bin:nth-child({bin}) .potato")))
+}
+
+fn bring_back_first_bin(tab: BrowserTab) {
+  for layer in ["top", "middle", "bottom"] { tab.click("Back in reach: Bin 1, {layer}") }
+}
+
+fn keep_without_first_bin() -> BrowserTab {
+  tab = open_lot(inspected([20, 20, 20], ""))
+  tab.click("Rotten")
+  click_times(tab, "Sound", 8)
+  click_times(tab, "Can't reach it", 3)
+  click_times(tab, "Sound", 37)
+  tab
+}
+
+test "a Keep that passed over a bin has a warning, even if an earlier version saved it" {
+  set_time_limit(120s)
+  is_old = each(false, true)
+  tab = if is_old { open_saved(shed_with_bare_marks, "/?lot=1") } else { keep_without_first_bin() }
+  expect tab.is_visible("Keep it in storage") and cuts_by_bin(tab) == [3, 22, 21]
+  expect is_warned(tab, ".outcome")
+  tab.click("Report")
+  expect is_warned(tab, ".verdict")
+  tab.set_printing(true)
+  expect is_warned(tab, ".verdict")
+}
+
+test "the warning is filed with its verdict, and isn't passed on to the next" {
+  set_time_limit(120s)
+  is_old = each(false, true)
+  tab = if is_old { open_saved(shed_with_bare_marks, "/?lot=1") } else { keep_without_first_bin() }
+  tab.click("Inspect again")
+  tab.click("Confirm")
+  click_times(tab, "Sound", 31)
+  expect tab.is_visible("Keep it in storage")
+  expect is_warned(tab, ".history") and not is_warned(tab, ".outcome")
+  tab.click("Report")
+  expect tab.texts(css(".verdict .alert")).is_empty()
+  expect tab.texts(css(".last-filed"))
+    == ["Last inspection: Keep, 1 March 2027, 1 rotten in 46 potatoes. {warning}"]
+}
+
+test "Back in reach doesn't lift the warning, even from cuts that an earlier version saved" {
+  lot = inspected([20, 20, 20], ".".repeat(9) + "xxx" + ".".repeat(21))
+  tab = if each(false, true) { open_saved(shed_with_bare_marks, "/?lot=2") } else { open_lot(lot) }
+  bring_back_first_bin(tab)
+  tab.click("Sound")
+  expect tab.is_visible("Keep it in storage") and cuts_by_bin(tab) == [4, 15, 12]
+  expect is_warned(tab, ".outcome")
+  tab.reload()
+  expect is_warned(tab, ".outcome")
+}
+
+test "undoing every cut that was made with a mark lifts it" {
+  lot = inspected([20, 20, 20], ".".repeat(9))
+  tab = if each(false, true) { open_saved(shed_with_bare_marks, "/?lot=3") } else { open_lot(lot) }
+  for label in ["Can't reach it", "Sound", "Undo", "Back in reach: Bin 1, top"] { tab.click(label) }
+  click_times(tab, "Sound", 22)
+  expect tab.is_visible("Keep it in storage") and cuts_by_bin(tab) == [12, 10, 9]
+  expect not is_warned(tab, "main")
+}
