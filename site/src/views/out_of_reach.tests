@@ -1,6 +1,9 @@
+import random
 import test_tabs { BrowserTab, css }
-import ../helpers { after_filing, click_times, open_lot, open_saved }
-import ../rules/example { inspected }
+import ../helpers { after_filing, click_times, open_lot, open_saved, shed_text }
+import ../rules/example { first_of_march, inspected }
+import ../rules/inspection { Inspection }
+import ../rules/plan { Plan, usual_plan }
 
 with test_tabs
 
@@ -76,4 +79,43 @@ test "undoing every cut that was made with a mark lifts it" {
   click_times(tab, "Sound", 22)
   expect tab.is_visible("Keep it in storage") and cuts_by_bin(tab) == [12, 10, 9]
   expect not is_warned(tab, "main")
+}
+
+// Takes steps at random until there's a verdict. As a slow model, it notes for each cut whether a
+// part was out of reach, and returns whether any cut that's left was made so.
+fn wander_to_verdict(seed: u16) -> (Inspection, Bool) {
+  var rng = random.new(seed), had_marks = List<Bool>()
+  var lot = inspected([20, 20], "", plan: Plan { ..usual_plan, unacceptable: 40, limit: 8 })
+  while lot.verdict() is none {
+    match rng.below(40) {
+      0 => lot.start_over()
+      1..=3 => lot.pass_over()
+      4..=12 => lot.undo()
+      13..=24 => if lot.out_of_reach.first() is some(part) { lot.bring_back(part) }
+      else => {
+        had_marks.push(not lot.out_of_reach.is_empty())
+        lot.record(if rng.below(8) == 0 { :rotten } else { :sound }, first_of_march)
+      }
+    }
+
+    had_marks.truncate(lot.cuts.size)
+  }
+
+  (lot, had_marks.has(true))
+}
+
+test "wherever a verdict is shown, it warns exactly if a cut was made with a mark" (seed: u16) {
+  set_time_limit(120s)
+  (lot, had_marks) = wander_to_verdict(seed)
+  text = shed_text([lot])
+  tab = open_saved(text, "/")
+  for screen in ["Report", "Shed", "North"] {
+    tab.click(screen)
+    expect is_warned(tab, "main") == had_marks
+  }
+
+  tab.store(:unsent, "shed", after_filing(text, [:stays, :stays]))
+  expect is_warned(tab, ".history") == had_marks
+  tab.click("Report")
+  expect is_warned(tab, ".last-filed") == had_marks
 }
