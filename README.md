@@ -62,7 +62,8 @@ page. They're claimed in site/src/app.stet.
 
 **Out of reach**
 
-- **Marking a layer, or bringing it back, changes nothing but the marks:** no cut, date or verdict.
+- **Marking a layer, or bringing it back, changes nothing but the marks:** no cut, date, verdict or
+  warning.
 - The page never names a part that's out of reach, and some part is always in reach. Marking takes just
   the named layer, unless that's the last in reach. Bringing one back takes away just its mark, unless
   there's a verdict.
@@ -73,6 +74,9 @@ page. They're claimed in site/src/app.stet.
   its pick while a layer is marked is only tested, and so is which bin has its turn.
 - The same cuts give the same verdict, with or without marks. But marks change which potatoes are cut,
   so **the stated risks don't hold for a lot with places out of reach.** Rot there can be missed.
+- **An inspection remembers a cut that was made with a part out of reach,** for exactly as long as one
+  such cut is left. That each screen then warns beside the verdict is only tested, and so is how older
+  saves are judged.
 - With nothing out of reach, unsampled parts go first at the keep line, or when the limit has only just
   enough room for them. Otherwise, short of the ship line, the bins take turns.
 - Cutting, undoing, raising the limit and editing after the first cut leave the marks alone. Starting
@@ -133,7 +137,7 @@ These are only tested.
 - Fisher's test and its threshold, which are compared with exact counting.
 - The odds on the form, which are compared with every way that a small inspection can go.
 - How bins and spots take turns, and how soon the test could end or be held up.
-- **Every lot that the page saved before still opens, with every cut.** That's tried on two sheds that
+- **Every lot that the page saved before still opens, with every cut.** That's tried on three sheds that
   earlier versions saved, and on generated lots in the first one's layout.
 - The form's other checks, saving, the download, and what the screens show. Page tests read back the
   figures and drawings, and try stale tabs, damaged saves, full storage and other time zones.
@@ -143,9 +147,9 @@ limits, marks, ids and histories. Saves that are edited by hand are a known limi
 damage that leaves a valid lot, such as one finding changed to another, isn't noticed. Nor is a counter
 of ids that has been set to the largest Int, after which no lot can be added.
 
-An earlier version of the page doesn't know of marks, or perhaps of dates and histories, and drops them
-when it saves. So reload any tab that was open before this version came, and don't go back to an earlier
-one.
+An earlier version of the page doesn't know when marks were made, or perhaps of marks, dates and
+histories at all, and drops them when it saves. So reload any tab that was open before this version came,
+and don't go back to an earlier one.
 
 ## Following a lot through the season
 
@@ -195,6 +199,12 @@ one.
   verdict, when all that it needs next is out of reach. That's an unsampled part at the keep line or
   when the limit only just has room, or a bin with no cut at the ship line. The page says what it's
   waiting for, and the lot counts as unfinished.
+- If any cut was made while a part was out of reach, the verdict warns that the stated risks don't hold.
+  That's wherever the verdict is given: the lot's screen, its history, the shed and the report, on paper
+  too. Back in reach doesn't lift it, but undoing all such cuts does.
+- **Earlier versions didn't save when a mark was made.** If an inspection that one saved has marks, all
+  the cuts that it had count as made with a part out of reach, even once the marks are gone. If it has
+  none, none do, so there's no warning where every layer had already been brought back.
 - The Bins panel shows the marks, even after a verdict. Until then, it offers *Back in reach* for each.
 - Marks are saved, and Undo and renaming a lot that has cuts leave them alone. Start over, Inspect again
   and saving an edit before the first cut clear them all. A lot with marks can be started over even if
@@ -221,7 +231,7 @@ one.
   many bins or for stopping early.
 - The risks are Wald's approximations, and assume that each potato is a fair draw from its lot. They're
   still rough where rot is patchy or the limit is tight, and the odds on the form assume equal bins.
-  With places out of reach they can be far off, and the report doesn't say so. In a simulation, a bad
+  With places out of reach they can be far off, as the verdict warns. In a simulation, a bad
   lot whose rot was all in one bin was kept 95% of the time if that bin was marked after its first stop.
 - A new lot starts with the last one's rates and risks, and a limit of at least 90.
 - A lot has at most 40 bins and 500 cuts. Rates run from 0.1% to 50%, and risks from 1% to 25%.

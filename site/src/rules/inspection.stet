@@ -16,6 +16,8 @@ pub type Inspection {
   pub readonly date: Date? = none,
   // The parts that she has marked, since she can't get at them.
   pub readonly out_of_reach: List<Part> = [],
+  // What cuts_before_marks returns. It's none until the marks change, and in an older save.
+  before_marks: Size? = none,
 }
   claim @date is none or not @cuts.is_empty()
   claim 1 <= @bins.size <= max_bins and @bins.size * layers_in_bin <= @plan.limit
@@ -24,8 +26,21 @@ pub type Inspection {
   claim any bin in 0..@bins.size { queue.has_layer_in_reach(bin, @out_of_reach) }
   // The limit is never passed, and always leaves room for the parts that haven't been sampled.
   claim @cuts.size + queue.unsampled(@bins.size, @cuts).size <= @plan.limit
+  claim if @before_marks is some(count) { count <= @cuts.size }
+  claim every method { remembers_marked_cuts(old self, self) }
 
 pub Inspection is Json
+
+// A new cut counts as before the marks only if all the others do, and nothing is out of reach.
+// Nothing else changes that count, except taking away cuts that are in it.
+spec fn remembers_marked_cuts(was: Inspection, now: Inspection) -> Bool {
+  now.cuts_before_marks()
+    == if was.out_of_reach.is_empty() and was.cuts_before_marks() == was.cuts.size {
+      now.cuts.size
+    } else {
+      min(was.cuts_before_marks(), now.cuts.size)
+    }
+}
 
 pub fn Inspection.new(plan: Plan, take bins: List<Bin>) -> Inspection {
   require 1 <= bins.size <= max_bins and bins.size * layers_in_bin <= plan.limit
@@ -34,6 +49,15 @@ pub fn Inspection.new(plan: Plan, take bins: List<Bin>) -> Inspection {
 
   Inspection { plan, bins, cuts: [] }
 }
+
+// Returns how many cuts came before the first that was made with a part out of reach. Where that
+// wasn't kept, any marks are taken to have been there from the start.
+fn Inspection.cuts_before_marks(self) -> Size {
+  @before_marks else if @out_of_reach.is_empty() { @cuts.size } else { 0 }
+}
+
+// Some cut was made while a part was out of reach, so the cuts aren't a fair draw from the lot.
+pub fn Inspection.has_marked_cut(self) -> Bool { @cuts_before_marks() < @cuts.size }
 
 pub fn Inspection.tonnes(self) -> queue.Tonnes { @bins.sum(bin => bin.tonnes) }
 
@@ -292,13 +316,19 @@ pub fn Inspection.pass_over(edit self) {
     @out_of_reach == old @out_of_reach
   }
 
-  claim identical(self, Inspection { ..old self, out_of_reach: @out_of_reach })
-  claim @verdict() == old @verdict()
+  claim identical(self, Inspection {
+    ..old self,
+    out_of_reach: @out_of_reach,
+    before_marks: @before_marks,
+  })
+
+  claim @verdict() == old @verdict() and @has_marked_cut() == old @has_marked_cut()
 
   place = @next_place() else return
   if @is_last_in_reach(place.part) { return }
   spec other =
     queue.parts(@bins.size).first_where(it => it != place.part and not @out_of_reach.has(it))
+  @before_marks = @cuts_before_marks()
   @out_of_reach.push(place.part)
   prove other is some(spare)
     and spare.bin < @bins.size
@@ -312,10 +342,17 @@ pub fn Inspection.bring_back(edit self, part: Part) {
       == ((old @out_of_reach).has(other) and (other != part or old @verdict() is not none))
   }
 
-  claim identical(self, Inspection { ..old self, out_of_reach: @out_of_reach })
-  claim @verdict() == old @verdict()
+  claim identical(self, Inspection {
+    ..old self,
+    out_of_reach: @out_of_reach,
+    before_marks: @before_marks,
+  })
 
-  if @verdict() is none { @out_of_reach.retain(other => other != part) }
+  claim @verdict() == old @verdict() and @has_marked_cut() == old @has_marked_cut()
+
+  if @verdict() is not none { return }
+  @before_marks = @cuts_before_marks()
+  @out_of_reach.retain(other => other != part)
 }
 
 // Records what was found at the next place. If there isn't one, it does nothing.
@@ -327,6 +364,9 @@ pub fn Inspection.record(edit self, finding: Finding, today: Date) {
 
   claim @plan == old @plan and @bins == old @bins and @out_of_reach == old @out_of_reach
   claim @date == if old @cuts.is_empty() { some(today) } else { old @date }
+  claim if @cuts.size > old @cuts.size {
+    @has_marked_cut() == (old @has_marked_cut() or not @out_of_reach.is_empty())
+  }
 
   is_first = @cuts.is_empty()
   @add_cut(finding)
@@ -338,6 +378,7 @@ fn Inspection.add_cut(edit self, finding: Finding) {
   cut = Cut { part: place.part, spot: place.spot, finding }
   spec before = @cuts
   @cuts.push(cut)
+  if @out_of_reach.is_empty() and @before_marks == @cuts.size - 1 { @before_marks = @cuts.size }
   proof queue.one_cut_samples_one_part(queue.parts(@bins.size), before, @cuts, cut)
 }
 
@@ -349,6 +390,7 @@ pub fn Inspection.undo(edit self) {
   spec before = @cuts
   cut = @cuts.pop() else return
   if @cuts.is_empty() { @date = none }
+  if @before_marks is some(count) { @before_marks = min(count, @cuts.size) }
   proof queue.one_cut_samples_one_part(queue.parts(@bins.size), @cuts, before, cut)
 }
 
@@ -358,6 +400,7 @@ pub fn Inspection.start_over(edit self) {
 
   @cuts.clear()
   @out_of_reach.clear()
+  @before_marks = none
   @date = none
 }
 

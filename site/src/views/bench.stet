@@ -9,6 +9,7 @@ import ../rules/shed { Lot }
 import ../saved
 import ./crate { Crate }
 import ./dates { Dates }
+import ./out_of_reach { ReachWarning }
 import ./potato { Potato }
 import ./words
 
@@ -124,6 +125,7 @@ view Outcome(lot: Lot, current: Inspection, verdict: Verdict, on.inspect_again) 
     <p class="eyebrow">"Put the knife down"</p>
     <h2>{words.advice(verdict)}</h2>
     <p class="reason">{words.reason(current, verdict)}</p>
+    <ReachWarning lot={current}/>
     <div class="row">
       if verdict == :undecided and extra > 0 {
         <button on.click={saved.raise_limit(lot, limit + extra)}>"Allow {extra} more"</button>

@@ -2,6 +2,7 @@
 import locale
 import ../rules/clusters { cluster_in }
 import ../rules/filing { Fate, Filed }
+import ./out_of_reach { ReachWarning }
 import ./words
 
 pub view History(history: [Filed]) {
@@ -18,6 +19,8 @@ pub view LastFiled(history: [Filed]) {
     lot = filed.inspection
     <p class="note last-filed">
       "Last inspection: {words.status(filed.verdict())}, {words.day_of(lot)}, {words.rot_found(lot)}"
+      // It's part of this line, so that it isn't taken for a warning about the new verdict.
+      if lot.has_marked_cut() { ". {words.reach_warning}" }
     </p>
   }
 }
@@ -37,6 +40,7 @@ view Entry(filed: Filed, number: Int) {
       "{words.rate(lot.plan.acceptable)} against {words.rate(lot.plan.unacceptable)}"
     </p>
     <p>{words.counts(lot.counts())}</p>
+    <ReachWarning lot={lot}/>
     for position, bin in lot.bins key position {
       if cluster_in(lot, position) is some(cluster) {
         <p>"{cluster.trouble.label} in {bin.name}"</p>

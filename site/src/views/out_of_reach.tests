@@ -2,7 +2,7 @@ import random
 import test_tabs { BrowserTab, css }
 import ../helpers { after_filing, click_times, open_lot, open_saved, shed_text }
 import ../rules/example { first_of_march, inspected }
-import ../rules/inspection { Inspection }
+import ../rules/inspection { Inspection, Verdict }
 import ../rules/plan { Plan, usual_plan }
 
 with test_tabs
@@ -104,9 +104,17 @@ fn wander_to_verdict(seed: u16) -> (Inspection, Bool) {
   (lot, had_marks.has(true))
 }
 
-test "wherever a verdict is shown, it warns exactly if a cut was made with a mark" (seed: u16) {
-  set_time_limit(120s)
+test "an inspection remembers its marked cuts as the model does" (seed: u16) {
   (lot, had_marks) = wander_to_verdict(seed)
+  expect lot.has_marked_cut() == had_marks
+}
+
+test "wherever a verdict is shown, it warns exactly if a cut was made with a mark" {
+  set_time_limit(120s)
+  (verdict, had_marks) = (each(Verdict.all), each(false, true))
+  drawn = List.filled_by(100, seed => wander_to_verdict(u16(seed)))
+  (lot, _) = drawn.first_where(it => it.0.verdict() == verdict and it.1 == had_marks)
+    else panic("some seed should end that way")
   text = shed_text([lot])
   tab = open_saved(text, "/")
   for screen in ["Report", "Shed", "North"] {

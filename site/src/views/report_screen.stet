@@ -11,6 +11,7 @@ import ../saved
 import ./dates { Dates }
 import ./history { LastFiled }
 import ./order_table { OrderTable }
+import ./out_of_reach { ReachWarning }
 import ./potato { Potato }
 import ./unequal_bins { UnequalBins }
 import ./words
@@ -99,6 +100,7 @@ view LotVerdict(lot: Lot, current: Inspection, verdict: Verdict) {
       <span class="tag">{words.status(verdict)}</span>
     </div>
     <p class="note">{words.reason(current, verdict)}</p>
+    <ReachWarning lot={current}/>
     <Dates lot={current}/>
     <LastFiled history={lot.history}/>
     <UnequalBins lot={current}/>

@@ -5,6 +5,7 @@ import ../rules/cuts { Finding }
 import ../rules/shed { Lot }
 import ../saved
 import ./dates { Dates }
+import ./out_of_reach { ReachWarning }
 import ./potato { Potato }
 import ./words
 
@@ -100,6 +101,7 @@ view LotCard(lot: Lot) {
     </div>
     if lot.inspection is some(current) {
       <p class="note">"{words.size_of(current)} · {words.rot_found(current)}"</p>
+      <ReachWarning lot={current}/>
       <Dates lot={current}/>
       <div class="tray">
         for i, cut in current.cuts key i { <Potato finding={cut.finding}/> }

@@ -21,6 +21,9 @@ pub table tone(verdict: Verdict?) -> Literal {
 
 pub const why_closed = "Every bin has left or been split off."
 
+pub const reach_warning =
+  "Some places were out of reach, so the stated risks don't hold. Rot there may have been missed."
+
 fn tenths(count: Int) -> Text {
   whole = (count / 10).with_commas()
   if count % 10 == 0 { whole } else { "{whole}.{count % 10}" }

@@ -1,0 +1,9 @@
+// Warns of a verdict that rests on a cut made while a part was out of reach.
+import ../rules/inspection { Inspection }
+import ./words
+
+pub view ReachWarning(lot: Inspection) {
+  if lot.verdict() is not none and lot.has_marked_cut() {
+    <p class="alert warning">{words.reach_warning}</p>
+  }
+}
