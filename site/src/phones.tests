@@ -85,3 +85,69 @@ test "they stay put on the way to Undecided too" {
   phone.expect_steady_through(List.filled_by(9, i => if i == 0 { "Rotten" } else { "Sound" }))
   expect phone.tab.is_visible("Allow 20 more")
 }
+
+// The longest names that the form takes, in the widest letter.
+fn with_long_names(lot: Inspection) -> Text {
+  shed_text([lot]).replace("North", "W".repeat(60)).replace("Bin 1", "W".repeat(24))
+}
+
+// A shed for each thing that the bench can show. The bins are unequal enough for their warning.
+fn every_stage() -> List<Text> {
+  tight = Plan { ..usual_plan, acceptable: 10.5, unacceptable: 10.6, limit: 120 }
+  lots = [
+    inspected([500, 1], ""),
+    inspected([500, 1], "xxx"),
+    inspected([500, 1], "rrr"),
+    inspected([500, 1], "xxx rrr"),
+    inspected([500, 1], "xx" + ".".repeat(40)),
+    inspected([500, 1], "x rrr r"),
+    inspected([500, 1], "... x" + ".".repeat(40)),
+    inspected([500, 1], "r.. x" + ".".repeat(120), plan: tight),
+  ]
+
+  sheds = lots.map(with_long_names)
+  sheds + [sheds[0].replace(`"set_aside":[]`, `"set_aside":["junk"]`), sheds[0]]
+}
+
+fn Phone.expect_uncovered(self, buttons: [BoundingBox], notice: Str) {
+  expect @buttons() == buttons and @has_in_view(notice)
+  expect buttons.all(button => not button.overlaps(@tab.bounding_box(css(notice))))
+}
+
+test "whatever the lot's screen shows, and however far it's scrolled, the buttons stay put" {
+  set_time_limit(120s)
+  size = each((320, 568), (375, 667), (430, 932), (667, 375), (932, 430))
+  sheds = every_stage()
+  phone = open_phone(sheds[0], size)
+  tab = phone.tab
+  tab.set_reduced_motion(true)
+  expect phone.has_in_view(".place > *, .finding")
+
+  // She scrolls not at all, into the place, or until the buttons are at the very top.
+  top = phone.buttons()[0].y
+  distance = each(0.0, 0.6, 0.99) * top
+  tab.scroll_by(css(".findings"), 0.0, distance)
+  wait(1s)
+  buttons = phone.buttons()
+  expect buttons[0].y.is_near(top - distance, 1.0)
+
+  for text in sheds {
+    tab.store(:unsent, "shed", text)
+    expect phone.buttons() == buttons
+    stage = tab.bounding_box(css(".stage"))
+    expect tab.bounding_boxes(css(".stage > * > *")).all(box => is_inside(box, stage))
+  }
+
+  // Another tab has got in first, so this tap is refused with a notice.
+  tab.store(:unsent, "shed", sheds[1], is_heard: false)
+  tab.click("Sound")
+  phone.expect_uncovered(buttons, ".toast")
+  wait(10s)
+
+  tab.set_storage_full(true)
+  tab.click("Sound")
+  phone.expect_uncovered(buttons, ".unsaved")
+  tab.set_storage_full(false)
+  tab.click("Try again")
+  expect phone.buttons() == buttons and tab.count(css(".unsaved")) == 0
+}
