@@ -141,6 +141,8 @@ These are only tested.
   earlier versions saved, and on generated lots in the first one's layout.
 - The form's other checks, saving, the download, and what the screens show. Page tests read back the
   figures and drawings, and try stale tabs, damaged saves, full storage and other time zones.
+- That the cutting buttons stay put and uncovered, which is measured in Chromium on six sizes of phone,
+  with text at its usual size.
 
 Saved text is checked at run time, whenever it's read, against the ranges below and the rules on cuts,
 limits, marks, ids and histories. Saves that are edited by hand are a known limit. There's no checksum, so
@@ -220,6 +222,10 @@ and don't go back to an earlier one.
 - Such a lot that's already saved still opens, and can be cut, undone and started over, and renamed if
   it has cuts. Its screen and its verdict in the report, on paper too, warn that its bins are too
   unequal for the stated risks.
+- On a phone of 320 × 568 or larger, or 667 × 375 held sideways, the place and the three cutting buttons
+  begin in view. No tap, verdict or warning moves or covers the buttons, even if she has scrolled. So on
+  an open lot's screen, the warning of unsaved changes stays at the foot of the window, and those of
+  unequal bins and set-aside lots follow the bench. A phone shows two lines of the lot's name at most.
 - Past the ship line, the screen says why she's still cutting, and how many bins are left. Those cuts
   count like any others. If they bring the evidence back from the line, the usual order takes over.
 - A lot that an earlier version shipped with a bin unsampled opens as unfinished, with all its cuts.

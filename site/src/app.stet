@@ -61,11 +61,14 @@ task start_each_screen_at_its_top {
 view Page() {
   on_bench = if screens.current is :lot(id) { lot_to_draw(id) } else { none }
 
-  <div on.keydown={keys.press(event, on_bench)}>
+  // No warning goes above the cutting buttons, since it would move them.
+  is_cutting = on_bench?.inspection is not none
+
+  <div class.cutting={is_cutting} on.keydown={keys.press(event, on_bench)}>
     <TopBar/>
     <main id="screen" tabindex="-1">
-      if saved.is_unsaved { <Unsaved/> }
-      if not saved.set_aside.is_empty() { <SetAside pieces={saved.set_aside}/> }
+      if saved.is_unsaved { <Unsaved is_at_foot={is_cutting}/> }
+      if not is_cutting { <SetAside pieces={saved.set_aside}/> }
       <CurrentScreen/>
     </main>
     <dialog.ConfirmDialog/>

@@ -61,12 +61,14 @@ test "so is one after the first took that warning away" {
     == shed_text([inspected([20, 20, 20], ".".repeat(9) + "rr")])
 }
 
-fn Phone.expect_steady_through(self, labels: [Str]) {
+fn Phone.expect_steady_through(self, taps: [(Str, Int)]) {
   expect @has_in_view(".place > *, .finding")
   before = @buttons()
-  for label in labels {
-    @tab.click(label)
-    expect @buttons() == before
+  for (label, times) in taps {
+    for _ in 0..times {
+      @tab.click(label)
+      expect @buttons() == before
+    }
   }
 }
 
@@ -74,16 +76,27 @@ test "on a small or sideways phone, the buttons begin in view and stay put all t
   set_time_limit(120s)
   size = each((320, 568), (667, 375), (844, 390))
   phone = open_phone(long_acre(inspected([20, 20, 20], "")), size)
-  taps = [("Rotten", 1), ("Sound", 8), ("Can't reach it", 3), ("Sound", 37)]
-  phone.expect_steady_through(taps.flat_map(((label, times)) => List.filled(times, label)))
+  phone.expect_steady_through([("Rotten", 1), ("Sound", 8), ("Can't reach it", 3), ("Sound", 37)])
   expect phone.tab.is_visible("Keep it in storage")
 }
 
 test "they stay put on the way to Undecided too" {
   lot = inspected([20, 20, 20], "", plan: Plan { ..usual_plan, limit: 9 })
   phone = open_phone(long_acre(lot), (320, 568))
-  phone.expect_steady_through(List.filled_by(9, i => if i == 0 { "Rotten" } else { "Sound" }))
+  phone.expect_steady_through([("Rotten", 1), ("Sound", 8)])
   expect phone.tab.is_visible("Allow 20 more")
+}
+
+test "once she has scrolled, they stay put from bin to bin, through a hold-up and to a verdict" {
+  set_time_limit(120s)
+  phone = open_phone(long_acre(inspected([20, 20, 20], "")), (320, 568))
+  phone.tab.scroll_by(css(".findings"), 0.0, 140.0)
+  wait(1s)
+  phone.expect_steady_through([("Rotten", 4), ("Can't reach it", 3)])
+  expect phone.tab.is_visible("Held up")
+  phone.tab.store(:unsent, "shed", long_acre(inspected([20, 20, 20], "")))
+  phone.expect_steady_through([("Sound", 9), ("Undo", 2), ("Rotten", 3)])
+  expect phone.tab.is_visible("Ship it early")
 }
 
 // The longest names that the form takes, in the widest letter.
@@ -93,7 +106,6 @@ fn with_long_names(lot: Inspection) -> Text {
 
 // A shed for each thing that the bench can show. The bins are unequal enough for their warning.
 fn every_stage() -> List<Text> {
-  tight = Plan { ..usual_plan, acceptable: 10.5, unacceptable: 10.6, limit: 120 }
   lots = [
     inspected([500, 1], ""),
     inspected([500, 1], "xxx"),
@@ -102,7 +114,7 @@ fn every_stage() -> List<Text> {
     inspected([500, 1], "xx" + ".".repeat(40)),
     inspected([500, 1], "x rrr r"),
     inspected([500, 1], "... x" + ".".repeat(40)),
-    inspected([500, 1], "r.. x" + ".".repeat(120), plan: tight),
+    inspected([500, 1], "r.. x......", plan: Plan { ..usual_plan, limit: 9 }),
   ]
 
   sheds = lots.map(with_long_names)
@@ -111,7 +123,7 @@ fn every_stage() -> List<Text> {
 
 fn Phone.expect_uncovered(self, buttons: [BoundingBox], notice: Str) {
   expect @buttons() == buttons and @has_in_view(notice)
-  expect buttons.all(button => not button.overlaps(@tab.bounding_box(css(notice))))
+  for box in @tab.bounding_boxes(css(notice)) { expect not buttons.any(it => it.overlaps(box)) }
 }
 
 test "whatever the lot's screen shows, and however far it's scrolled, the buttons stay put" {
@@ -138,10 +150,13 @@ test "whatever the lot's screen shows, and however far it's scrolled, the button
     expect tab.bounding_boxes(css(".stage > * > *")).all(box => is_inside(box, stage))
   }
 
-  // Another tab has got in first, so this tap is refused with a notice.
-  tab.store(:unsent, "shed", sheds[1], is_heard: false)
-  tab.click("Sound")
-  phone.expect_uncovered(buttons, ".toast")
+  // Another tab keeps getting in first, so each tap is refused with a notice.
+  for text in [sheds[1], sheds[0]] {
+    tab.store(:unsent, "shed", text, is_heard: false)
+    tab.click("Sound")
+    phone.expect_uncovered(buttons, ".toast")
+  }
+
   wait(10s)
 
   tab.set_storage_full(true)

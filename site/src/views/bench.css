@@ -1,12 +1,17 @@
 /* The place and the verdict take the same room, so the buttons stay under the thumb. */
 .stage {
-  --stage-height: 16rem;
+  --stage-height: 19rem;
   display: flex;
   align-items: center;
   justify-content: space-between;
   gap: 0.5rem;
-  min-height: var(--stage-height);
+  height: var(--stage-height);
 }
+
+.place, .held-up, .outcome { max-height: 100%; overflow: hidden auto }
+
+/* Or the browser would scroll to follow these as they shift. */
+.stage, .finding { overflow-anchor: none }
 
 .eyebrow { color: var(--muted-foreground); font-size: 0.75rem; font-weight: 700; letter-spacing: 0.06em; text-transform: uppercase }
 
@@ -33,7 +38,7 @@
   display: grid;
   flex: 1;
   align-self: stretch;
-  place-content: center;
+  place-content: safe center;
   justify-items: center;
   gap: 0.8rem;
   padding: 0.8rem;
@@ -53,6 +58,11 @@
 
 .outcome .row { justify-content: center }
 .reason { max-width: 24rem }
+
+/* A warning takes the room that's spare. */
+.outcome:has(:global(.alert)) { gap: 0.3rem; padding: 0.4rem; font-size: 0.875rem; line-height: 1.25 }
+.outcome:has(:global(.alert)) .eyebrow { display: none }
+.outcome :global(.alert) { margin: 0 }
 
 .findings { display: grid; grid-template-columns: repeat(3, minmax(0, 1fr)); gap: 0.6rem }
 
@@ -87,11 +97,35 @@
 
 .keys { display: none; gap: 1rem }
 
-@media (min-width: 54rem) {
-  .stage { --stage-height: 19rem }
+/* On a phone, the bench shrinks to leave the foot of the window free for warnings and notices. */
+@media (width < 54rem), (height < 35rem) {
+  .bench { gap: 0.5rem; padding: 0.6rem }
+  .stage { --stage-height: clamp(14rem, 100svh - 25rem, 16rem) }
+  .place h2.long { font-size: min(1.5rem, 5.5vw, 4.5svh) }
+  .held-up { font-size: 0.875rem; line-height: 1.3 }
+  .outcome { gap: 0.6rem; padding: 0.4rem; font-size: 0.875rem }
+  .outcome h2 { padding-block: 0; font-size: clamp(1.25rem, 3.4svh, 1.7rem) }
+  .outcome .row { flex-wrap: nowrap; gap: 0.4rem }
+  .outcome .row > * { flex: 0 1 auto; height: auto; min-height: 2.75rem; padding: 0 0.6rem; line-height: 1.1; white-space: normal }
+
+  .finding {
+    --size: clamp(2.4rem, 40svh - 13rem, min(4.6rem, 80%));
+    gap: 0;
+    height: clamp(4.75rem, 50svh - 15rem, 8rem);
+    padding: 0.3rem 0 0;
+  }
+
+  .count { top: 0.1rem; right: 0.3rem; font-size: clamp(0.75rem, 2svh, 0.95rem) }
+  .last { align-items: start }
 }
 
-@media (hover: hover) and (min-width: 54rem) {
+/* Held sideways, it has the buttons beside the place. */
+@media (width >= 34rem) and (height < 35rem) {
+  .bench { display: grid; grid-template: auto auto 1fr / repeat(2, minmax(0, 1fr)); align-items: start; column-gap: 1rem }
+  .stage { grid-row: span 3 }
+}
+
+@media (hover: hover) and (width >= 54rem) and (height >= 35rem) {
   .keys { display: flex }
 }
 

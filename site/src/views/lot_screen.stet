@@ -7,6 +7,7 @@ import ./evidence { Evidence }
 import ./history { History }
 import ./inspect_again { InspectAgain }
 import ./lot_menu { LotMenu }
+import ./set_aside { SetAside }
 import ./unequal_bins { UnequalBins }
 import ./words
 
@@ -30,10 +31,13 @@ pub view LotScreen(lot: Lot) {
     <LotMenu lot={lot}/>
   </div>
   if lot.inspection is some(current) {
-    <UnequalBins lot={current}/>
     <div class="work">
       <Bench lot={lot} current={current} on.inspect_again={@under_review = lot}/>
-      <Evidence lot={current}/>
+      <div class="beside">
+        <SetAside pieces={saved.set_aside}/>
+        <UnequalBins lot={current}/>
+        <Evidence lot={current}/>
+      </div>
     </div>
     <BinMap lot={current} on.bring_back={saved.bring_back(lot, value)}/>
   }

@@ -22,6 +22,7 @@ action discard(pieces: List<Text>) {
 pub view SetAside(pieces: [Text]) {
   live names = pieces.map(piece => name_in(piece) else "some data with no name")
 
+  if pieces.is_empty() { return }
   <div class="alert warning heading" role="alert">
     <p>"Saved in this browser but unreadable, and so set aside: {locale.list(@names)}."</p>
     <div class="row screen-only">
