@@ -1,0 +1,41 @@
+import test_tabs { css }
+import ../helpers { click_times, open_lot, open_saved, shed_text }
+import ../rules/example { inspected }
+
+with test_tabs
+
+test "the shed and the report say that a lot is held up, with its rot and what it's waiting for" {
+  tab = open_lot(inspected([20, 20, 20], ""))
+  click_times(tab, "Rotten", 4)
+  click_times(tab, "Can't reach it", 3)
+  tab.click("Shed")
+  expect tab.texts(css(".lot :is(.tag, .note)"))
+    == ["Held up", "3 bins · 60 t · 4 rotten in 4 potatoes"]
+  tab.click("Report")
+  expect not tab.is_visible("Carry on cutting")
+  tab.set_printing(each(false, true))
+  expect tab.texts(css(".unfinished :is(h3, .tag, p)")) == [
+    "North",
+    "Held up",
+    "4 rotten in 4 potatoes",
+    "Out of reach: Bin 3, top layer, and 2 more parts",
+    "Dated 1 March 2027",
+  ]
+}
+
+test "Next lot and Carry on cutting pass over a lot that's held up" {
+  set_time_limit(120s)
+  fresh = inspected([20, 20, 20], "")
+  tab = open_saved(shed_text([inspected([20, 20, 20], "rrrr xxx"), fresh, fresh]), "/?lot=3")
+  click_times(tab, "Rotten", 5)
+  tab.click("Next lot")
+  expect tab.texts(css("h1")) == ["South"]
+  tab.click("Report")
+  tab.click("Carry on cutting")
+  expect tab.texts(css("h1")) == ["South"]
+
+  click_times(tab, "Rotten", 5)
+  expect not tab.is_visible("Next lot")
+  tab.click("See the report")
+  expect not tab.is_visible("Carry on cutting")
+}
