@@ -71,6 +71,18 @@ spec fn keeps_every_history(before: [Lot], after: [Lot]) -> Bool {
 
 pub fn Shed.new() -> Shed { Shed {} }
 
+spec fn names_a_place(lot: Lot) -> Bool {
+  lot.inspection is some(current) and current.next_place() is not none
+}
+
+// Returns the id of the lot to send her on to.
+pub fn Shed.next_to_cut(self) -> Int? {
+  // She's only sent where there's a potato to take, and never past such a lot.
+  claim result == @lots.first_where(names_a_place)?.id
+
+  @lots.first_where(lot => lot.is_unfinished())?.id
+}
+
 // Rebuilds a shed from the saved text of each of its lots, and what had been set aside earlier.
 pub fn Shed.recover(pieces: [Text], earlier: [Text], next_id: Int) -> Shed {
   // Nothing is lost, and nothing is made up.

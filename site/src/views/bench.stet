@@ -131,8 +131,8 @@ view Outcome(lot: Lot, current: Inspection, verdict: Verdict, on.inspect_again) 
         <button on.click={saved.raise_limit(lot, limit + extra)}>"Allow {extra} more"</button>
       }
       <button on.click={on.inspect_again()}>"Inspect again"</button>
-      if saved.lots.first_where(other => other.is_unfinished()) is some(next) {
-        <a class="button primary" href="/?lot={next.id}">"Next lot"</a>
+      if saved.store.next_to_cut() is some(id) {
+        <a class="button primary" href="/?lot={id}">"Next lot"</a>
       } else {
         <a class="button primary" href="/?show=report">"See the report"</a>
       }

@@ -1,6 +1,7 @@
 import test_tabs { css }
 import ../helpers { click_times, open_lot, open_saved, shed_text }
 import ../rules/example { inspected }
+import ../rules/plan { Plan, usual_plan }
 
 with test_tabs
 
@@ -38,4 +39,28 @@ test "Next lot and Carry on cutting pass over a lot that's held up" {
   expect not tab.is_visible("Next lot")
   tab.click("See the report")
   expect not tab.is_visible("Carry on cutting")
+}
+
+test "whatever an unfinished lot is waiting for, the shed and the report agree with its screen" {
+  set_time_limit(120s)
+  lot = each(
+    inspected([20, 20], "xxx"),
+    inspected([20, 20], "x r.."),
+    inspected([20, 20], "xx rrr"),
+    inspected([20, 20], "xxx rrr"),
+    inspected([20, 20], "x" + ".".repeat(31)),
+    inspected([20, 20], "xx r...", plan: Plan { ..usual_plan, limit: 6 }),
+  )
+  tab = open_lot(lot)
+  tags: List<Text> = if tab.is_disabled("Sound") { ["Held up"] } else { [] }
+  waiting_for = tab.texts(css(".held-up p")).filter(text => text.starts_with("Out of reach"))
+  tab.click("Shed")
+  expect tab.texts(css(".lot .tag")) == [tags.first() else "In progress"]
+  [card] = tab.texts(css(".lot .note")) else panic("there should be one lot")
+
+  tab.click("Report")
+  expect tab.texts(css(".unfinished .tag")) == tags
+  expect tab.is_visible("Carry on cutting") == tags.is_empty()
+  expect tab.texts(css(".unfinished p:not(.dates)"))
+    == [card.replace("2 bins · 40 t · ", "")] + waiting_for
 }

@@ -35,12 +35,14 @@ pub view ReportScreen() {
       <Icon name={icons.printer}/>"Print"
     </button>
   </div>
-  if @unfinished.first() is some(next) {
+  if not @unfinished.is_empty() {
     <p class="alert warning">
       <span>
         "Not finished, and so not in the totals or the shipping order: "
         "{locale.list(@unfinished.map(lot => lot.name))}. "
-        <a class="screen-only" href="/?lot={next.id}">"Carry on cutting"</a>
+        if saved.store.next_to_cut() is some(id) {
+          <a class="screen-only" href="/?lot={id}">"Carry on cutting"</a>
+        }
       </span>
     </p>
   }
