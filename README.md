@@ -21,13 +21,6 @@ stet prove          # proves the claims
 stet release        # writes site/dist, to serve at the top of any static site
 ```
 
-## An open question
-
-**Should a lot be kept with a layer that she could never reach?** The ticket on passing over a place
-asks that she can finish the lot, but the brief clears no lot until every part has been sampled. The
-brief's rule stands, so such a lot is [held up](#places-that-she-cant-reach) until the layer is back in
-reach. It can't be called undecided either, since the limit keeps room for that layer.
-
 ## The rules, and what's proved
 
 "Cleared" means kept. A part is one layer of one bin: its top, middle or bottom. A bruise isn't rot,
@@ -69,6 +62,8 @@ page. They're claimed in site/src/app.stet.
   there's a verdict.
 - A lot with no verdict always has a place, unless it's held up as described below. That takes a marked
   part that has had no cut.
+- The lot that's picked for her to cut next is the first that has a place, so it's never one that's held
+  up. That both links follow the pick is only tested.
 - When the layer that's due is out of reach, the next one down that's in reach gives the potato, going
   round from the bottom to the top. That's proved of the code that picks the layer. That the page follows
   its pick while a layer is marked is only tested, and so is which bin has its turn.
@@ -172,7 +167,7 @@ and don't go back to an earlier one.
 - A lot's screen lists its filed inspections, newest first, as they were when filed. Undo, Start over
   and editing reach only the current inspection.
 - The report gives the last filed inspection under each verdict, and for each unfinished lot. It lists
-  every unfinished lot, with "Nothing cut yet" if its current inspection has no cut. Its totals,
+  every unfinished lot, with the rot in its current inspection, or "Nothing cut yet". Its totals,
   clusters and order use only current inspections that have a verdict. It can be printed once any open
   lot has a cut, filed or not.
 - The download covers every inspection, oldest first. Each row has the lot's present name, and its
@@ -199,8 +194,11 @@ and don't go back to an earlier one.
 - **A mark never excuses a part from being sampled.** She carries on with what she can reach, and a lot
   can be shipped with a layer unsampled, as ever. But the lot is *held up*, with no place and no
   verdict, when all that it needs next is out of reach. That's an unsampled part at the keep line or
-  when the limit only just has room, or a bin with no cut at the ship line. The page says what it's
-  waiting for, and the lot counts as unfinished.
+  when the limit only just has room, or a bin with no cut at the ship line. It can't be called undecided
+  either, since the limit keeps room for that part.
+- A held-up lot counts as unfinished. Its screen, the shed and the report say "Held up", and its screen
+  and the report say what it's waiting for. *Next lot* and *Carry on cutting* go to the first unfinished
+  lot that isn't held up. If there's none, she's offered *See the report*, and no *Carry on cutting*.
 - If any cut was made while a part was out of reach, the verdict warns that the stated risks don't hold.
   That's wherever the verdict is given: the lot's screen, its history, the shed and the report, on paper
   too. Back in reach doesn't lift it, but undoing all such cuts does.

@@ -49,7 +49,7 @@ button:not([class], [role]), .button:not(.primary) { box-shadow: inset 0 0 0 1px
 .tone-open { --tone: var(--muted-foreground) }
 .tone-keep, .tone-hold { --tone: var(--keep) }
 .tone-ship, .tone-now, .tone-early, .tone-rot { --tone: var(--ship) }
-.tone-undecided, .tone-watch, .tone-mixed { --tone: var(--undecided) }
+.tone-undecided, .tone-watch, .tone-mixed, .tone-held-up { --tone: var(--undecided) }
 .tone-bruising { --tone: var(--bruise) }
 
 .tag {

@@ -226,7 +226,7 @@ pub fn Inspection.urgent_parts(self) -> List<Part> {
 }
 
 // All that the lot still needs is out of reach. A mark never excuses a part from being sampled.
-spec fn is_held_up(lot: Inspection) -> Bool {
+spec fn needs_only_marked_parts(lot: Inspection) -> Bool {
   lot.verdict() is none
     and (lot.zone() != :between or lot.cuts.size + lot.unsampled().size == lot.plan.limit)
     and every part in lot.unsampled() {
@@ -235,7 +235,7 @@ spec fn is_held_up(lot: Inspection) -> Bool {
 }
 
 pub fn Inspection.next_place(self) -> Place? {
-  claim (result is none) == (@verdict() is not none or is_held_up(self))
+  claim (result is none) == (@verdict() is not none or needs_only_marked_parts(self))
 
   // She's never sent where she can't reach, and only a marked part with no cut can stop her.
   claim if result is some(place) { not @out_of_reach.has(place.part) }
@@ -298,6 +298,12 @@ pub fn Inspection.next_place(self) -> Place? {
   }
 
   Place { part, spot: queue.next_spot(part, @cuts) }
+}
+
+pub fn Inspection.is_held_up(self) -> Bool {
+  claim result == needs_only_marked_parts(self)
+
+  @verdict() is none and @next_place() is none
 }
 
 pub fn Inspection.is_last_in_reach(self, part: Part) -> Bool {

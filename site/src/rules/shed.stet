@@ -20,6 +20,8 @@ pub fn Lot.is_unfinished(self) -> Bool {
   @inspection is some(current) and current.verdict() is none
 }
 
+pub fn Lot.is_held_up(self) -> Bool { @inspection is some(current) and current.is_held_up() }
+
 // A filed inspection always has some.
 pub fn Lot.has_cuts(self) -> Bool {
   not @history.is_empty() or (@inspection is some(current) and not current.cuts.is_empty())
@@ -80,7 +82,7 @@ pub fn Shed.next_to_cut(self) -> Int? {
   // She's only sent where there's a potato to take, and never past such a lot.
   claim result == @lots.first_where(names_a_place)?.id
 
-  @lots.first_where(lot => lot.is_unfinished())?.id
+  @lots.first_where(lot => lot.is_unfinished() and not lot.is_held_up())?.id
 }
 
 // Rebuilds a shed from the saved text of each of its lots, and what had been set aside earlier.

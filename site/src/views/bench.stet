@@ -9,6 +9,7 @@ import ../rules/shed { Lot }
 import ../saved
 import ./crate { Crate }
 import ./dates { Dates }
+import ./held_up { WaitingFor }
 import ./out_of_reach { ReachWarning }
 import ./potato { Potato }
 import ./words
@@ -98,21 +99,11 @@ table why_held_up(zone: Zone) -> Str {
 }
 
 view HeldUp(lot: Inspection) {
-  needed = lot.urgent_parts()
-  first = needed.first() else return
-  name = "{lot.bins[first.bin].name}, {first.layer.name} layer"
-  others = (needed.size - 1).with_noun("more part", "more parts")
-
   <div class="held-up">
     <p class="eyebrow">"No verdict yet"</p>
     <h2>"Held up"</h2>
     <p>{why_held_up(lot.zone())}</p>
-    <p>
-      "Out of reach: "
-      <strong>
-        if needed.size == 1 { "{name}" } else { "{name}, and {others}" }
-      </strong>
-    </p>
+    <WaitingFor lot={lot}/>
     <p class="note">"When you can get there, choose Back in reach under Bins."</p>
   </div>
 }

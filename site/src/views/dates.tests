@@ -65,7 +65,8 @@ test "only the example's kept and undecided lots have a next check" {
   tab.click("Report")
   tab.set_printing(each(false, true))
   expect tab.texts(css(".verdict .dates > *")) == finished
-  expect tab.texts(css(".unfinished :is(h3, p)")) == ["Long Acre Maris Piper", dated]
+  expect tab.texts(css(".unfinished :is(h3, p)"))
+    == ["Long Acre Maris Piper", "1 rotten in 13 potatoes", dated]
   expect tab.is_visible("Today is 1 March 2027")
 }
 

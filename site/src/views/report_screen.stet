@@ -9,6 +9,7 @@ import ../rules/shed { Lot }
 import ../rules/shipping { Shipment, Urgency, shipping_order }
 import ../saved
 import ./dates { Dates }
+import ./held_up { WaitingFor }
 import ./history { LastFiled }
 import ./order_table { OrderTable }
 import ./out_of_reach { ReachWarning }
@@ -70,10 +71,15 @@ view Unfinished(lots: [Lot]) {
   <section class="panel unfinished">
     <h2>"Unfinished lots"</h2>
     for lot in lots {
+      is_held_up = lot.is_held_up()
       <article>
-        <h3><a href="/?lot={lot.id}">{lot.name}</a></h3>
+        <div class="heading">
+          <h3><a href="/?lot={lot.id}">{lot.name}</a></h3>
+          if is_held_up { <span class="tag tone-held-up">"Held up"</span> }
+        </div>
         if lot.inspection is some(current) {
-          if current.cuts.is_empty() { <p class="note">"Nothing cut yet"</p> }
+          <p class="note">{words.rot_found(current)}</p>
+          if is_held_up { <WaitingFor lot={current}/> }
           <Dates lot={current}/>
         }
         <LastFiled history={lot.history}/>

@@ -126,6 +126,7 @@ test "the report lists every unfinished lot with its last inspection, outside th
   )
   expect tab.texts(css(".unfinished :is(h3, p)")) == [
     "Long Acre Maris Piper",
+    "1 rotten in 13 potatoes",
     "Dated 1 March 2027",
     "Wet Corner King Edward",
     "Nothing cut yet",

@@ -95,9 +95,13 @@ view LotCard(lot: Lot) {
   <article class="panel lot {words.tone(verdict)}">
     <div class="heading">
       <h2><a href="/?lot={lot.id}">{lot.name}</a></h2>
-      <span class="tag">
-        {if lot.inspection is none { "Closed" } else { words.status(verdict) }}
-      </span>
+      if lot.is_held_up() {
+        <span class="tag tone-held-up">"Held up"</span>
+      } else {
+        <span class="tag">
+          {if lot.inspection is none { "Closed" } else { words.status(verdict) }}
+        </span>
+      }
     </div>
     if lot.inspection is some(current) {
       <p class="note">"{words.size_of(current)} · {words.rot_found(current)}"</p>
