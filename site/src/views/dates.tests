@@ -1,5 +1,8 @@
 import test_tabs { BrowserTab, css, open_blank_tab, open_tab, wait }
-import ../helpers { choose, click_times, earlier_shed, open_lot, open_saved }
+import ../helpers {
+  after_filing, choose, click_times, earlier_shed, mark_bins, open_lot, open_saved, open_wet_corner,
+  shed_text,
+}
 import ../rules/example { inspected }
 
 with test_tabs
@@ -86,6 +89,54 @@ test "a kept lot falls due at midnight on an open page, and is still held" {
     tab.click(screen)
     expect dates(tab) == ["Dated 1 March 2027", "Next check 29 March 2027", "Due"]
   }
+}
+
+test "both halves of a lot that was split are due until they're cut, with no next check" {
+  set_time_limit(120s)
+  tab = open_wet_corner()
+  mark_bins(tab, [("Bin 9", "Split off")], new_name: "Wet Nine")
+  tab.click("Confirm")
+  expect dates(tab) == ["Due"]
+  tab.click("Report")
+  expect tab.texts(css(".unfinished :is(h3, .dates)")) == [
+    "Long Acre Maris Piper",
+    "Dated 1 March 2027",
+    "Wet Corner King Edward",
+    "Due",
+    "Wet Nine",
+    "Due",
+  ]
+  tab.click("Shed")
+  expect tab.texts(css(".lot:has(.due) h2")) == ["Wet Corner King Edward", "Wet Nine"]
+
+  tab.click("Wet Nine")
+  tab.click("Sound")
+  expect dates(tab) == ["Dated 1 March 2027"]
+  tab.click("Undo")
+  expect dates(tab) == ["Due"]
+}
+
+test "an unfinished lot falls due 7 days after its date, whether or not it's held up" {
+  set_time_limit(120s)
+  long_acre = inspected(List.filled(6, 20), "... .b. ... r.. .")
+  open_lot(each(long_acre, inspected([20, 20, 20], "rrrr xxx"))).close()
+  wait(6 * 24h + 14h + 59m)
+  tab = open_tab("/?show=report")
+  expect tab.is_visible("Today is 7 March 2027") and dates(tab) == ["Dated 1 March 2027"]
+  wait(1m)
+  for screen in ["Report", "Shed", "North"] {
+    tab.click(screen)
+    expect dates(tab) == ["Dated 1 March 2027", "Due"]
+  }
+}
+
+test "a shipped or closed lot is never due" {
+  set_time_limit(120s)
+  text = after_filing(shed_text([inspected([5], ".".repeat(31)), inspected([5], "rrr")]), [:left])
+  open_saved(text, "/").close()
+  wait(90 * 24h)
+  tab = open_tab("/")
+  expect tab.texts(css(".lot :is(.tag, .dates)")) == ["Closed", "Ship", "Dated 1 March 2027"]
 }
 
 fn open_in(zone: Str, address: Str) -> BrowserTab {
