@@ -47,7 +47,7 @@ pub fn NextCheck.is_due(self, today: Date) -> Bool {
 
 // However the rule is worded, no crop is left in the shed for over four weeks without being due.
 pub proof fn no_lot_is_forgotten(lot: Inspection, today: Date) {
-  require lot.verdict() is some(:keep | :undecided)
+  require lot.verdict() != some(:ship)
   require lot.date is none
     or lot.date is some(date) and today.day_number() >= date.day_number() + 28
   claim next_check(lot) is some(check) and check.is_due(today)
