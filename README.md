@@ -91,9 +91,9 @@ page. They're claimed in site/src/app.stet.
 - No screen changes a closed lot, except to delete it.
 - The first cut sets an inspection's date, and nothing else moves it while a cut is left. With no cuts
   there's no date. That the day is the device's own is only tested.
-- A kept or undecided lot is due 28 or 7 days after its date, as below, or at once if it's undated.
-  That's for any date before the year 9999. No other lot is due, not even one that has been held up for
-  months. That an open page notices the new day is only tested.
+- **Every open lot that isn't shipped falls due,** finished or not. That's 28 or 7 days after its date,
+  as below, or at once if it has none, for any date before the year 9999. A shipped lot is never due.
+  That a closed one isn't, and that an open page notices the new day, are only tested.
 
 **The report**
 
@@ -183,6 +183,8 @@ and don't go back to an earlier one.
 - A kept lot's next check is 28 days after its date, or 7 with a rot cluster. A bruise or mixed cluster
   doesn't shorten it. An undecided lot's is 7, and no other lot has one. From that day on the lot is
   due, or at once if it's undated. That changes no verdict or order.
+- An unfinished lot, held up or not, shows no next check. It's due from 7 days after its date, or at once
+  if it has none, so a new lot is due until its first cut.
 
 ## Places that she can't reach
 

@@ -17,7 +17,7 @@ fn has_rot_cluster(lot: Inspection) -> Bool {
 }
 
 pub fn next_check(lot: Inspection) -> NextCheck? {
-  spec stays = lot.verdict() is some(:keep | :undecided)
+  spec stays = lot.verdict() != some(:ship)
   claim if not stays { result is none }
   claim (result == some(:at_once)) == (stays and lot.date is none)
   claim if stays and lot.date is some(date) and date.year < 9999 {
@@ -25,10 +25,10 @@ pub fn next_check(lot: Inspection) -> NextCheck? {
     result is some(:from(day)) and day.day_number() == date.day_number() + days
   }
 
-  days = match try lot.verdict() {
-    :keep => if has_rot_cluster(lot) { 7 } else { 28 }
-    :undecided => 7
-    :ship => return none
+  days = match lot.verdict() {
+    some(:keep) => if has_rot_cluster(lot) { 7 } else { 28 }
+    some(:undecided) | none => 7
+    some(:ship) => return none
   }
 
   date = lot.date else return :at_once

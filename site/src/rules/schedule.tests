@@ -24,9 +24,9 @@ test "a next check that's past the end of the calendar never comes" {
   expect next_check(inspected([5], ".".repeat(31), day: day("9999-12-31"))) is none
 }
 
-test "raising an undecided lot's limit takes its next check away" {
+test "raising an undecided lot's limit doesn't put off the day that it's due" {
   var lot = inspected([5], "...", plan: Plan { ..usual_plan, limit: 3 })
   expect next_check(lot) == :from(day("2027-03-08"))
   lot.raise_limit(23)
-  expect next_check(lot) is none
+  expect lot.verdict() is none and next_check(lot) == :from(day("2027-03-08"))
 }

@@ -52,7 +52,7 @@ pub view Bench(lot: Lot, current: Inspection, on.inspect_again) {
       }
     </div>
     <LastCut lot={lot} current={current}/>
-    // The dates come and go, so they're below the buttons, which mustn't move.
+    // The dates can grow, so they're below the buttons, which mustn't move.
     <Dates lot={current}/>
     <p class="keys note">
       for command in keys.commands key command.label {

@@ -143,7 +143,7 @@ test "the last layer in reach can't be marked, and the page says why" {
 test "a mark doesn't date an inspection" {
   tab = open_lot(inspected([20], ""))
   tab.click("Can't reach it")
-  expect tab.count(css(".dates")) == 0 and tab.is_disabled("Undo")
+  expect tab.texts(css(".dates")) == ["Due"] and tab.is_disabled("Undo")
   tab.click("Sound")
   expect tab.is_visible("Dated 1 March 2027")
 }

@@ -1,19 +1,22 @@
-// When an inspection began, and when the lot's next check is. It shows nothing until the first cut.
+// When an inspection began, and when the lot's next check is.
 import ../calendar
 import ../rules/inspection { Inspection }
 import ../rules/schedule { next_check }
 import ./words
 
 pub view Dates(lot: Inspection) {
-  if not lot.cuts.is_empty() {
-    <p class="dates">
+  <p class="dates">
+    if not lot.cuts.is_empty() {
       <span>
         if lot.date is some(date) { "Dated {words.day(date)}" } else { "Undated" }
       </span>
-      if next_check(lot) is some(check) {
-        if check is :from(day) { <span>"Next check {words.day(day)}"</span> }
-        if check.is_due(calendar.today) { <strong class="due">"Due"</strong> }
+    }
+    if next_check(lot) is some(check) {
+      // An unfinished lot falls due too, but a date would suggest that it can wait until then.
+      if check is :from(day) and lot.verdict() is not none {
+        <span>"Next check {words.day(day)}"</span>
       }
-    </p>
-  }
+      if check.is_due(calendar.today) { <strong class="due">"Due"</strong> }
+    }
+  </p>
 }

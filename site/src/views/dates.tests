@@ -12,7 +12,7 @@ fn dates(tab: BrowserTab) -> List<Text> { tab.texts(css(".dates > *")) }
 test "an inspection is dated by its first cut, and has no date without one" {
   set_time_limit(120s)
   tab = open_lot(inspected([5], ""))
-  expect dates(tab).is_empty()
+  expect dates(tab) == ["Due"]
   wait(24h)
   tab.click("Sound")
   wait(24h)
@@ -27,7 +27,7 @@ test "an inspection is dated by its first cut, and has no date without one" {
     tab.click("Erase the cuts")
   }
 
-  expect dates(tab).is_empty()
+  expect dates(tab) == ["Due"]
   tab.press("s")
   expect dates(tab) == ["Dated 3 March 2027"]
 }
@@ -50,7 +50,7 @@ test "a kept lot that's undated is due at once, on every screen" {
   tab = open_saved(earlier_shed, each("/?lot=1", "/?show=report"))
   expect tab.texts(css(".bench .dates > *, .verdict .dates > *")) == ["Undated", "Due"]
   tab.click("Shed")
-  expect dates(tab) == ["Undated", "Due", "Undated"]
+  expect dates(tab) == ["Undated", "Due", "Undated", "Due"]
 }
 
 test "only the example's kept and undecided lots have a next check" {

@@ -69,7 +69,7 @@ test "cutting, Undo and Start over reach only the current inspection" {
 
   choose(tab, "Start over")
   tab.click("Erase the cuts")
-  expect tab.texts(css(".count, .dates")) == ["0", "0", "0"]
+  expect tab.texts(css(".count, .dates")) == ["0", "0", "0", "Due"]
   expect history(tab) == filed and download_rows(tab) == rows[..31]
 }
 

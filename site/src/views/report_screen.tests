@@ -130,15 +130,17 @@ test "the report lists every unfinished lot with its last inspection, outside th
     "Dated 1 March 2027",
     "Wet Corner King Edward",
     "Nothing cut yet",
+    "Due",
     "Last inspection: Ship, 1 March 2027, 4 rotten in 21 potatoes",
     "Wet Nine",
     "Nothing cut yet",
+    "Due",
   ]
 }
 
 test "a shed with no cuts lists its lots, but has nothing to print" {
   tab = open_saved(shed_text([inspected([5], "")]), "/?show=report")
-  expect tab.texts(css(".unfinished :is(h3, p)")) == ["North", "Nothing cut yet"]
+  expect tab.texts(css(".unfinished :is(h3, p)")) == ["North", "Nothing cut yet", "Due"]
   expect tab.is_disabled("Print")
 }
 
