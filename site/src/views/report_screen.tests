@@ -167,3 +167,25 @@ test "under a verdict is the last filed inspection, and not an earlier one" {
     == ["Last inspection: Ship, 29 March 2027, 5 rotten in 5 potatoes"]
   expect tab.is_enabled("Print")
 }
+
+const no_bin = "No bin stands out from the rest of its lot."
+
+fn too_few(name: Str) -> Text { "Too few were cut to compare the bins of {name}." }
+
+// Returns what the panel of clusters says, apart from its heading and its small print.
+fn comparisons(tab: BrowserTab) -> List<Text> {
+  tab.texts(css(".pair > :last-child :is(h3, p:not(.note))"))
+}
+
+test "a lot that's shipped before its bins can be compared isn't said to have none that stands out" {
+  set_time_limit(120s)
+  (lot, expected) = each(
+    (inspected([20, 20, 20], "rrr . ."), too_few("North")),
+    (inspected([20, 20, 20], "... rrr ."), "Bin 2, North"),
+    (inspected([20], "rrr"), no_bin),
+    (inspected([20, 20, 20], "r..r" + ".".repeat(12) + "rr"), no_bin),
+    (inspected([20, 20, 20], "r..r" + ".".repeat(11) + "rr"), too_few("North")),
+  )
+  tab = open_saved(shed_text([lot]), "/?show=report")
+  expect tab.texts(css(".verdict .tag")) == ["Ship"] and comparisons(tab) == [expected]
+}
