@@ -1,8 +1,10 @@
+import random
 import test_tabs { BrowserTab, css, open_tab, wait }
 import ../helpers {
   after_filing, click_times, earlier_shed, mark_bins, open_lot, open_saved, open_wet_corner,
   shed_text,
 }
+import ../rules/clusters { cluster_in }
 import ../rules/example { inspected }
 import ../rules/plan { Plan, usual_plan }
 
@@ -188,4 +190,42 @@ test "a lot that's shipped before its bins can be compared isn't said to have no
   )
   tab = open_saved(shed_text([lot]), "/?show=report")
   expect tab.texts(css(".verdict .tag")) == ["Ship"] and comparisons(tab) == [expected]
+}
+
+fn drawn_lot(edit rng: random.Rng) -> Inspection {
+  var findings = ""
+  (rarity, length) = ([2, 6, 40][rng.below(3)], [2, 40, 40, 40][rng.below(4)])
+  for _ in 0..length {
+    findings += if rng.below(rarity) == 0 { "r" } else if rng.below(8) == 0 { "b" } else { "." }
+  }
+
+  plan = Plan { ..usual_plan, limit: [12, 90][rng.below(2)] }
+  inspected(List.filled(1 + rng.below(4), 20), findings, plan: plan)
+}
+
+// The model is from the README's words.
+test "in drawn sheds, the report says which lots couldn't be compared, or else that no bin stands out" {
+  set_time_limit(120s)
+  var rng = random.new(each(0..3))
+  tab = open_tab("/?show=report")
+  for _ in 0..20 {
+    lots = [drawn_lot(edit rng), drawn_lot(edit rng)]
+    var expected = List<Text>(), has_any_cluster = false
+    for i, lot in lots {
+      if lot.verdict() is none { continue }
+      bins = List.filled_by(lot.bins.size, bin => bin)
+      has_cluster = bins.any(bin => cluster_in(lot, bin) is not none)
+      is_thin = bins.any(bin => lot.cuts.count(cut => cut.part.bin == bin) < 6)
+      if lot.verdict() == :ship and bins.size >= 2 and not has_cluster and is_thin {
+        expected.push(too_few(["North", "South"][i]))
+      }
+
+      has_any_cluster = has_any_cluster or has_cluster
+    }
+
+    is_reported = lots.any(lot => lot.verdict() is not none)
+    if is_reported and expected.is_empty() and not has_any_cluster { expected.push(no_bin) }
+    tab.store(:unsent, "shed", shed_text(lots))
+    expect tab.texts(css(".pair > :last-child > p:not(.note)")) == expected
+  }
 }
