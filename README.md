@@ -130,6 +130,7 @@ These are only tested.
 - The weights and the lines, which are compared with exact whole-number arithmetic, on generated plans
   and on both sides of each line in four fixed ones.
 - Fisher's test and its threshold, which are compared with exact counting.
+- Which lots had too few cuts to compare their bins, which is checked against a model on drawn sheds.
 - The odds on the form, which are compared with every way that a small inspection can go.
 - How bins and spots take turns, and how soon the test could end or be held up.
 - **Every lot that the page saved before still opens, with every cut.** That's tried on three sheds that
@@ -235,6 +236,9 @@ and don't go back to an earlier one.
 - A bin has a cluster if Fisher's exact test gives its rot, its bruises or the two together a chance of
   1 in 20 or less. That's a lead to follow up. Samples are small, and no allowance is made for testing
   many bins or for stopping early.
+- If a shipped lot has two or more bins and no cluster, and a bin gave fewer than six potatoes, the report
+  says that too few were cut to compare its bins. It says "No bin stands out" only if it has no cluster
+  and no such lot.
 - The risks are Wald's approximations, and assume that each potato is a fair draw from its lot. They're
   still rough where rot is patchy or the limit is tight, and the odds on the form assume equal bins.
   With places out of reach they can be far off, as the verdict warns. In a simulation, a bad

@@ -103,6 +103,18 @@ test "a history fits a phone, even with the longest names" {
   }
 }
 
+test "so does the report of a lot that's held up or couldn't be compared" {
+  set_time_limit(120s)
+  text = shed_text([inspected([5, 5], "xxx rrr"), inspected([5, 5], "rrr.")])
+  tab = open_saved(
+    text.replace("South", "W".repeat(60)).replace("Bin 1", "W".repeat(24)),
+    "/?show=report",
+  )
+  tab.resize(320, 568)
+  expect tab.is_visible("Held up") and tab.has_text(css("main"), "Too few were cut")
+  expect not tab.overflows_horizontally(css("html"))
+}
+
 test "random use breaks nothing" {
   set_time_limit(120s)
   tab = open_lot(inspected([5, 50], ".r"))

@@ -4,7 +4,8 @@
 .totals dt { color: var(--tone); font-weight: 700 }
 .totals dd { margin: 0; font: 700 clamp(1.5rem, 5vw, 2.6rem) var(--font-heading) }
 
-article { padding-top: 0.8rem; border-top: 1px solid var(--line); overflow-wrap: anywhere }
+section { overflow-wrap: anywhere }
+article { padding-top: 0.8rem; border-top: 1px solid var(--line) }
 article p { margin-top: 0.25rem }
 article p:not(:last-child) { margin-bottom: 0.5rem }
 h3 { font-size: 1.1rem }

@@ -3,7 +3,7 @@
 import icons { Icon }
 import locale
 import ../calendar
-import ../rules/clusters { Cluster }
+import ../rules/clusters { Cluster, has_too_few_to_compare }
 import ../rules/inspection { Inspection, Verdict }
 import ../rules/shed { Lot }
 import ../rules/shipping { Shipment, Urgency, shipping_order }
@@ -60,7 +60,7 @@ pub view ReportScreen() {
           }
         }
       </section>
-      <Clusters order={@order}/>
+      <Clusters order={@order} lots={saved.lots}/>
     </div>
     <OrderTable order={@order}/>
   }
@@ -130,7 +130,10 @@ fn describe(cluster: Cluster) -> Text {
     + "Luck alone would do that to this bin {luck(cluster.chance)}."
 }
 
-view Clusters(order: [Shipment]) {
+view Clusters(order: [Shipment], lots: [Lot]) {
+  uncompared =
+    lots.filter(lot => lot.inspection is some(current) and has_too_few_to_compare(current))
+
   <section class="panel">
     <h2>"Clustered trouble"</h2>
     for i, shipment in order key i {
@@ -146,7 +149,8 @@ view Clusters(order: [Shipment]) {
         </div>
       </article>
     }
-    if order.all(shipment => shipment.cluster is none) {
+    for lot in uncompared { <p>"Too few were cut to compare the bins of {lot.name}."</p> }
+    if uncompared.is_empty() and order.all(shipment => shipment.cluster is none) {
       <p>"No bin stands out from the rest of its lot."</p>
     }
     <p class="note caution">

@@ -98,7 +98,7 @@ test "an undo takes a lot back out of the report" {
   tab = open_lot(inspected([5, 5], "rrr."))
   tab.click("See the report")
   expect tab.is_visible("1 sound of 1")
-  expect tab.is_visible("No bin stands out from the rest of its lot.")
+  expect tab.is_visible("Too few were cut to compare the bins of North.")
   tab.back()
   tab.click("Undo")
   tab.click("Report")
