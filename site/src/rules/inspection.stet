@@ -382,10 +382,13 @@ pub fn Inspection.record(edit self, finding: Finding, today: Date) {
 fn Inspection.add_cut(edit self, finding: Finding) {
   place = @next_place() else return
   cut = Cut { part: place.part, spot: place.spot, finding }
+  // Once the limit only just has room, each cut goes to a part that has had none.
+  prove @cuts.size + @unsampled().size < @plan.limit or not queue.is_sampled(place.part, @cuts)
   spec before = @cuts
   @cuts.push(cut)
-  if @out_of_reach.is_empty() and @before_marks == @cuts.size - 1 { @before_marks = @cuts.size }
   proof queue.one_cut_samples_one_part(queue.parts(@bins.size), before, @cuts, cut)
+  prove @cuts.size + queue.unsampled(@bins.size, @cuts).size <= @plan.limit
+  if @out_of_reach.is_empty() and @before_marks == @cuts.size - 1 { @before_marks = @cuts.size }
 }
 
 pub fn Inspection.undo(edit self) {
