@@ -1,5 +1,6 @@
 import ./cuts { Cut, Layer, Part }
 import ./example { first_of_march, inspected }
+import ./filing { Fate, Filed }
 import ./queue { Load }
 
 fn example_shed() -> Shed {
@@ -9,6 +10,21 @@ fn example_shed() -> Shed {
 }
 
 test "a shed reads back as it was saved" (store: Shed) {
+  expect read_shed(json.encode(store)) == store
+}
+
+// A generated shed seldom has a history, so this builds one.
+test "so does a history, with its marks and when they were made" (steps: List<Bool>, fate: Fate) {
+  findings = steps.map(is_mark => if is_mark { "x" } else { "." }).join("")
+  var lot = inspected([20, 20], findings), store = Shed()
+  while lot.verdict() is none {
+    if lot.out_of_reach.first() is some(part) { lot.bring_back(part) }
+    lot.record(:rotten, first_of_march)
+  }
+
+  _ = store.add("North", lot)
+  seen = store.lots[0]
+  expect store.inspect_again(seen, Filed(lot, [:stays, fate], "Hill")) is none
   expect read_shed(json.encode(store)) == store
 }
 
