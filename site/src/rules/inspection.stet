@@ -382,6 +382,7 @@ pub fn Inspection.record(edit self, finding: Finding, today: Date) {
 fn Inspection.add_cut(edit self, finding: Finding) {
   place = @next_place() else return
   cut = Cut { part: place.part, spot: place.spot, finding }
+
   // Once the limit only just has room, each cut goes to a part that has had none.
   prove @cuts.size + @unsampled().size < @plan.limit or not queue.is_sampled(place.part, @cuts)
   spec before = @cuts
