@@ -1,6 +1,6 @@
 // On a phone, the cutting buttons begin in view and stay under her thumb.
-import test_tabs { BoundingBox, BrowserTab, css, wait }
-import ./helpers { open_saved, shed_text }
+import test_tabs { BoundingBox, BrowserTab, css, open_tab, wait }
+import ./helpers { choose, open_saved, shed_text }
 import ./rules/example { inspected }
 import ./rules/inspection { Inspection }
 import ./rules/plan { Plan, usual_plan }
@@ -59,6 +59,23 @@ test "so is one after the first took that warning away" {
   phone.tap_twice_on_rotten()
   expect phone.tab.stored(:unsent, "shed")
     == shed_text([inspected([20, 20, 20], ".".repeat(9) + "rr")])
+}
+
+test "the warning of unsaved changes is at the window's foot only while she's cutting" {
+  tab = open_tab("/")
+  tab.click("Try an example shed")
+  tab.resize(375, 667)
+  tab.click("Long Acre Maris Piper")
+  tab.set_storage_full(true)
+  tab.click("Sound")
+  at_foot = tab.bounding_box(css(".unsaved"))
+  expect (at_foot.y + at_foot.height).is_near(667.0, 0.5)
+
+  choose(tab, "Edit lot")
+  on_form = tab.bounding_box(css(".unsaved"))
+  expect on_form.y + on_form.height <= tab.bounding_box(css("h1", text: "Edit lot")).y
+  tab.click("Cancel")
+  expect tab.bounding_box(css(".unsaved")) == at_foot
 }
 
 fn Phone.expect_steady_through(self, taps: [(Str, Int)]) {

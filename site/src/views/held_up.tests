@@ -1,5 +1,5 @@
 import test_tabs { css }
-import ../helpers { click_times, open_lot, open_saved, shed_text }
+import ../helpers { click_times, named_place, open_lot, open_saved, shed_text }
 import ../rules/example { inspected }
 import ../rules/plan { Plan, usual_plan }
 
@@ -63,4 +63,23 @@ test "whatever an unfinished lot is waiting for, the shed and the report agree w
   expect tab.is_visible("Carry on cutting") == tags.is_empty()
   expect tab.texts(css(".unfinished p:not(.dates)"))
     == [card.replace("2 bins · 40 t · ", "")] + waiting_for
+}
+
+test "a lot whose hold-up is undone is in progress, even if its outlook is to be held up again" {
+  set_time_limit(120s)
+  tab = open_lot(inspected([20, 20, 20], ""))
+  click_times(tab, "Rotten", 4)
+  click_times(tab, "Can't reach it", 3)
+  expect tab.is_visible("Held up")
+  for place in ["Bin 2, Top layer", "Bin 1, Bottom layer"] {
+    tab.click("Undo")
+    expect named_place(tab) == place
+    tab.click("Shed")
+    expect tab.texts(css(".lot .tag")) == ["In progress"]
+    tab.click("North")
+  }
+
+  expect tab.texts(css(".outlook dd")) == ["Held up after 59 more", "Held up after 2 more"]
+  tab.click("Report")
+  expect tab.is_visible("Carry on cutting")
 }

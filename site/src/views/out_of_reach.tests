@@ -1,6 +1,6 @@
 import random
 import test_tabs { BrowserTab, css }
-import ../helpers { after_filing, click_times, open_lot, open_saved, shed_text }
+import ../helpers { after_filing, choose, click_times, mark_bins, open_lot, open_saved, shed_text }
 import ../rules/example { first_of_march, inspected }
 import ../rules/inspection { Inspection, Verdict }
 import ../rules/plan { Plan, usual_plan }
@@ -79,6 +79,61 @@ test "undoing every cut that was made with a mark lifts it" {
   click_times(tab, "Sound", 22)
   expect tab.is_visible("Keep it in storage") and cuts_by_bin(tab) == [12, 10, 9]
   expect not is_warned(tab, "main")
+}
+
+test "the warning and the next check go while a raised limit is used, and return with the verdict" {
+  set_time_limit(120s)
+  tab = open_lot(inspected([20, 20, 20], "", plan: Plan { ..usual_plan, limit: 12 }))
+  click_times(tab, "Sound", 9)
+  tab.click("Can't reach it")
+  click_times(tab, "Sound", 3)
+  expect tab.texts(css(".outcome h2")) == ["Undecided"] and is_warned(tab, ".outcome")
+  expect tab.is_visible("Next check 8 March 2027")
+
+  tab.click("Allow 20 more")
+  expect not is_warned(tab, "main") and not tab.has_text(css("main"), "Next check")
+  tab.click("Shed")
+  expect tab.texts(css(".lot :is(.tag, .alert, .dates)")) == ["In progress", "Dated 1 March 2027"]
+
+  tab.click("North")
+  click_times(tab, "Sound", 19)
+  expect tab.is_visible("Keep it in storage") and is_warned(tab, ".outcome")
+  expect tab.is_visible("Next check 29 March 2027")
+}
+
+fn ship_with_warning() -> BrowserTab {
+  tab = open_lot(inspected([20, 20, 20], ""))
+  click_times(tab, "Sound", 9)
+  tab.click("Can't reach it")
+  click_times(tab, "Rotten", 3)
+  expect tab.is_visible("Ship it early") and is_warned(tab, ".outcome")
+  tab
+}
+
+test "the warning outlasts a new name, but not starting over" {
+  set_time_limit(120s)
+  tab = ship_with_warning()
+  choose(tab, "Edit lot")
+  tab.type("Lot name", "Hill")
+  tab.click("Save")
+  expect tab.texts(css("h1")) == ["Hill"] and is_warned(tab, ".outcome")
+
+  choose(tab, "Start over")
+  tab.click("Erase the cuts")
+  click_times(tab, "Rotten", 5)
+  expect tab.is_visible("Ship it early") and not is_warned(tab, "main")
+}
+
+test "a closed lot has the warning in its history, and not on its card" {
+  set_time_limit(120s)
+  tab = ship_with_warning()
+  mark_bins(tab, ["Bin 1", "Bin 2", "Bin 3"].map(bin => (bin, "Has left the shed")))
+  tab.click("Confirm")
+  expect tab.texts(css(".history :is(.tag, .alert)")) == ["Ship", warning]
+  tab.click("Shed")
+  expect tab.texts(css("hgroup p, .lot :is(.tag, .alert, .due)")) == ["1 lot closed", "Closed"]
+  tab.click("Report")
+  expect tab.is_disabled("Print")
 }
 
 // Takes steps at random until there's a verdict. As a slow model, it notes for each cut whether a

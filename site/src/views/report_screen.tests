@@ -192,6 +192,20 @@ test "a lot that's shipped before its bins can be compared isn't said to have no
   expect tab.texts(css(".verdict .tag")) == ["Ship"] and comparisons(tab) == [expected]
 }
 
+test "a filed inspection with too few cuts to compare doesn't count against the next" {
+  set_time_limit(120s)
+  tab = open_lot(inspected([20, 20, 20], ""))
+  click_times(tab, "Rotten", 3)
+  click_times(tab, "Sound", 2)
+  tab.click("Inspect again")
+  tab.click("Confirm")
+  click_times(tab, "Sound", 31)
+  tab.click("Report")
+  expect tab.texts(css(".verdict :is(.tag, .last-filed)"))
+    == ["Keep", "Last inspection: Ship, 1 March 2027, 3 rotten in 5 potatoes"]
+  expect comparisons(tab) == [no_bin]
+}
+
 fn drawn_lot(edit rng: random.Rng) -> Inspection {
   var findings = ""
   (rarity, length) = ([2, 6, 40][rng.below(3)], [2, 40, 40, 40][rng.below(4)])

@@ -1,6 +1,6 @@
 import json
 import test_tabs { BrowserTab, css, open_tab }
-import ../helpers { open_saved }
+import ../helpers { mark_bins, open_saved }
 
 with test_tabs
 
@@ -31,6 +31,31 @@ test "one spoiled lot leaves the rest in use, and adding a lot doesn't write ove
   tab.click("Delete all")
   tab.reload()
   expect tab.is_visible(warning) and tab.is_visible("Add your first lot")
+}
+
+test "every screen has the notice once: above its title, or after the bench if it has one" {
+  set_time_limit(120s)
+  tab = open_spoiled_example()
+  tab.click("Wet Corner King Edward")
+  mark_bins(tab, ["Bin 7", "Bin 8", "Bin 9", "Bin 10"].map(bin => (bin, "Has left the shed")))
+  tab.click("Confirm")
+  landmarks = css("h1, .bench > .dates, [role=alert] p")
+  for (address, title) in [
+    ("/", "Your shed"),
+    ("/?show=report", "Shed report"),
+    ("/?show=new", "New lot"),
+    ("/?edit=1", "Edit lot"),
+    ("/?lot=2", "Wet Corner King Edward"),
+    ("/?edit=2", "Wet Corner King Edward"),
+    ("/?lot=4", "That lot isn't in this shed"),
+    ("/?edit=4", "That lot isn't in this shed"),
+  ] {
+    tab.visit(address)
+    expect tab.texts(landmarks) == [warning, title]
+  }
+
+  tab.visit("/?lot=1")
+  expect tab.texts(landmarks) == ["Long Acre Maris Piper", "Dated 1 March 2027", warning]
 }
 
 test "the printed report names the lot that it's missing" {
