@@ -46,11 +46,14 @@ button:not([class], [role]), .button:not(.primary) { box-shadow: inset 0 0 0 1px
 .note { color: var(--muted-foreground); font-size: 0.875rem }
 
 /* A tone colors whatever inside it uses --tone. */
-.tone-open { --tone: var(--muted-foreground) }
+.tone-open, .tone-held-up { --tone: var(--muted-foreground) }
 .tone-keep, .tone-hold { --tone: var(--keep) }
 .tone-ship, .tone-now, .tone-early, .tone-rot { --tone: var(--ship) }
-.tone-undecided, .tone-watch, .tone-mixed, .tone-held-up { --tone: var(--undecided) }
+.tone-undecided, .tone-watch, .tone-mixed { --tone: var(--undecided) }
 .tone-bruising { --tone: var(--bruise) }
+
+/* A lot that's held up has no verdict to color it, so only its tag stands out. */
+.tag.tone-held-up { --tone: var(--undecided) }
 
 .tag {
   display: inline-block;

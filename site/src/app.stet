@@ -62,7 +62,7 @@ view Page() {
   on_bench = if screens.current is :lot(id) { lot_to_draw(id) } else { none }
 
   // No warning goes above the cutting buttons, since it would move them.
-  is_cutting = on_bench?.inspection is not none
+  is_cutting = on_bench is some(lot) and not lot.is_closed()
 
   <div class.cutting={is_cutting} on.keydown={keys.press(event, on_bench)}>
     <TopBar/>
@@ -96,7 +96,7 @@ view CurrentScreen() {
     :report => <ReportScreen/>
     :new_lot => <LotForm key="new" existing={none}/>
     :edit_lot(id) => if lot_to_draw(id) is some(lot) {
-      if lot.inspection is none {
+      if lot.is_closed() {
         <LotScreen key={id} lot={lot}/>
       } else {
         <LotForm key={id} existing={lot}/>

@@ -1,7 +1,7 @@
 // A finished inspection as it's kept in a lot's history, with where each of its bins went.
 import json { Json }
 import unicode
-import ./inspection { Inspection, Verdict }
+import ./inspection { Inspection }
 import ./queue { Bin }
 
 pub table Fate | label: Str {
@@ -29,10 +29,6 @@ pub fn Filed.new(inspection: Inspection, fates: [Fate], new_name: Str) -> Filed 
 
   split_to: Text? = if fates.has(:split_off) { unicode.trim(new_name) } else { none }
   Filed { inspection, fates, split_to }
-}
-
-pub fn Filed.verdict(self) -> Verdict {
-  @inspection.verdict() else panic("only a finished inspection is filed")
 }
 
 pub fn Filed.bins(self, fate: Fate) -> List<Bin> {

@@ -4,6 +4,7 @@ import time { Date }
 import ./cuts { Cut, Finding, Layer, Part, Spot, Tally, tally }
 import ./plan { Limit, Plan, Scale, Zone, max_limit }
 import ./queue { Bin, layers_in_bin, max_bins }
+import ./state { State }
 
 pub type Verdict = keep | ship | undecided
 pub data Place { part: Part, spot: Spot }
@@ -300,10 +301,19 @@ pub fn Inspection.next_place(self) -> Place? {
   Place { part, spot: queue.next_spot(part, @cuts) }
 }
 
-pub fn Inspection.is_held_up(self) -> Bool {
-  claim result == needs_only_marked_parts(self)
+pub fn Inspection.state(self) -> State {
+  claim (result == :in_progress) == (@next_place() is not none)
+  claim (result == :held_up) == needs_only_marked_parts(self)
+  claim if @verdict() is some(verdict) {
+    result == :finished(verdict)
+  } else {
+    result.is_unfinished()
+  }
 
-  @verdict() is none and @next_place() is none
+  if @verdict() is some(verdict) { return :finished(verdict) }
+
+  // Only a mark can hold a lot up, so most lots are spared the search for a place.
+  if @out_of_reach.is_empty() or @next_place() is not none { :in_progress } else { :held_up }
 }
 
 pub fn Inspection.is_last_in_reach(self, part: Part) -> Bool {
@@ -445,9 +455,9 @@ pub fn Inspection.raise_limit(edit self, limit: Limit) {
   @plan.limit = max(@plan.limit, limit)
 }
 
-// Returns how many more potatoes like this one, in a row, would end the test, and how it would end.
-// There's no verdict if it would be held up.
-pub fn Inspection.run_of(self, finding: Finding) -> (Int, Verdict?) {
+// Returns how many more potatoes like this one, in a row, would stop the cutting, and whether the
+// lot would then be finished or held up.
+pub fn Inspection.run_of(self, finding: Finding) -> (Int, State) {
   var imagined = copy self
   while imagined.unsampled().any(part => not @out_of_reach.has(part))
       and imagined.next_place() is not none {
@@ -455,7 +465,7 @@ pub fn Inspection.run_of(self, finding: Finding) -> (Int, Verdict?) {
   }
 
   so_far = imagined.cuts.size - @cuts.size
-  if imagined.next_place() is none { return (so_far, imagined.verdict()) }
+  if imagined.next_place() is none { return (so_far, imagined.state()) }
 
   // With every part in reach sampled, only the distance to a line matters, so a long run needn't be
   // played.
@@ -475,5 +485,5 @@ pub fn Inspection.run_of(self, finding: Finding) -> (Int, Verdict?) {
   }
 
   can_end = if ending == :ship { imagined.uncut_bins().is_empty() } else { missed == 0 }
-  (length, if can_end { ending } else { none })
+  (length, if can_end { :finished(ending) } else { :held_up })
 }

@@ -70,8 +70,8 @@ test "an undecided lot goes on when its limit is raised" {
   var lot = inspected([5], ".".repeat(30), plan: Plan { ..usual_plan, limit: 30 })
   expect lot.verdict() == :undecided
   lot.raise_limit(50)
-  expect lot.run_of(:sound) == (1, :keep)
-  expect lot.run_of(:rotten) == (5, :ship)
+  expect lot.run_of(:sound) == (1, :finished(:keep))
+  expect lot.run_of(:rotten) == (5, :finished(:ship))
 }
 
 test "after the first cut, a revision changes names and nothing else" {
@@ -113,7 +113,7 @@ test "a run ends when and how it was foretold" (
     length += 1
   }
 
-  expect length == foretold.0 and lot.verdict() == foretold.1
+  expect length == foretold.0 and lot.state() == foretold.1
 }
 
 const first_top = Part { bin: 0, layer: :top }
@@ -151,7 +151,7 @@ test "the limit keeps room for a layer that was never reached" {
 test "a marked layer whose only cut is undone has to be sampled again" {
   var lot = inspected([20], "... x")
   for _ in 0..3 { lot.undo() }
-  expect lot.out_of_reach == [first_top] and lot.run_of(:sound) == (31, none)
+  expect lot.out_of_reach == [first_top] and lot.run_of(:sound) == (31, :held_up)
 }
 
 // A slow model, from the README's words. With no marks, it's the order from before there were any.
@@ -224,6 +224,6 @@ test "with marks too, a run ends when and how it was foretold" (seed: u16, findi
     var played = copy lot
     while played.next_place() is not none { played.record(finding, first_of_march) }
 
-    expect lot.run_of(finding) == (played.cuts.size - lot.cuts.size, played.verdict())
+    expect lot.run_of(finding) == (played.cuts.size - lot.cuts.size, played.state())
   })
 }

@@ -4,6 +4,7 @@ import unicode
 import ./filing { Fate, Filed }
 import ./inspection { Inspection }
 import ./queue { Imbalance, has_no_light_bin, imbalance }
+import ./state { State }
 
 pub data Lot {
   key id: Int,
@@ -16,11 +17,14 @@ pub data Lot {
 
 Lot is Json
 
-pub fn Lot.is_unfinished(self) -> Bool {
-  @inspection is some(current) and current.verdict() is none
-}
+pub fn Lot.state(self) -> State { @inspection?.state() else :closed }
 
-pub fn Lot.is_held_up(self) -> Bool { @inspection is some(current) and current.is_held_up() }
+// This needn't weigh any cuts, as `state` does.
+pub fn Lot.is_closed(self) -> Bool {
+  claim result == (@state() == :closed)
+
+  @inspection is none
+}
 
 // A filed inspection always has some.
 pub fn Lot.has_cuts(self) -> Bool {
@@ -82,7 +86,7 @@ pub fn Shed.next_to_cut(self) -> Int? {
   // She's only sent where there's a potato to take, and never past such a lot.
   claim result == @lots.first_where(names_a_place)?.id
 
-  @lots.first_where(lot => lot.is_unfinished() and not lot.is_held_up())?.id
+  @lots.first_where(lot => lot.state() == :in_progress)?.id
 }
 
 // Rebuilds a shed from the saved text of each of its lots, and what had been set aside earlier.

@@ -41,7 +41,7 @@ test "a lot closes if no bin stays, and its name is still in use" {
   var store = shed_with(inspected([5, 5], "rrr."))
   expect inspect_north(edit store, [:split_off, :split_off], "north") == :name_in_use
   expect inspect_north(edit store, [:left, :split_off], "Hill") is none
-  expect store.lots[0].inspection is none and not store.lots[0].is_unfinished()
+  expect store.lots[0].inspection is none and store.lots[0].state() == :closed
   expect store.add("North", inspected([5], "")) is none
 }
 

@@ -17,22 +17,22 @@ import ./words
 const extra_cuts = 20
 
 pub view Bench(lot: Lot, current: Inspection, on.inspect_again) {
-  (next, verdict) = (current.next_place(), current.verdict())
+  state = current.state()
 
   <section class="panel bench" aria-label="Cutting bench">
     <div class="stage" aria-live="polite">
-      if next is some(place) {
-        <NextPlace lot={current} place={place}/>
-        <Reach lot={lot} current={current} place={place}/>
-      } else if verdict is some(reached) {
+      if state is :finished(verdict) {
         <Outcome
           lot={lot}
           current={current}
-          verdict={reached}
+          verdict={verdict}
           on.inspect_again={on.inspect_again()}
         />
-      } else {
+      } else if state == :held_up {
         <HeldUp lot={current}/>
+      } else if current.next_place() is some(place) {
+        <NextPlace lot={current} place={place}/>
+        <Reach lot={lot} current={current} place={place}/>
       }
     </div>
     // These stay after a verdict, so that one tap too many doesn't land on something else.
@@ -42,7 +42,7 @@ pub view Bench(lot: Lot, current: Inspection, on.inspect_again) {
           class="finding {finding.name}"
           aria-label={finding.label}
           aria-describedby="count-{finding.name}"
-          disabled={next is none}
+          disabled={state != :in_progress}
           on.click={saved.record(lot, finding)}
         >
           <Potato finding={finding}/>
@@ -101,7 +101,7 @@ table why_held_up(zone: Zone) -> Str {
 view HeldUp(lot: Inspection) {
   <div class="held-up">
     <p class="eyebrow">"No verdict yet"</p>
-    <h2>"Held up"</h2>
+    <h2>{words.status(:held_up)}</h2>
     <p>{why_held_up(lot.zone())}</p>
     <WaitingFor lot={lot}/>
     <p class="note">"When you can get there, choose Back in reach under Bins."</p>
@@ -112,7 +112,7 @@ view Outcome(lot: Lot, current: Inspection, verdict: Verdict, on.inspect_again) 
   limit = current.plan.limit
   extra = min(extra_cuts, max_limit - limit)
 
-  <div class="outcome {words.tone(verdict)}">
+  <div class="outcome {words.tone(:finished(verdict))}">
     <p class="eyebrow">"Put the knife down"</p>
     <h2>{words.advice(verdict)}</h2>
     <p class="reason">{words.reason(current, verdict)}</p>

@@ -1,6 +1,7 @@
 // The test's walk between its two lines, and how soon it could end.
 import ../rules/cuts { Finding }
-import ../rules/inspection { Inspection, Verdict }
+import ../rules/inspection { Inspection }
+import ../rules/state { State }
 import ./words
 
 const width = 520.0
@@ -49,7 +50,7 @@ pub view Evidence(lot: Inspection) {
   </section>
 }
 
-view Outlook(lot: Inspection, clean_run: (Int, Verdict?)) {
+view Outlook(lot: Inspection, clean_run: (Int, State)) {
   if lot.zone() == :ship {
     <p class="alert warning">
       "The ship line is reached, but the lot isn't shipped with "
@@ -69,13 +70,13 @@ view Outlook(lot: Inspection, clean_run: (Int, Verdict?)) {
   }
 }
 
-view Ending(run: (Int, Verdict?), condition: Str) {
-  (more, verdict) = run
-  ending = if verdict is none { "Held up" } else { words.status(verdict) }
+view Ending(run: (Int, State), condition: Str) {
+  (more, ending) = run
+  length = if more == 1 { "one more potato" } else { "{more} more" }
 
-  <div class={words.tone(verdict)}>
+  <div class={words.tone(ending)}>
     <dt class="note">{condition}</dt>
-    <dd>"{ending} after {if more == 1 { "one more potato" } else { "{more} more" }}"</dd>
+    <dd>"{words.status(ending)} after {length}"</dd>
   </div>
 }
 

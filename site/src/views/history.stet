@@ -3,6 +3,7 @@ import locale
 import ../rules/clusters { cluster_in }
 import ../rules/filing { Fate, Filed }
 import ./out_of_reach { ReachWarning }
+import ./state_tag { StateTag }
 import ./words
 
 pub view History(history: [Filed]) {
@@ -18,7 +19,7 @@ pub view LastFiled(history: [Filed]) {
   if history.last() is some(filed) {
     lot = filed.inspection
     <p class="note last-filed">
-      "Last inspection: {words.status(filed.verdict())}, {words.day_of(lot)}, {words.rot_found(lot)}"
+      "Last inspection: {words.status(lot.state())}, {words.day_of(lot)}, {words.rot_found(lot)}"
       // It's part of this line, so that it isn't taken for a warning about the new verdict.
       if lot.has_marked_cut() { ". {words.reach_warning}" }
     </p>
@@ -28,12 +29,12 @@ pub view LastFiled(history: [Filed]) {
 fn names(filed: Filed, fate: Fate) -> Text { locale.list(filed.bins(fate).map(bin => bin.name)) }
 
 view Entry(filed: Filed, number: Int) {
-  (lot, verdict) = (filed.inspection, filed.verdict())
+  lot = filed.inspection
 
-  <article class={words.tone(verdict)}>
+  <article>
     <div class="heading">
       <h3>{words.day_of(lot)}</h3>
-      <span class="tag">{words.status(verdict)}</span>
+      <StateTag state={lot.state()}/>
     </div>
     <p class="note">
       "Inspection {number} · {words.size_of(lot)} · "

@@ -40,7 +40,7 @@ action delete(lot: Lot) {
 pub view LotMenu(lot: Lot) {
   <menus.Menu aria-label="Lot options" class="button icon screen-only">
     view label() { <Icon name={icons.ellipsis}/> }
-    if lot.inspection is not none {
+    if not lot.is_closed() {
       <menus.MenuLink href="/?edit={lot.id}">"Edit lot"</menus.MenuLink>
     }
     <menus.MenuItem

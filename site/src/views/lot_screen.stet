@@ -8,6 +8,7 @@ import ./history { History }
 import ./inspect_again { InspectAgain }
 import ./lot_menu { LotMenu }
 import ./set_aside { SetAside }
+import ./state_tag { StateTag }
 import ./unequal_bins { UnequalBins }
 import ./words
 
@@ -24,7 +25,7 @@ pub view LotScreen(lot: Lot) {
           "{words.size_of(current)} · {words.rate(current.plan.acceptable)} rot is acceptable, "
           "{words.rate(current.plan.unacceptable)} is not"
         } else {
-          <span class="tag tone-open">"Closed"</span>" {words.why_closed}"
+          <StateTag state={:closed}/>" {words.why_closed}"
         }
       </p>
     </hgroup>

@@ -14,12 +14,13 @@ import ./history { LastFiled }
 import ./order_table { OrderTable }
 import ./out_of_reach { ReachWarning }
 import ./potato { Potato }
+import ./state_tag { StateTag }
 import ./unequal_bins { UnequalBins }
 import ./words
 
 pub view ReportScreen() {
   live order = shipping_order(saved.store)
-  live unfinished = saved.lots.filter(lot => lot.is_unfinished())
+  live unfinished = saved.lots.filter(lot => lot.state().is_unfinished())
 
   <title>"Report · One More Potato"</title>
   <div class="heading">
@@ -71,15 +72,15 @@ view Unfinished(lots: [Lot]) {
   <section class="panel unfinished">
     <h2>"Unfinished lots"</h2>
     for lot in lots {
-      is_held_up = lot.is_held_up()
+      state = lot.state()
       <article>
         <div class="heading">
           <h3><a href="/?lot={lot.id}">{lot.name}</a></h3>
-          if is_held_up { <span class="tag tone-held-up">"Held up"</span> }
+          if state == :held_up { <StateTag state={state}/> }
         </div>
         if lot.inspection is some(current) {
           <p class="note">{words.rot_found(current)}</p>
-          if is_held_up { <WaitingFor lot={current}/> }
+          if state == :held_up { <WaitingFor lot={current}/> }
           <Dates lot={current}/>
         }
         <LastFiled history={lot.history}/>
@@ -102,10 +103,10 @@ view Totals(order: [Shipment]) {
 }
 
 view LotVerdict(lot: Lot, current: Inspection, verdict: Verdict) {
-  <article class="verdict {words.tone(verdict)}">
+  <article class="verdict">
     <div class="heading">
       <h3><a href="/?lot={lot.id}">{lot.name}</a></h3>
-      <span class="tag">{words.status(verdict)}</span>
+      <StateTag state={:finished(verdict)}/>
     </div>
     <p class="note">{words.reason(current, verdict)}</p>
     <ReachWarning lot={current}/>

@@ -3,10 +3,12 @@ import icons { Icon }
 import widgets/dialog
 import ../rules/cuts { Finding }
 import ../rules/shed { Lot }
+import ../rules/state { State }
 import ../saved
 import ./dates { Dates }
 import ./out_of_reach { ReachWarning }
 import ./potato { Potato }
+import ./state_tag { StateTag }
 import ./words
 
 action empty_shed() {
@@ -19,10 +21,10 @@ action empty_shed() {
   }
 }
 
-fn progress(lots: [Lot]) -> Text {
-  closed = lots.count(lot => lot.inspection is none)
-  open = lots.size - closed
-  finished = open - lots.count(lot => lot.is_unfinished())
+fn progress(states: [State]) -> Text {
+  finished = states.count(state => state is :finished(_))
+  open = states.count(state => state != :closed)
+  closed = states.count(state => state == :closed)
   var parts = List<Text>()
   if open > 0 {
     parts.push("{finished} of {open.with_noun("lot", "lots")} finished")
@@ -40,7 +42,7 @@ pub view ShedScreen() {
     <div class="heading">
       <hgroup>
         <h1>"Your shed"</h1>
-        <p>{progress(saved.lots)}</p>
+        <p>{progress(saved.lots.map(lot => lot.state()))}</p>
       </hgroup>
       <a class="button primary" href="/?show=new"><Icon name={icons.plus}/>"Add a lot"</a>
     </div>
@@ -90,18 +92,12 @@ view Welcome() {
 }
 
 view LotCard(lot: Lot) {
-  verdict = lot.inspection?.verdict()
+  state = lot.state()
 
-  <article class="panel lot {words.tone(verdict)}">
+  <article class="panel lot {words.tone(state)}">
     <div class="heading">
       <h2><a href="/?lot={lot.id}">{lot.name}</a></h2>
-      if lot.is_held_up() {
-        <span class="tag tone-held-up">"Held up"</span>
-      } else {
-        <span class="tag">
-          {if lot.inspection is none { "Closed" } else { words.status(verdict) }}
-        </span>
-      }
+      <StateTag state={state}/>
     </div>
     if lot.inspection is some(current) {
       <p class="note">"{words.size_of(current)} · {words.rot_found(current)}"</p>

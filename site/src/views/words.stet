@@ -4,19 +4,23 @@ import ../rules/cuts { Part, Spot, Tally }
 import ../rules/inspection { Inspection, Verdict }
 import ../rules/plan { Percent }
 import ../rules/queue { Tonnes }
+import ../rules/state { State }
 
-pub table status(verdict: Verdict?) -> Str {
-  none             => "In progress"
-  some(:keep)      => "Keep"
-  some(:ship)      => "Ship"
-  some(:undecided) => "Undecided"
+pub table status(state: State) -> Str {
+  :in_progress          => "In progress"
+  :held_up              => "Held up"
+  :finished(:keep)      => "Keep"
+  :finished(:ship)      => "Ship"
+  :finished(:undecided) => "Undecided"
+  :closed               => "Closed"
 }
 
-pub table tone(verdict: Verdict?) -> Literal {
-  none             => "tone-open"
-  some(:keep)      => "tone-keep"
-  some(:ship)      => "tone-ship"
-  some(:undecided) => "tone-undecided"
+pub table tone(state: State) -> Literal {
+  :in_progress or :closed => "tone-open"
+  :held_up                => "tone-held-up"
+  :finished(:keep)        => "tone-keep"
+  :finished(:ship)        => "tone-ship"
+  :finished(:undecided)   => "tone-undecided"
 }
 
 pub const why_closed = "Every bin has left or been split off."
