@@ -7,7 +7,8 @@ import ./plan { Limit, Plan, Scale, Zone, max_limit }
 import ./queue { Bin, layers_in_bin, max_bins }
 import ./state { State }
 
-part inspection/evidence, inspection/verdict, inspection/place, inspection/marks, inspection/outlook
+part inspection/evidence, inspection/verdict, inspection/place, inspection/outlook
+part inspection/marks, inspection/marked_cuts
 
 pub type Verdict = keep | ship | undecided
 pub data Place { part: Part, spot: Spot }
@@ -20,7 +21,7 @@ pub type Inspection {
   pub readonly date: Date? = none,
   // The parts that she has marked, since she can't get at them.
   pub readonly out_of_reach: List<Part> = [],
-  // What cuts_before_marks returns. It's none until the marks change, and in an older save.
+  // Only inspection/marked_cuts.stet reads or writes this, and says what it means.
   before_marks: Size? = none,
 }
   claim @date is none or not @cuts.is_empty()
@@ -35,17 +36,6 @@ pub type Inspection {
 
 pub Inspection is Json
 
-// A new cut counts as before the marks only if all the others do, and nothing is out of reach.
-// Nothing else changes that count, except taking away cuts that are in it.
-spec fn remembers_marked_cuts(was: Inspection, now: Inspection) -> Bool {
-  now.cuts_before_marks()
-    == if was.out_of_reach.is_empty() and was.cuts_before_marks() == was.cuts.size {
-      now.cuts.size
-    } else {
-      min(was.cuts_before_marks(), now.cuts.size)
-    }
-}
-
 pub fn Inspection.new(plan: Plan, take bins: List<Bin>) -> Inspection {
   require 1 <= bins.size <= max_bins and bins.size * layers_in_bin <= plan.limit
   claim result.plan == plan and result.bins == old bins and result.cuts.is_empty()
@@ -53,15 +43,6 @@ pub fn Inspection.new(plan: Plan, take bins: List<Bin>) -> Inspection {
 
   Inspection { plan, bins, cuts: [] }
 }
-
-// Returns how many cuts came before the first that was made with a part out of reach. Where that
-// wasn't kept, any marks are taken to have been there from the start.
-fn Inspection.cuts_before_marks(self) -> Size {
-  @before_marks else if @out_of_reach.is_empty() { @cuts.size } else { 0 }
-}
-
-// Some cut was made while a part was out of reach, so the cuts aren't a fair draw from the lot.
-pub fn Inspection.has_marked_cut(self) -> Bool { @cuts_before_marks() < @cuts.size }
 
 pub fn Inspection.tonnes(self) -> queue.Tonnes { @bins.sum(bin => bin.tonnes) }
 
@@ -116,15 +97,10 @@ pub fn Inspection.record(edit self, finding: Finding, today: Date) {
 
 fn Inspection.add_cut(edit self, finding: Finding) {
   place = @next_place() else return
-  cut = Cut { part: place.part, spot: place.spot, finding }
 
   // Once the limit only just has room, each cut goes to a part that has had none.
   prove @cuts.size + @unsampled().size < @plan.limit or not queue.is_sampled(place.part, @cuts)
-  spec before = @cuts
-  @cuts.push(cut)
-  proof queue.one_cut_samples_one_part(queue.parts(@bins.size), before, @cuts, cut)
-  prove @cuts.size + queue.unsampled(@bins.size, @cuts).size <= @plan.limit
-  if @out_of_reach.is_empty() and @before_marks == @cuts.size - 1 { @before_marks = @cuts.size }
+  @push_cut(Cut { part: place.part, spot: place.spot, finding })
 }
 
 pub fn Inspection.undo(edit self) {
@@ -132,21 +108,15 @@ pub fn Inspection.undo(edit self) {
   claim @plan == old @plan and @bins == old @bins and @out_of_reach == old @out_of_reach
   claim @date == if @cuts.is_empty() { none } else { old @date }
 
-  spec before = @cuts
-  cut = @cuts.pop() else return
-  if @cuts.is_empty() { @date = none }
-  if @before_marks is some(count) { @before_marks = min(count, @cuts.size) }
-  proof queue.one_cut_samples_one_part(queue.parts(@bins.size), @cuts, before, cut)
+  if @cuts.size == 1 { @date = none }
+  @pop_cut()
 }
 
 pub fn Inspection.start_over(edit self) {
   claim @cuts.is_empty() and @plan == old @plan and @bins == old @bins
   claim @out_of_reach.is_empty()
 
-  @cuts.clear()
-  @out_of_reach.clear()
-  @before_marks = none
-  @date = none
+  self = Inspection(@plan, @bins)
 }
 
 // Takes the bins and the plan of `fresh`. Once cutting has begun, it takes only the bins' names.

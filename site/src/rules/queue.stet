@@ -66,7 +66,15 @@ pub fn unsampled(bin_count: Size, cuts: [Cut]) -> List<Part> {
 }
 
 // One more cut takes its own part off the unsampled list, and no other.
-pub proof fn one_cut_samples_one_part(among: [Part], before: [Cut], after: [Cut], cut: Cut) {
+pub proof fn one_cut_shortens_unsampled(bin_count: Size, before: [Cut], after: [Cut], cut: Cut) {
+  require after == before + [cut] and cut.part.bin < bin_count
+  claim unsampled(bin_count, after).size
+    == unsampled(bin_count, before).size - if is_sampled(cut.part, before) { 0 } else { 1 }
+
+  one_cut_samples_one_part(parts(bin_count), before, after, cut)
+}
+
+proof fn one_cut_samples_one_part(among: [Part], before: [Cut], after: [Cut], cut: Cut) {
   require after == before + [cut]
 
   spec newly_sampled = if is_sampled(cut.part, before) {

@@ -17,23 +17,18 @@ pub fn Inspection.pass_over(edit self) {
     @out_of_reach == old @out_of_reach
   }
 
-  claim identical(self, Inspection {
-    ..old self,
-    out_of_reach: @out_of_reach,
-    before_marks: @before_marks,
-  })
-
+  claim changes_only_marks(old self, self)
   claim @verdict() == old @verdict() and @has_marked_cut() == old @has_marked_cut()
 
   place = @next_place() else return
   if @is_last_in_reach(place.part) { return }
   spec other =
     queue.parts(@bins.size).first_where(it => it != place.part and not @out_of_reach.has(it))
-  @before_marks = @cuts_before_marks()
-  @out_of_reach.push(place.part)
+  marks = @out_of_reach + [place.part]
   prove other is some(spare)
     and spare.bin < @bins.size
-    and queue.has_layer_in_reach(spare.bin, @out_of_reach)
+    and queue.has_layer_in_reach(spare.bin, marks)
+  @set_marks(marks)
 }
 
 // Takes a part's mark away. After a verdict, it does nothing.
@@ -43,15 +38,9 @@ pub fn Inspection.bring_back(edit self, part: Part) {
       == ((old @out_of_reach).has(other) and (other != part or old @verdict() is not none))
   }
 
-  claim identical(self, Inspection {
-    ..old self,
-    out_of_reach: @out_of_reach,
-    before_marks: @before_marks,
-  })
-
+  claim changes_only_marks(old self, self)
   claim @verdict() == old @verdict() and @has_marked_cut() == old @has_marked_cut()
 
   if @verdict() is not none { return }
-  @before_marks = @cuts_before_marks()
-  @out_of_reach.retain(other => other != part)
+  @set_marks(@out_of_reach.filter(other => other != part))
 }
