@@ -15,7 +15,9 @@ fn open_phone(text: Str, size: (Int, Int)) -> Phone {
   Phone { tab, width: size.0, height: size.1 }
 }
 
-fn long_acre(lot: Inspection) -> Text { shed_text([lot]).replace("North", "Long Acre Maris Piper") }
+fn long_acre(inspection: Inspection) -> Text {
+  shed_text([inspection]).replace("North", "Long Acre Maris Piper")
+}
 
 fn Phone.buttons(self) -> List<BoundingBox> { @tab.bounding_boxes(css(".finding")) }
 
@@ -98,8 +100,8 @@ test "on a small or sideways phone, the buttons begin in view and stay put all t
 }
 
 test "they stay put on the way to Undecided too" {
-  lot = inspected([20, 20, 20], "", plan: Plan { ..usual_plan, limit: 9 })
-  phone = open_phone(long_acre(lot), (320, 568))
+  inspection = inspected([20, 20, 20], "", plan: Plan { ..usual_plan, limit: 9 })
+  phone = open_phone(long_acre(inspection), (320, 568))
   phone.expect_steady_through([("Rotten", 1), ("Sound", 8)])
   expect phone.tab.is_visible("Allow 20 more")
 }
@@ -117,13 +119,13 @@ test "once she has scrolled, they stay put from bin to bin, through a hold-up an
 }
 
 // The longest names that the form takes, in the widest letter.
-fn with_long_names(lot: Inspection) -> Text {
-  shed_text([lot]).replace("North", "W".repeat(60)).replace("Bin 1", "W".repeat(24))
+fn with_long_names(inspection: Inspection) -> Text {
+  shed_text([inspection]).replace("North", "W".repeat(60)).replace("Bin 1", "W".repeat(24))
 }
 
 // A shed for each thing that the bench can show. The bins are unequal enough for their warning.
 fn every_stage() -> List<Text> {
-  lots = [
+  inspections = [
     inspected([500, 1], ""),
     inspected([500, 1], "xxx"),
     inspected([500, 1], "rrr"),
@@ -134,7 +136,7 @@ fn every_stage() -> List<Text> {
     inspected([500, 1], "r.. x......", plan: Plan { ..usual_plan, limit: 9 }),
   ]
 
-  sheds = lots.map(with_long_names)
+  sheds = inspections.map(with_long_names)
   sheds + [sheds[0].replace(`"set_aside":[]`, `"set_aside":["junk"]`), sheds[0]]
 }
 

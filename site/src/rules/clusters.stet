@@ -86,9 +86,9 @@ pub fn cluster_in(inspection: Inspection, bin: Size) -> Cluster? {
 const enough_to_compare = 6
 
 // Rot can end a test so soon that even a wholly rotten bin makes no cluster.
-pub fn has_too_few_to_compare(lot: Inspection) -> Bool {
-  if lot.verdict() != :ship or lot.bins.size < 2 { return false }
-  bins = List.filled_by(lot.bins.size, bin => bin)
-  bins.any(bin => lot.counts_in(bin).total() < enough_to_compare)
-    and bins.all(bin => cluster_in(lot, bin) is none)
+pub fn has_too_few_to_compare(inspection: Inspection) -> Bool {
+  if inspection.verdict() != :ship or inspection.bins.size < 2 { return false }
+  bins = List.filled_by(inspection.bins.size, bin => bin)
+  bins.any(bin => inspection.counts_in(bin).total() < enough_to_compare)
+    and bins.all(bin => cluster_in(inspection, bin) is none)
 }

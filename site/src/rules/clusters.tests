@@ -8,9 +8,9 @@ test "Fisher's lady tasting tea gets three cups or more 17 times in 70" {
 }
 
 test "three rotten in one bin and three sound in the other is exactly one in twenty" {
-  lot = inspected([5, 5], "...rrr")
-  expect cluster_in(lot, 0) is none
-  cluster = cluster_in(lot, 1) else panic("there should be a cluster")
+  inspection = inspected([5, 5], "...rrr")
+  expect cluster_in(inspection, 0) is none
+  cluster = cluster_in(inspection, 1) else panic("there should be a cluster")
   expect cluster.trouble == :rot and cluster.chance.is_near(0.05, 1e-12)
   expect (cluster.here, cluster.elsewhere) == (Share { found: 3, of: 3 }, Share { found: 0, of: 3 })
 }
@@ -30,18 +30,18 @@ test "there's no cluster with one potato, with even trouble, or with nothing to 
 test "in evenly troubled lots, fewer than one bin in twenty is named" {
   var rng = random.new(1), named = 0
   for _ in 0..200 {
-    var lot = inspected([5, 5, 5, 5, 5], "")
-    while lot.verdict() is none {
+    var inspection = inspected([5, 5, 5, 5, 5], "")
+    while inspection.verdict() is none {
       finding = match rng.below(100) {
         0..=5 => Finding.rotten
         6..=20 => :bruised
         else => :sound
       }
 
-      lot.record(finding, first_of_march)
+      inspection.record(finding, first_of_march)
     }
 
-    named += [0, 1, 2, 3, 4].count(bin => cluster_in(lot, bin) is not none)
+    named += [0, 1, 2, 3, 4].count(bin => cluster_in(inspection, bin) is not none)
   }
 
   expect named < 50
@@ -64,30 +64,30 @@ fn choices(of: Int, chosen: Int) -> Int {
 }
 
 // The README's rule, by counting the ways that the bin's potatoes could be drawn from all of them.
-fn stands_out(lot: Inspection, bin: Size, findings: [Finding]) -> Bool {
-  troubled = lot.cuts.filter(cut => findings.has(cut.finding))
-  drawn = lot.cuts.count(cut => cut.part.bin == bin)
+fn stands_out(inspection: Inspection, bin: Size, findings: [Finding]) -> Bool {
+  troubled = inspection.cuts.filter(cut => findings.has(cut.finding))
+  drawn = inspection.cuts.count(cut => cut.part.bin == bin)
   found = troubled.count(cut => cut.part.bin == bin)
   var as_bad = 0
   for n in found..=drawn {
-    as_bad += choices(troubled.size, n) * choices(lot.cuts.size - troubled.size, drawn - n)
+    as_bad += choices(troubled.size, n) * choices(inspection.cuts.size - troubled.size, drawn - n)
   }
 
-  found >= 2 and as_bad * 20 <= choices(lot.cuts.size, drawn)
+  found >= 2 and as_bad * 20 <= choices(inspection.cuts.size, drawn)
 }
 
 // Two equal bins, where the first few potatoes from each are rotten.
 fn two_bins(cut_count: Int, rotten: [Int]) -> Inspection {
-  var lot = inspected([5, 5], "", plan: slow_plan)
-  while lot.cuts.size < cut_count and lot.next_place() is some(place) {
+  var inspection = inspected([5, 5], "", plan: slow_plan)
+  while inspection.cuts.size < cut_count and inspection.next_place() is some(place) {
     bin = place.part.bin
-    lot.record(
-      if lot.counts_in(bin).rotten < rotten[bin] { :rotten } else { :sound },
+    inspection.record(
+      if inspection.counts_in(bin).rotten < rotten[bin] { :rotten } else { :sound },
       first_of_march,
     )
   }
 
-  lot
+  inspection
 }
 
 // The closest of these on each side of the threshold are 0.04981 and 0.05003.
@@ -96,8 +96,8 @@ test "a cluster needs a chance of 1 in 20 or less, in every small pair of bins" 
   all_sound = two_bins(cut_count, [0, 0])
   for here in 0..=all_sound.counts_in(0).sound {
     for elsewhere in 0..=all_sound.counts_in(1).sound {
-      lot = two_bins(cut_count, [here, elsewhere])
-      expect (cluster_in(lot, 0) is not none) == stands_out(lot, 0, [:rotten])
+      inspection = two_bins(cut_count, [here, elsewhere])
+      expect (cluster_in(inspection, 0) is not none) == stands_out(inspection, 0, [:rotten])
     }
   }
 }
@@ -111,25 +111,25 @@ test "the largest lot has the same threshold" {
 test "a bin is named for rot first, then bruises, and then the two together" {
   var rng = random.new(1), seen = Set<Trouble?>()
   for _ in 0..500 {
-    var lot = inspected([5, 10, 20], "", plan: slow_plan)
+    var inspection = inspected([5, 10, 20], "", plan: slow_plan)
     for _ in 0..rng.below(46) {
       // Trouble is common in the middle bin, and rare in the others.
-      is_prone = lot.next_place()?.part.bin == 1 or rng.below(8) == 0
-      lot.record(if is_prone { Finding.all[rng.below(3)] } else { :sound }, first_of_march)
+      is_prone = inspection.next_place()?.part.bin == 1 or rng.below(8) == 0
+      inspection.record(if is_prone { Finding.all[rng.below(3)] } else { :sound }, first_of_march)
     }
 
     for bin in 0..3 {
-      expected: Trouble? = if stands_out(lot, bin, [:rotten]) {
+      expected: Trouble? = if stands_out(inspection, bin, [:rotten]) {
         :rot
-      } else if stands_out(lot, bin, [:bruised]) {
+      } else if stands_out(inspection, bin, [:bruised]) {
         :bruising
-      } else if stands_out(lot, bin, [:rotten, :bruised]) {
+      } else if stands_out(inspection, bin, [:rotten, :bruised]) {
         :mixed
       } else {
         none
       }
 
-      expect cluster_in(lot, bin)?.trouble == expected
+      expect cluster_in(inspection, bin)?.trouble == expected
       seen.add(expected)
     }
   }

@@ -10,13 +10,13 @@ test "an added bin never repeats a name or an id" (names: List<Text>) {
 }
 
 test "any draft either gives a lot with its own figures, or says what's wrong" (draft: Draft) {
-  (_, lot) = draft.finish([]) catch problem {
+  (_, inspection) = draft.finish([]) catch problem {
     expect problem.message.ends_with(".")
     return
   }
 
-  expect Draft { ..Draft.of(draft.name, [], lot.plan), bins: draft.bins } == draft
-  expect lot.bins.map(bin => some(bin.tonnes)) == draft.bins.map(bin => bin.tonnes)
+  expect Draft { ..Draft.of(draft.name, [], inspection.plan), bins: draft.bins } == draft
+  expect inspection.bins.map(bin => some(bin.tonnes)) == draft.bins.map(bin => bin.tonnes)
 }
 
 test "the limit has to leave room for every part" {

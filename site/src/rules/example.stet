@@ -19,12 +19,12 @@ pub fn inspected(
   day: Date = first_of_march,
 ) -> Inspection {
   bins = List.filled_by(loads.size, i => Bin { name: "Bin {first_bin + i}", tonnes: loads[i] })
-  var lot = Inspection(plan, bins)
+  var inspection = Inspection(plan, bins)
   for letter in findings.replace(" ", "").bytes {
-    if letter == 'x' { lot.pass_over() } else { lot.record(finding_for(letter), day) }
+    if letter == 'x' { inspection.pass_over() } else { inspection.record(finding_for(letter), day) }
   }
 
-  lot
+  inspection
 }
 
 table finding_for(letter: u8) -> Finding {

@@ -10,55 +10,61 @@ test "a clean lot is kept at the 31st potato, and bruises don't count against it
 }
 
 test "rot ships a lot as soon as every bin has had a cut, and later cuts are refused" {
-  (lot, length) = each((inspected([5], "rrr..."), 3), (inspected([5, 5], "rrr..."), 4))
-  expect lot.verdict() == :ship and lot.cuts.size == length and lot.next_place() is none
+  (inspection, length) = each((inspected([5], "rrr..."), 3), (inspected([5, 5], "rrr..."), 4))
+  expect inspection.verdict() == :ship
+    and inspection.cuts.size == length
+    and inspection.next_place() is none
 }
 
 test "past the ship line, bins are visited as they're listed, and not by weight" {
-  lot = inspected([10, 20, 15], "rrr..")
-  expect lot.cuts.map(cut => cut.part.bin) == [1, 1, 1, 0, 2] and lot.verdict() == :ship
+  inspection = inspected([10, 20, 15], "rrr..")
+  expect inspection.cuts.map(cut => cut.part.bin) == [1, 1, 1, 0, 2]
+    and inspection.verdict() == :ship
 }
 
 test "when the other bins bring a lot back from the ship line, the usual order takes over" {
-  lot = inspected(List.filled(20, 20), "rrr" + ".".repeat(13))
-  expect lot.cuts[3..].map(cut => cut.part)
+  inspection = inspected(List.filled(20, 20), "rrr" + ".".repeat(13))
+  expect inspection.cuts[3..].map(cut => cut.part)
     == List.filled_by(13, i => Part { bin: i + 1, layer: :top })
-  expect lot.zone() == :between
+  expect inspection.zone() == :between
 
   // Bin 1 has had its stop, so it's Bin 2's turn, and that has only had its top cut.
-  expect lot.next_place()?.part == Part { bin: 1, layer: :middle }
+  expect inspection.next_place()?.part == Part { bin: 1, layer: :middle }
 }
 
 test "past the ship line, an uncut bin goes first even when the limit only just has room" {
   tight = Plan { ..usual_plan, acceptable: 1, unacceptable: 20, limit: 9 }
-  var lot = inspected([20, 20, 20], "r", plan: tight)
-  expect lot.zone() == :ship and lot.next_place()?.part == Part { bin: 1, layer: :top }
-  lot.record(:sound, first_of_march)
-  expect lot.next_place()?.part == Part { bin: 0, layer: :middle }
-  for _ in 0..7 { lot.record(:sound, first_of_march) }
+  var inspection = inspected([20, 20, 20], "r", plan: tight)
+  expect inspection.zone() == :ship
+    and inspection.next_place()?.part == Part { bin: 1, layer: :top }
+  inspection.record(:sound, first_of_march)
+  expect inspection.next_place()?.part == Part { bin: 0, layer: :middle }
+  for _ in 0..7 { inspection.record(:sound, first_of_march) }
 
-  expect lot.verdict() == :undecided and lot.cuts.size == 9 and lot.unsampled().is_empty()
+  expect inspection.verdict() == :undecided
+    and inspection.cuts.size == 9
+    and inspection.unsampled().is_empty()
 }
 
 test "a small bin holds up a keep until all its layers are sampled" {
-  var lot = inspected([500, 1], ".".repeat(31))
-  expect lot.zone() == :keep
+  var inspection = inspected([500, 1], ".".repeat(31))
+  expect inspection.zone() == :keep
   for layer in Layer.all {
-    expect lot.next_place()?.part == Part { bin: 1, layer }
-    lot.record(:sound, first_of_march)
+    expect inspection.next_place()?.part == Part { bin: 1, layer }
+    inspection.record(:sound, first_of_march)
   }
 
-  expect lot.verdict() == :keep
+  expect inspection.verdict() == :keep
 }
 
 test "rot in the last part takes a lot back from the keep line" {
-  lot = inspected([500, 1], ".".repeat(33) + "r")
-  expect lot.zone() == :between and lot.verdict() is none
+  inspection = inspected([500, 1], ".".repeat(33) + "r")
+  expect inspection.zone() == :between and inspection.verdict() is none
 }
 
 test "the last cuts before the limit go to the parts that were missed" {
-  lot = inspected([500, 1], ".".repeat(10), plan: Plan { ..usual_plan, limit: 10 })
-  expect lot.counts_in(1).total() == 3 and lot.verdict() == :undecided
+  inspection = inspected([500, 1], ".".repeat(10), plan: Plan { ..usual_plan, limit: 10 })
+  expect inspection.counts_in(1).total() == 3 and inspection.verdict() == :undecided
 }
 
 test "a line that's reached on the last cut gives its verdict" {
@@ -67,31 +73,31 @@ test "a line that's reached on the last cut gives its verdict" {
 }
 
 test "an undecided lot goes on when its limit is raised" {
-  var lot = inspected([5], ".".repeat(30), plan: Plan { ..usual_plan, limit: 30 })
-  expect lot.verdict() == :undecided
-  lot.raise_limit(50)
-  expect lot.run_of(:sound) == (1, :finished(:keep))
-  expect lot.run_of(:rotten) == (5, :finished(:ship))
+  var inspection = inspected([5], ".".repeat(30), plan: Plan { ..usual_plan, limit: 30 })
+  expect inspection.verdict() == :undecided
+  inspection.raise_limit(50)
+  expect inspection.run_of(:sound) == (1, :finished(:keep))
+  expect inspection.run_of(:rotten) == (5, :finished(:ship))
 }
 
 test "after the first cut, a revision changes names and nothing else" {
-  var lot = inspected([5, 5], "r")
-  lot.revise(inspected([5, 6], "", first_bin: 7))
-  expect lot == inspected([5, 5], "r")
-  lot.revise(inspected([5, 5], "", plan: Plan { ..usual_plan, acceptable: 9 }, first_bin: 7))
-  expect lot == inspected([5, 5], "r", first_bin: 7)
+  var inspection = inspected([5, 5], "r")
+  inspection.revise(inspected([5, 6], "", first_bin: 7))
+  expect inspection == inspected([5, 5], "r")
+  inspection.revise(inspected([5, 5], "", plan: Plan { ..usual_plan, acceptable: 9 }, first_bin: 7))
+  expect inspection == inspected([5, 5], "r", first_bin: 7)
 }
 
 test "an undo puts everything back as it was" (first: Load, second: Load, findings: List<Finding>) {
-  var lot = inspected([first, second], "")
+  var inspection = inspected([first, second], "")
   for finding in findings {
-    if lot.verdict() is not none { return }
-    before = lot
-    lot.record(finding, first_of_march)
-    expect lot.counts().count(finding) == before.counts().count(finding) + 1
-    lot.undo()
-    expect lot == before
-    lot.record(finding, first_of_march)
+    if inspection.verdict() is not none { return }
+    before = inspection
+    inspection.record(finding, first_of_march)
+    expect inspection.counts().count(finding) == before.counts().count(finding) + 1
+    inspection.undo()
+    expect inspection == before
+    inspection.record(finding, first_of_march)
   }
 }
 
@@ -103,65 +109,70 @@ test "a run ends when and how it was foretold" (
   finding: Finding,
 ) {
   set_time_limit(120s)
-  var lot = inspected([first, second], "", plan: Plan { ..terms, limit: max(6, terms.limit) })
-  for earlier in start { lot.record(earlier, first_of_march) }
+  var inspection =
+    inspected([first, second], "", plan: Plan { ..terms, limit: max(6, terms.limit) })
+  for earlier in start { inspection.record(earlier, first_of_march) }
 
-  foretold = lot.run_of(finding)
+  foretold = inspection.run_of(finding)
   var length = 0
-  while lot.verdict() is none {
-    lot.record(finding, first_of_march)
+  while inspection.verdict() is none {
+    inspection.record(finding, first_of_march)
     length += 1
   }
 
-  expect length == foretold.0 and lot.state() == foretold.1
+  expect length == foretold.0 and inspection.state() == foretold.1
 }
 
 const first_top = Part { bin: 0, layer: :top }
 
 test "a layer that was never reached holds up a keep, until it's back and has been sampled" {
-  var lot = inspected([20, 20, 20], "x" + ".".repeat(40))
-  expect lot.cuts.size == 31 and lot.verdict() is none and lot.next_place() is none
-  lot.bring_back(first_top)
-  expect lot.next_place()?.part == first_top
-  lot.record(:sound, first_of_march)
-  expect lot.verdict() == :keep
+  var inspection = inspected([20, 20, 20], "x" + ".".repeat(40))
+  expect inspection.cuts.size == 31
+    and inspection.verdict() is none
+    and inspection.next_place() is none
+  inspection.bring_back(first_top)
+  expect inspection.next_place()?.part == first_top
+  inspection.record(:sound, first_of_march)
+  expect inspection.verdict() == :keep
 }
 
 test "such a layer doesn't hold up shipping, but a bin with no cut does" {
   expect inspected([20, 20], "x rrr r").verdict() == :ship
-  lot = inspected([20, 20, 20], "xxx rrr rrr")
-  expect lot.cuts.map(cut => cut.part.bin) == [1, 1, 1, 2]
-  expect lot.verdict() is none and lot.next_place() is none
+  inspection = inspected([20, 20, 20], "xxx rrr rrr")
+  expect inspection.cuts.map(cut => cut.part.bin) == [1, 1, 1, 2]
+  expect inspection.verdict() is none and inspection.next_place() is none
 }
 
 test "past the ship line, an uncut bin gives its highest layer in reach" {
-  lot = inspected([20, 20, 20], "rrr xx.")
-  expect lot.cuts[3].part == Part { bin: 1, layer: :bottom }
-  expect lot.next_place()?.part == Part { bin: 2, layer: :top }
+  inspection = inspected([20, 20, 20], "rrr xx.")
+  expect inspection.cuts[3].part == Part { bin: 1, layer: :bottom }
+  expect inspection.next_place()?.part == Part { bin: 2, layer: :top }
 }
 
 test "the limit keeps room for a layer that was never reached" {
-  var lot = inspected([20], "x" + ".".repeat(9), plan: Plan { ..usual_plan, limit: 6 })
-  expect lot.cuts.size == 5 and lot.verdict() is none and lot.next_place() is none
-  lot.bring_back(first_top)
-  lot.record(:sound, first_of_march)
-  expect lot.verdict() == :undecided and lot.unsampled().is_empty()
+  var inspection = inspected([20], "x" + ".".repeat(9), plan: Plan { ..usual_plan, limit: 6 })
+  expect inspection.cuts.size == 5
+    and inspection.verdict() is none
+    and inspection.next_place() is none
+  inspection.bring_back(first_top)
+  inspection.record(:sound, first_of_march)
+  expect inspection.verdict() == :undecided and inspection.unsampled().is_empty()
 }
 
 test "a marked layer whose only cut is undone has to be sampled again" {
-  var lot = inspected([20], "... x")
-  for _ in 0..3 { lot.undo() }
-  expect lot.out_of_reach == [first_top] and lot.run_of(:sound) == (31, :held_up)
+  var inspection = inspected([20], "... x")
+  for _ in 0..3 { inspection.undo() }
+  expect inspection.out_of_reach == [first_top] and inspection.run_of(:sound) == (31, :held_up)
 }
 
 // A slow model, from the README's words. With no marks, it's the order from before there were any.
-fn modeled_part(lot: Inspection, marks: [Part]) -> Part? {
-  if lot.verdict() is not none { return none }
+fn modeled_part(inspection: Inspection, marks: [Part]) -> Part? {
+  if inspection.verdict() is not none { return none }
   var missed = List<Part>(), due: Part? = none, best = (0, 1)
-  for bin in 0..lot.bins.size {
-    here = lot.cuts.filter(cut => cut.part.bin == bin)
+  for bin in 0..inspection.bins.size {
+    here = inspection.cuts.filter(cut => cut.part.bin == bin)
     for layer in Layer.all {
-      is_needed = if lot.zone() == :ship {
+      is_needed = if inspection.zone() == :ship {
         here.is_empty()
       } else {
         here.all(cut => cut.part.layer != layer)
@@ -172,11 +183,14 @@ fn modeled_part(lot: Inspection, marks: [Part]) -> Part? {
 
     round = [0, 1, 2].map(down => Part { bin, layer: Layer.all[(here.size + down) % 3] })
     part = round.first_where(it => not marks.has(it)) else continue
-    share = (lot.bins[bin].tonnes.units, 2 * (here.size / 3) + 1)
+    share = (inspection.bins[bin].tonnes.units, 2 * (here.size / 3) + 1)
     if share.0 * best.1 > best.0 * share.1 { (due, best) = (part, share) }
   }
 
-  if lot.zone() == :between and lot.cuts.size + missed.size < lot.plan.limit { return due }
+  if inspection.zone() == :between and inspection.cuts.size + missed.size < inspection.plan.limit {
+    return due
+  }
+
   missed.first_where(it => not marks.has(it))
 }
 
@@ -187,43 +201,44 @@ fn wander(seed: u16, has_marks: Bool, check: fn(Inspection, [Part])) {
   for _ in 0..=rng.below(4) { loads.push(weights[rng.below(4)]) }
 
   limit = 3 * loads.size + rng.below(20)
-  var lot = inspected(loads, "", plan: Plan { ..usual_plan, unacceptable: 25, limit })
+  var inspection = inspected(loads, "", plan: Plan { ..usual_plan, unacceptable: 25, limit })
   for _ in 0..50 {
     match rng.below(if has_marks { 16 } else { 12 }) {
-      0 => lot.record(:rotten, first_of_march)
-      1 => lot.undo()
-      2..=11 => lot.record(:sound, first_of_march)
+      0 => inspection.record(:rotten, first_of_march)
+      1 => inspection.undo()
+      2..=11 => inspection.record(:sound, first_of_march)
       12 => {
         part = Part { bin: rng.below(loads.size), layer: Layer.all[rng.below(3)] }
-        if lot.verdict() is none { marks.retain(it => it != part) }
-        lot.bring_back(part)
+        if inspection.verdict() is none { marks.retain(it => it != part) }
+        inspection.bring_back(part)
       }
       else => {
-        if modeled_part(lot, marks) is some(part) and marks.size < 3 * loads.size - 1 {
+        if modeled_part(inspection, marks) is some(part) and marks.size < 3 * loads.size - 1 {
           marks.push(part)
         }
 
-        lot.pass_over()
+        inspection.pass_over()
       }
     }
 
-    check(lot, marks)
+    check(inspection, marks)
   }
 }
 
 test "places and marks match a slow model" (seed: u16, has_marks: Bool) {
   set_time_limit(120s)
-  wander(seed, has_marks, (lot, marks) => {
-    expect lot.out_of_reach == marks and lot.next_place()?.part == modeled_part(lot, marks)
+  wander(seed, has_marks, (inspection, marks) => {
+    expect inspection.out_of_reach == marks
+      and inspection.next_place()?.part == modeled_part(inspection, marks)
   })
 }
 
 test "with marks too, a run ends when and how it was foretold" (seed: u16, finding: Finding) {
   set_time_limit(120s)
-  wander(seed, true, (lot, _) => {
-    var played = copy lot
+  wander(seed, true, (inspection, _) => {
+    var played = copy inspection
     while played.next_place() is not none { played.record(finding, first_of_march) }
 
-    expect lot.run_of(finding) == (played.cuts.size - lot.cuts.size, played.state())
+    expect inspection.run_of(finding) == (played.cuts.size - inspection.cuts.size, played.state())
   })
 }

@@ -4,19 +4,19 @@ import ./plan { fraction, usual_plan }
 import ./queue { max_bins }
 
 // Plays out a real inspection for every sequence of findings.
-fn play_out(lot: Inspection, rate: F64, chance: F64, edit total: Odds) {
-  if lot.verdict() is some(verdict) {
+fn play_out(inspection: Inspection, rate: F64, chance: F64, edit total: Odds) {
+  if inspection.verdict() is some(verdict) {
     match verdict {
       :keep => total.keep += chance
       :ship => total.ship += chance
       :undecided => total.undecided += chance
     }
 
-    total.mean_cuts += chance * F64(lot.cuts.size)
+    total.mean_cuts += chance * F64(inspection.cuts.size)
     return
   }
 
-  var sound = copy lot, rotten = copy lot
+  var sound = copy inspection, rotten = copy inspection
   sound.record(:sound, first_of_march)
   rotten.record(:rotten, first_of_march)
   play_out(sound, rate, chance * (1.0 - rate), edit total)

@@ -11,7 +11,7 @@ pub fn read_shed(text: Str) -> Shed {
 
 fn read_lot_by_lot(text: Str) -> Shed {
   saved = json.parse(text)
-  pieces = saved.at("lots").list(lot => lot.json())
+  pieces = saved.at("lots").list(piece => piece.json())
   Shed.recover(pieces, earlier_pieces(saved.at("set_aside")), saved.at("next_id").as_int() else 1)
 }
 

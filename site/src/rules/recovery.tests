@@ -16,15 +16,15 @@ test "a shed reads back as it was saved" (store: Shed) {
 // A generated shed seldom has a history, so this builds one.
 test "so does a history, with its marks and when they were made" (steps: List<Bool>, fate: Fate) {
   findings = steps.map(is_mark => if is_mark { "x" } else { "." }).join("")
-  var lot = inspected([20, 20], findings), store = Shed()
-  while lot.verdict() is none {
-    if lot.out_of_reach.first() is some(part) { lot.bring_back(part) }
-    lot.record(:rotten, first_of_march)
+  var inspection = inspected([20, 20], findings), store = Shed()
+  while inspection.verdict() is none {
+    if inspection.out_of_reach.first() is some(part) { inspection.bring_back(part) }
+    inspection.record(:rotten, first_of_march)
   }
 
-  _ = store.add("North", lot)
+  _ = store.add("North", inspection)
   seen = store.lots[0]
-  expect store.inspect_again(seen, Filed(lot, [:stays, fate], "Hill")) is none
+  expect store.inspect_again(seen, Filed(inspection, [:stays, fate], "Hill")) is none
   expect read_shed(json.encode(store)) == store
 }
 

@@ -5,14 +5,14 @@ fn day(text: Str) -> Date { Date.parse(text) else panic("it should be a date") }
 
 test "a rot cluster brings a kept lot's next check forward, whichever bin it's in" {
   findings = each("rrr" + ".".repeat(73), ".".repeat(3) + "rrr" + ".".repeat(70))
-  lot = inspected(List.filled(20, 20), findings)
-  expect lot.verdict() == :keep and next_check(lot) == :from(day("2027-03-08"))
+  inspection = inspected(List.filled(20, 20), findings)
+  expect inspection.verdict() == :keep and next_check(inspection) == :from(day("2027-03-08"))
 }
 
 test "a cluster that's only of rot and bruises together doesn't" {
-  lot = inspected([5, 5, 5, 5, 5, 5], "rb" + ".".repeat(50))
-  expect lot.verdict() == :keep and cluster_in(lot, 0)?.trouble == :mixed
-  expect next_check(lot) == :from(day("2027-03-29"))
+  inspection = inspected([5, 5, 5, 5, 5, 5], "rb" + ".".repeat(50))
+  expect inspection.verdict() == :keep and cluster_in(inspection, 0)?.trouble == :mixed
+  expect next_check(inspection) == :from(day("2027-03-29"))
 }
 
 test "the days are counted across a leap day and a new year" {
@@ -25,8 +25,8 @@ test "a next check that's past the end of the calendar never comes" {
 }
 
 test "raising an undecided lot's limit doesn't put off the day that it's due" {
-  var lot = inspected([5], "...", plan: Plan { ..usual_plan, limit: 3 })
-  expect next_check(lot) == :from(day("2027-03-08"))
-  lot.raise_limit(23)
-  expect lot.verdict() is none and next_check(lot) == :from(day("2027-03-08"))
+  var inspection = inspected([5], "...", plan: Plan { ..usual_plan, limit: 3 })
+  expect next_check(inspection) == :from(day("2027-03-08"))
+  inspection.raise_limit(23)
+  expect inspection.verdict() is none and next_check(inspection) == :from(day("2027-03-08"))
 }

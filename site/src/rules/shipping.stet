@@ -71,14 +71,14 @@ proof fn rates_compare_exactly(found: Size, counts: Tally, other_found: Size, ot
 
 // At each urgency, the lot with the most rot goes first, and starts with its worst bin.
 fn Shipment.rank(self) -> (Int, Int, Int, Int, Int, Int) {
-  (lot, bin) = (@lot_counts, @counts)
+  (in_lot, in_bin) = (@lot_counts, @counts)
   (
     Int(@urgency()),
-    -rate(lot.rotten, lot),
-    -rate(lot.bruised, lot),
+    -rate(in_lot.rotten, in_lot),
+    -rate(in_lot.bruised, in_lot),
     @lot_id,
-    -rate(bin.rotten, bin),
-    -rate(bin.bruised, bin),
+    -rate(in_bin.rotten, in_bin),
+    -rate(in_bin.bruised, in_bin),
   )
 }
 

@@ -29,9 +29,9 @@ pub view Bench(lot: Lot, current: Inspection, on.inspect_again) {
           on.inspect_again={on.inspect_again()}
         />
       } else if state == :held_up {
-        <HeldUp lot={current}/>
+        <HeldUp inspection={current}/>
       } else if current.next_place() is some(place) {
-        <NextPlace lot={current} place={place}/>
+        <NextPlace inspection={current} place={place}/>
         <Reach lot={lot} current={current} place={place}/>
       }
     </div>
@@ -53,7 +53,7 @@ pub view Bench(lot: Lot, current: Inspection, on.inspect_again) {
     </div>
     <LastCut lot={lot} current={current}/>
     // The dates can grow, so they're below the buttons, which mustn't move.
-    <Dates lot={current}/>
+    <Dates inspection={current}/>
     <p class="keys note">
       for command in keys.commands key command.label {
         <span><shortcuts.KeyCaps keys={command.keys}/>" {command.label}"</span>
@@ -62,11 +62,11 @@ pub view Bench(lot: Lot, current: Inspection, on.inspect_again) {
   </section>
 }
 
-view NextPlace(lot: Inspection, place: Place) {
-  name = lot.bins[place.part.bin].name
+view NextPlace(inspection: Inspection, place: Place) {
+  name = inspection.bins[place.part.bin].name
 
   <div class="place">
-    <p class="eyebrow">"Take potato {lot.cuts.size + 1} from"</p>
+    <p class="eyebrow">"Take potato {inspection.cuts.size + 1} from"</p>
     <h2 class.long={name.char_count() > 8}>{name}</h2>
     <p class="layer">"{place.part.layer.label} layer"</p>
     <p class="spot">{place.spot.words}</p>
@@ -98,12 +98,12 @@ table why_held_up(zone: Zone) -> Str {
   :between => "The last cuts before the limit go to unsampled parts."
 }
 
-view HeldUp(lot: Inspection) {
+view HeldUp(inspection: Inspection) {
   <div class="held-up">
     <p class="eyebrow">"No verdict yet"</p>
     <h2>{words.status(:held_up)}</h2>
-    <p>{why_held_up(lot.zone())}</p>
-    <WaitingFor lot={lot}/>
+    <p>{why_held_up(inspection.zone())}</p>
+    <WaitingFor inspection={inspection}/>
     <p class="note">"When you can get there, choose Back in reach under Bins."</p>
   </div>
 }
@@ -116,7 +116,7 @@ view Outcome(lot: Lot, current: Inspection, verdict: Verdict, on.inspect_again) 
     <p class="eyebrow">"Put the knife down"</p>
     <h2>{words.advice(verdict)}</h2>
     <p class="reason">{words.reason(current, verdict)}</p>
-    <ReachWarning lot={current}/>
+    <ReachWarning inspection={current}/>
     <div class="row">
       if verdict == :undecided and extra > 0 {
         <button on.click={saved.raise_limit(lot, limit + extra)}>"Allow {extra} more"</button>

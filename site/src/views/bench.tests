@@ -76,8 +76,13 @@ test "the limit can be raised as far as 500, and no further" {
 }
 
 test "Next lot leads to one that's unfinished, even if it's earlier in the shed" {
-  lots = [inspected([5], "rrr"), inspected([5], "."), inspected([5], "rr"), inspected([5], "rrr")]
-  tab = open_saved(shed_text(lots), "/?lot=3")
+  inspections = [
+    inspected([5], "rrr"),
+    inspected([5], "."),
+    inspected([5], "rr"),
+    inspected([5], "rrr"),
+  ]
+  tab = open_saved(shed_text(inspections), "/?lot=3")
   tab.click("Rotten")
   tab.click("Next lot")
   tab.press("b")
@@ -149,7 +154,7 @@ test "a mark doesn't date an inspection" {
 }
 
 test "a lot that's held up says what it's waiting for, and takes no cut" {
-  (lot, why, parts) = each(
+  (inspection, why, parts) = each(
     (inspected([20, 20], "x" + ".".repeat(31)), "isn't kept until every part", ""),
     (inspected([20, 20], "xxx rrr"), "isn't shipped until every bin", ", and 2 more parts"),
     (
@@ -158,12 +163,12 @@ test "a lot that's held up says what it's waiting for, and takes no cut" {
       ", and 1 more part",
     ),
   )
-  tab = open_lot(lot)
+  tab = open_lot(inspection)
   expect tab.has_text(css(".held-up"), why)
   expect tab.is_visible("Out of reach: Bin 1, top layer{parts}")
   expect tab.is_disabled("Sound") and tab.count(css(".place, .reach, .outcome, .outlook")) == 0
   tab.press("s")
-  expect tab.stored(:unsent, "shed") == shed_text([lot])
+  expect tab.stored(:unsent, "shed") == shed_text([inspection])
   tab.click("Report")
   expect tab.texts(css(".unfinished h3")) == ["North"]
 }

@@ -6,18 +6,18 @@ import ../rules/queue { layers_in_bin }
 import ./potato { Potato }
 import ./words
 
-pub view BinMap(lot: Inspection, on.bring_back: Part) {
-  part_count = lot.bins.size * layers_in_bin
-  next = lot.next_place()?.part
-  is_finished = lot.verdict() is not none
+pub view BinMap(inspection: Inspection, on.bring_back: Part) {
+  part_count = inspection.bins.size * layers_in_bin
+  next = inspection.next_place()?.part
+  is_finished = inspection.verdict() is not none
 
   <section class="panel">
     <div class="heading">
       <h2>"Bins"</h2>
-      <p class="note">"{part_count - lot.unsampled().size} of {part_count} parts sampled"</p>
+      <p class="note">"{part_count - inspection.unsampled().size} of {part_count} parts sampled"</p>
     </div>
     <div class="bins">
-      for position, bin in lot.bins key position {
+      for position, bin in inspection.bins key position {
         <div class="bin" tabindex="-1">
           <div class="heading">
             <h3>{bin.name}</h3><span class="note">{words.weight(bin.tonnes)}</span>
@@ -25,12 +25,12 @@ pub view BinMap(lot: Inspection, on.bring_back: Part) {
           <div class="layers">
             for layer in Layer.all {
               part = Part { bin: position, layer }
-              <Shelf lot={lot} part={part} is_next={next == part}/>
+              <Shelf inspection={inspection} part={part} is_next={next == part}/>
             }
           </div>
           for layer in Layer.all {
             part = Part { bin: position, layer }
-            if not lot.out_of_reach.has(part) { continue }
+            if not inspection.out_of_reach.has(part) { continue }
             <div class="mark">
               <p class="note">"{layer.label} is out of reach"</p>
               if not is_finished {
@@ -44,7 +44,7 @@ pub view BinMap(lot: Inspection, on.bring_back: Part) {
             </div>
           }
           // Looking for clusters after every cut would turn up many that are only luck.
-          if is_finished and cluster_in(lot, position) is some(cluster) {
+          if is_finished and cluster_in(inspection, position) is some(cluster) {
             <span class="tag tone-{cluster.trouble.name}">{cluster.trouble.label}</span>
           }
         </div>
@@ -53,8 +53,8 @@ pub view BinMap(lot: Inspection, on.bring_back: Part) {
   </section>
 }
 
-view Shelf(lot: Inspection, part: Part, is_next: Bool) {
-  taken = lot.cuts.filter(cut => cut.part == part)
+view Shelf(inspection: Inspection, part: Part, is_next: Bool) {
+  taken = inspection.cuts.filter(cut => cut.part == part)
   found = if taken.is_empty() {
     "not sampled"
   } else {
@@ -65,9 +65,9 @@ view Shelf(lot: Inspection, part: Part, is_next: Bool) {
     class="shelf"
     class.unsampled={taken.is_empty()}
     class.next={is_next}
-    class.out-of-reach={lot.out_of_reach.has(part)}
+    class.out-of-reach={inspection.out_of_reach.has(part)}
     role="img"
-    aria-label="{lot.bins[part.bin].name}, {part.layer.name}: {found}"
+    aria-label="{inspection.bins[part.bin].name}, {part.layer.name}: {found}"
   >
     <span class="level">{part.layer.name}</span>
     <span class="taken">

@@ -22,26 +22,26 @@ fn Frame.y(self, evidence: Int) -> F64 {
 }
 
 // The frame widens twenty cuts at a time, so that the chart doesn't shift at every tap.
-fn frame_for(lot: Inspection, trail: [Int], cuts_ahead: Int) -> Frame {
-  scale = lot.plan.scale()
+fn frame_for(inspection: Inspection, trail: [Int], cuts_ahead: Int) -> Frame {
+  scale = inspection.plan.scale()
   Frame {
-    length: min(lot.plan.limit, (lot.cuts.size + cuts_ahead).ceil_div(20) * 20),
+    length: min(inspection.plan.limit, (inspection.cuts.size + cuts_ahead).ceil_div(20) * 20),
     lowest: min(-scale.to_keep, (trail.min() else 0)),
     highest: max(scale.to_ship, (trail.max() else 0)),
   }
 }
 
-pub view Evidence(lot: Inspection) {
-  clean_run = lot.run_of(:sound)
+pub view Evidence(inspection: Inspection) {
+  clean_run = inspection.run_of(:sound)
 
   <section class="panel">
     <div class="heading">
       <h2>"Evidence"</h2>
-      <p class="note">"{lot.cuts.size} cut, of at most {lot.plan.limit}"</p>
+      <p class="note">"{inspection.cuts.size} cut, of at most {inspection.plan.limit}"</p>
     </div>
-    <Chart lot={lot} cuts_ahead={clean_run.0}/>
-    if lot.verdict() is none {
-      <Outlook lot={lot} clean_run={clean_run}/>
+    <Chart inspection={inspection} cuts_ahead={clean_run.0}/>
+    if inspection.verdict() is none {
+      <Outlook inspection={inspection} clean_run={clean_run}/>
     } else {
       <p class="note">
         "Each rotten potato is a jump toward Ship. Each sound or bruised one is a step toward Keep."
@@ -50,22 +50,22 @@ pub view Evidence(lot: Inspection) {
   </section>
 }
 
-view Outlook(lot: Inspection, clean_run: (Int, State)) {
-  if lot.zone() == :ship {
+view Outlook(inspection: Inspection, clean_run: (Int, State)) {
+  if inspection.zone() == :ship {
     <p class="alert warning">
       "The ship line is reached, but the lot isn't shipped with "
-      "{lot.uncut_bins().size.with_noun("bin", "bins")} still to sample."
+      "{inspection.uncut_bins().size.with_noun("bin", "bins")} still to sample."
     </p>
   }
-  if lot.zone() == :keep {
+  if inspection.zone() == :keep {
     <p class="alert warning">
       "The keep line is reached, but the lot isn't cleared with "
-      "{lot.unsampled().size.with_noun("part", "parts")} still to sample."
+      "{inspection.unsampled().size.with_noun("part", "parts")} still to sample."
     </p>
-  } else if lot.next_place() is not none {
+  } else if inspection.next_place() is not none {
     <dl class="outlook">
       <Ending run={clean_run} condition="If you find no more rot"/>
-      <Ending run={lot.run_of(:rotten)} condition="If the next are all rotten"/>
+      <Ending run={inspection.run_of(:rotten)} condition="If the next are all rotten"/>
     </dl>
   }
 }
@@ -80,20 +80,20 @@ view Ending(run: (Int, State), condition: Str) {
   </div>
 }
 
-view Chart(lot: Inspection, cuts_ahead: Int) {
-  (scale, trail, now) = (lot.plan.scale(), lot.trail(), lot.cuts.size)
-  frame = frame_for(lot, trail, cuts_ahead)
+view Chart(inspection: Inspection, cuts_ahead: Int) {
+  (scale, trail, now) = (inspection.plan.scale(), inspection.trail(), inspection.cuts.size)
+  frame = frame_for(inspection, trail, cuts_ahead)
   points = List.filled_by(trail.size, i => "{frame.x(i)},{frame.y(trail[i])}").join(" ")
 
   <svg
     class="chart"
     viewBox="0 0 {width} {height + 24.0}"
     role="img"
-    aria-label="The evidence after each cut. {words.rot_found(lot)}."
+    aria-label="The evidence after each cut. {words.rot_found(inspection)}."
   >
     <Zones ship_y={frame.y(scale.to_ship)} keep_y={frame.y(-scale.to_keep)}/>
-    <Axis frame={frame} limit={lot.plan.limit}/>
-    if lot.zone() == :between {
+    <Axis frame={frame} limit={inspection.plan.limit}/>
+    if inspection.zone() == :between {
       steps = min(cuts_ahead, (trail[now] + scale.to_keep).ceil_div(scale.clean))
       <line
         class="ahead"
@@ -104,7 +104,7 @@ view Chart(lot: Inspection, cuts_ahead: Int) {
       />
     }
     <polyline class="trail" points={points}/>
-    for i, cut in lot.cuts key i {
+    for i, cut in inspection.cuts key i {
       <circle
         class="dot {cut.finding.name}"
         cx={frame.x(i + 1)}

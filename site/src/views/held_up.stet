@@ -1,10 +1,10 @@
 // Names what a lot that's held up is waiting for.
 import ../rules/inspection { Inspection }
 
-pub view WaitingFor(lot: Inspection) {
-  needed = lot.urgent_parts()
+pub view WaitingFor(inspection: Inspection) {
+  needed = inspection.urgent_parts()
   first = needed.first() else return
-  name = "{lot.bins[first.bin].name}, {first.layer.name} layer"
+  name = "{inspection.bins[first.bin].name}, {first.layer.name} layer"
   others = (needed.size - 1).with_noun("more part", "more parts")
 
   <p>

@@ -43,7 +43,7 @@ test "Next lot and Carry on cutting pass over a lot that's held up" {
 
 test "whatever an unfinished lot is waiting for, the shed and the report agree with its screen" {
   set_time_limit(120s)
-  lot = each(
+  inspection = each(
     inspected([20, 20], "xxx"),
     inspected([20, 20], "x r.."),
     inspected([20, 20], "xx rrr"),
@@ -51,7 +51,7 @@ test "whatever an unfinished lot is waiting for, the shed and the report agree w
     inspected([20, 20], "x" + ".".repeat(31)),
     inspected([20, 20], "xx r...", plan: Plan { ..usual_plan, limit: 6 }),
   )
-  tab = open_lot(lot)
+  tab = open_lot(inspection)
   tags: List<Text> = if tab.is_disabled("Sound") { ["Held up"] } else { [] }
   waiting_for = tab.texts(css(".held-up p")).filter(text => text.starts_with("Out of reach"))
   tab.click("Shed")

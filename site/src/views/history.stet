@@ -17,11 +17,12 @@ pub view History(history: [Filed]) {
 
 pub view LastFiled(history: [Filed]) {
   if history.last() is some(filed) {
-    lot = filed.inspection
+    inspection = filed.inspection
     <p class="note last-filed">
-      "Last inspection: {words.status(lot.state())}, {words.day_of(lot)}, {words.rot_found(lot)}"
+      "Last inspection: {words.status(inspection.state())}, {words.day_of(inspection)}, "
+      "{words.rot_found(inspection)}"
       // It's part of this line, so that it isn't taken for a warning about the new verdict.
-      if lot.has_marked_cut() { ". {words.reach_warning}" }
+      if inspection.has_marked_cut() { ". {words.reach_warning}" }
     </p>
   }
 }
@@ -29,21 +30,21 @@ pub view LastFiled(history: [Filed]) {
 fn names(filed: Filed, fate: Fate) -> Text { locale.list(filed.bins(fate).map(bin => bin.name)) }
 
 view Entry(filed: Filed, number: Int) {
-  lot = filed.inspection
+  inspection = filed.inspection
 
   <article>
     <div class="heading">
-      <h3>{words.day_of(lot)}</h3>
-      <StateTag state={lot.state()}/>
+      <h3>{words.day_of(inspection)}</h3>
+      <StateTag state={inspection.state()}/>
     </div>
     <p class="note">
-      "Inspection {number} · {words.size_of(lot)} · "
-      "{words.rate(lot.plan.acceptable)} against {words.rate(lot.plan.unacceptable)}"
+      "Inspection {number} · {words.size_of(inspection)} · "
+      "{words.rate(inspection.plan.acceptable)} against {words.rate(inspection.plan.unacceptable)}"
     </p>
-    <p>{words.counts(lot.counts())}</p>
-    <ReachWarning lot={lot}/>
-    for position, bin in lot.bins key position {
-      if cluster_in(lot, position) is some(cluster) {
+    <p>{words.counts(inspection.counts())}</p>
+    <ReachWarning inspection={inspection}/>
+    for position, bin in inspection.bins key position {
+      if cluster_in(inspection, position) is some(cluster) {
         <p>"{cluster.trouble.label} in {bin.name}"</p>
       }
     }

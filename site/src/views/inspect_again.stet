@@ -46,7 +46,7 @@ pub view InspectAgain(seen: Lot, finished: Inspection, on.close) {
           "Those you split off become a new lot."
         </p>
         for position in 0..finished.bins.size {
-          <BinChoice lot={finished} position={position} fate={edit @fates[position]}/>
+          <BinChoice inspection={finished} position={position} fate={edit @fates[position]}/>
         }
       </div>
       if @fates.has(:split_off) {
@@ -68,17 +68,19 @@ pub view InspectAgain(seen: Lot, finished: Inspection, on.close) {
   </dialog.AlertDialog>
 }
 
-view BinChoice(lot: Inspection, position: Size, edit fate: Fate) {
-  bin = lot.bins[position]
+view BinChoice(inspection: Inspection, position: Size, edit fate: Fate) {
+  bin = inspection.bins[position]
 
   <div class="choice" role="group" aria-label={bin.name}>
     <div class="heading">
       <h3>{bin.name}</h3>
-      if cluster_in(lot, position) is some(cluster) {
+      if cluster_in(inspection, position) is some(cluster) {
         <span class="tag tone-{cluster.trouble.name}">{cluster.trouble.label}</span>
       }
     </div>
-    <p class="note">"{words.weight(bin.tonnes)} · {words.counts(lot.counts_in(position))}"</p>
+    <p class="note">
+      "{words.weight(bin.tonnes)} · {words.counts(inspection.counts_in(position))}"
+    </p>
     <div class="fates">
       for option in Fate.all {
         <label>

@@ -36,11 +36,11 @@ pub view LotScreen(lot: Lot) {
       <Bench lot={lot} current={current} on.inspect_again={@under_review = lot}/>
       <div class="beside">
         <SetAside pieces={saved.set_aside}/>
-        <UnequalBins lot={current}/>
-        <Evidence lot={current}/>
+        <UnequalBins inspection={current}/>
+        <Evidence inspection={current}/>
       </div>
     </div>
-    <BinMap lot={current} on.bring_back={saved.bring_back(lot, value)}/>
+    <BinMap inspection={current} on.bring_back={saved.bring_back(lot, value)}/>
   }
   <History history={lot.history}/>
   if @under_review is some(seen) and seen.inspection is some(finished) {

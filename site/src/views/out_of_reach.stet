@@ -2,8 +2,8 @@
 import ../rules/inspection { Inspection }
 import ./words
 
-pub view ReachWarning(lot: Inspection) {
-  if lot.verdict() is not none and lot.has_marked_cut() {
+pub view ReachWarning(inspection: Inspection) {
+  if inspection.verdict() is not none and inspection.has_marked_cut() {
     <p class="alert warning">{words.reach_warning}</p>
   }
 }

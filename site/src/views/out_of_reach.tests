@@ -62,8 +62,13 @@ test "the warning is filed with its verdict, and isn't passed on to the next" {
 }
 
 test "Back in reach doesn't lift the warning, even from cuts that an earlier version saved" {
-  lot = inspected([20, 20, 20], ".".repeat(9) + "xxx" + ".".repeat(21))
-  tab = if each(false, true) { open_saved(shed_with_bare_marks, "/?lot=2") } else { open_lot(lot) }
+  inspection = inspected([20, 20, 20], ".".repeat(9) + "xxx" + ".".repeat(21))
+  tab = if each(false, true) {
+    open_saved(shed_with_bare_marks, "/?lot=2")
+  } else {
+    open_lot(inspection)
+  }
+
   bring_back_first_bin(tab)
   tab.click("Sound")
   expect tab.is_visible("Keep it in storage") and cuts_by_bin(tab) == [4, 15, 12]
@@ -73,8 +78,13 @@ test "Back in reach doesn't lift the warning, even from cuts that an earlier ver
 }
 
 test "undoing every cut that was made with a mark lifts it" {
-  lot = inspected([20, 20, 20], ".".repeat(9))
-  tab = if each(false, true) { open_saved(shed_with_bare_marks, "/?lot=3") } else { open_lot(lot) }
+  inspection = inspected([20, 20, 20], ".".repeat(9))
+  tab = if each(false, true) {
+    open_saved(shed_with_bare_marks, "/?lot=3")
+  } else {
+    open_lot(inspection)
+  }
+
   for label in ["Can't reach it", "Sound", "Undo", "Back in reach: Bin 1, top"] { tab.click(label) }
   click_times(tab, "Sound", 22)
   expect tab.is_visible("Keep it in storage") and cuts_by_bin(tab) == [12, 10, 9]
@@ -140,37 +150,37 @@ test "a closed lot has the warning in its history, and not on its card" {
 // part was out of reach, and returns whether any cut that's left was made so.
 fn wander_to_verdict(seed: u16) -> (Inspection, Bool) {
   var rng = random.new(seed), had_marks = List<Bool>()
-  var lot = inspected([20, 20], "", plan: Plan { ..usual_plan, unacceptable: 40, limit: 8 })
-  while lot.verdict() is none {
+  var inspection = inspected([20, 20], "", plan: Plan { ..usual_plan, unacceptable: 40, limit: 8 })
+  while inspection.verdict() is none {
     match rng.below(40) {
-      0 => lot.start_over()
-      1..=3 => lot.pass_over()
-      4..=12 => lot.undo()
-      13..=24 => if lot.out_of_reach.first() is some(part) { lot.bring_back(part) }
+      0 => inspection.start_over()
+      1..=3 => inspection.pass_over()
+      4..=12 => inspection.undo()
+      13..=24 => if inspection.out_of_reach.first() is some(part) { inspection.bring_back(part) }
       else => {
-        had_marks.push(not lot.out_of_reach.is_empty())
-        lot.record(if rng.below(8) == 0 { :rotten } else { :sound }, first_of_march)
+        had_marks.push(not inspection.out_of_reach.is_empty())
+        inspection.record(if rng.below(8) == 0 { :rotten } else { :sound }, first_of_march)
       }
     }
 
-    had_marks.truncate(lot.cuts.size)
+    had_marks.truncate(inspection.cuts.size)
   }
 
-  (lot, had_marks.has(true))
+  (inspection, had_marks.has(true))
 }
 
 test "an inspection remembers its marked cuts as the model does" (seed: u16) {
-  (lot, had_marks) = wander_to_verdict(seed)
-  expect lot.has_marked_cut() == had_marks
+  (inspection, had_marks) = wander_to_verdict(seed)
+  expect inspection.has_marked_cut() == had_marks
 }
 
 test "wherever a verdict is shown, it warns exactly if a cut was made with a mark" {
   set_time_limit(120s)
   (verdict, had_marks) = (each(Verdict.all), each(false, true))
   drawn = List.filled_by(100, seed => wander_to_verdict(u16(seed)))
-  (lot, _) = drawn.first_where(it => it.0.verdict() == verdict and it.1 == had_marks)
+  (inspection, _) = drawn.first_where(it => it.0.verdict() == verdict and it.1 == had_marks)
     else panic("some seed should end that way")
-  text = shed_text([lot])
+  text = shed_text([inspection])
   tab = open_saved(text, "/")
   for screen in ["Report", "Shed", "North"] {
     tab.click(screen)

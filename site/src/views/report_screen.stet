@@ -80,8 +80,8 @@ view Unfinished(lots: [Lot]) {
         </div>
         if lot.inspection is some(current) {
           <p class="note">{words.rot_found(current)}</p>
-          if state == :held_up { <WaitingFor lot={current}/> }
-          <Dates lot={current}/>
+          if state == :held_up { <WaitingFor inspection={current}/> }
+          <Dates inspection={current}/>
         }
         <LastFiled history={lot.history}/>
       </article>
@@ -109,10 +109,10 @@ view LotVerdict(lot: Lot, current: Inspection, verdict: Verdict) {
       <StateTag state={:finished(verdict)}/>
     </div>
     <p class="note">{words.reason(current, verdict)}</p>
-    <ReachWarning lot={current}/>
-    <Dates lot={current}/>
+    <ReachWarning inspection={current}/>
+    <Dates inspection={current}/>
     <LastFiled history={lot.history}/>
-    <UnequalBins lot={current}/>
+    <UnequalBins inspection={current}/>
   </article>
 }
 

@@ -181,14 +181,14 @@ fn comparisons(tab: BrowserTab) -> List<Text> {
 
 test "a lot that's shipped before its bins can be compared isn't said to have none that stands out" {
   set_time_limit(120s)
-  (lot, expected) = each(
+  (inspection, expected) = each(
     (inspected([20, 20, 20], "rrr . ."), too_few("North")),
     (inspected([20, 20, 20], "... rrr ."), "Bin 2, North"),
     (inspected([20], "rrr"), no_bin),
     (inspected([20, 20, 20], "r..r" + ".".repeat(12) + "rr"), no_bin),
     (inspected([20, 20, 20], "r..r" + ".".repeat(11) + "rr"), too_few("North")),
   )
-  tab = open_saved(shed_text([lot]), "/?show=report")
+  tab = open_saved(shed_text([inspection]), "/?show=report")
   expect tab.texts(css(".verdict .tag")) == ["Ship"] and comparisons(tab) == [expected]
 }
 
@@ -206,7 +206,7 @@ test "a filed inspection with too few cuts to compare doesn't count against the 
   expect comparisons(tab) == [no_bin]
 }
 
-fn drawn_lot(edit rng: random.Rng) -> Inspection {
+fn drawn_inspection(edit rng: random.Rng) -> Inspection {
   var findings = ""
   (rarity, length) = ([2, 6, 40][rng.below(3)], [2, 40, 40, 40][rng.below(4)])
   for _ in 0..length {
@@ -223,23 +223,23 @@ test "in drawn sheds, the report says which lots couldn't be compared, or else t
   var rng = random.new(each(0..3))
   tab = open_tab("/?show=report")
   for _ in 0..20 {
-    lots = [drawn_lot(edit rng), drawn_lot(edit rng)]
+    inspections = [drawn_inspection(edit rng), drawn_inspection(edit rng)]
     var expected = List<Text>(), has_any_cluster = false
-    for i, lot in lots {
-      if lot.verdict() is none { continue }
-      bins = List.filled_by(lot.bins.size, bin => bin)
-      has_cluster = bins.any(bin => cluster_in(lot, bin) is not none)
-      is_thin = bins.any(bin => lot.cuts.count(cut => cut.part.bin == bin) < 6)
-      if lot.verdict() == :ship and bins.size >= 2 and not has_cluster and is_thin {
+    for i, inspection in inspections {
+      if inspection.verdict() is none { continue }
+      bins = List.filled_by(inspection.bins.size, bin => bin)
+      has_cluster = bins.any(bin => cluster_in(inspection, bin) is not none)
+      is_thin = bins.any(bin => inspection.cuts.count(cut => cut.part.bin == bin) < 6)
+      if inspection.verdict() == :ship and bins.size >= 2 and not has_cluster and is_thin {
         expected.push(too_few(["North", "South"][i]))
       }
 
       has_any_cluster = has_any_cluster or has_cluster
     }
 
-    is_reported = lots.any(lot => lot.verdict() is not none)
+    is_reported = inspections.any(inspection => inspection.verdict() is not none)
     if is_reported and expected.is_empty() and not has_any_cluster { expected.push(no_bin) }
-    tab.store(:unsent, "shed", shed_text(lots))
+    tab.store(:unsent, "shed", shed_text(inspections))
     expect tab.texts(css(".pair > :last-child > p:not(.note)")) == expected
   }
 }

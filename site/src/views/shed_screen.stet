@@ -101,8 +101,8 @@ view LotCard(lot: Lot) {
     </div>
     if lot.inspection is some(current) {
       <p class="note">"{words.size_of(current)} · {words.rot_found(current)}"</p>
-      <ReachWarning lot={current}/>
-      <Dates lot={current}/>
+      <ReachWarning inspection={current}/>
+      <Dates inspection={current}/>
       <div class="tray">
         for i, cut in current.cuts key i { <Potato finding={cut.finding}/> }
       </div>

@@ -2,8 +2,8 @@
 import ../rules/inspection { Inspection }
 import ../rules/queue { imbalance }
 
-pub view UnequalBins(lot: Inspection) {
-  if imbalance(lot.bins) is not none {
+pub view UnequalBins(inspection: Inspection) {
+  if imbalance(inspection.bins) is not none {
     <p class="alert warning">"This lot's bins are too unequal for the stated risks."</p>
   }
 }

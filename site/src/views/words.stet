@@ -39,25 +39,25 @@ pub fn potatoes(count: Int) -> Text { count.with_noun("potato", "potatoes") }
 
 pub fn day(date: Date) -> Text { "{date.day} {time.month_names[date.month - 1]} {date.year}" }
 
-pub fn day_of(lot: Inspection) -> Text {
-  if lot.date is some(date) { day(date) } else { "Undated" }
+pub fn day_of(inspection: Inspection) -> Text {
+  if inspection.date is some(date) { day(date) } else { "Undated" }
 }
 
-pub fn size_of(lot: Inspection) -> Text {
-  "{lot.bins.size.with_noun("bin", "bins")} · {weight(lot.tonnes())}"
+pub fn size_of(inspection: Inspection) -> Text {
+  "{inspection.bins.size.with_noun("bin", "bins")} · {weight(inspection.tonnes())}"
 }
 
 pub fn counts(found: Tally) -> Text {
   "{found.sound} sound, {found.bruised} bruised and {found.rotten} rotten"
 }
 
-pub fn rot_found(lot: Inspection) -> Text {
-  if lot.cuts.is_empty() { return "Nothing cut yet" }
-  "{lot.counts().rotten} rotten in {potatoes(lot.cuts.size)}"
+pub fn rot_found(inspection: Inspection) -> Text {
+  if inspection.cuts.is_empty() { return "Nothing cut yet" }
+  "{inspection.counts().rotten} rotten in {potatoes(inspection.cuts.size)}"
 }
 
-pub fn place(lot: Inspection, part: Part, spot: Spot) -> Text {
-  "{lot.bins[part.bin].name}, {part.layer.name} layer, {spot.words}"
+pub fn place(inspection: Inspection, part: Part, spot: Spot) -> Text {
+  "{inspection.bins[part.bin].name}, {part.layer.name} layer, {spot.words}"
 }
 
 pub table advice(verdict: Verdict) -> Str {
@@ -66,11 +66,13 @@ pub table advice(verdict: Verdict) -> Str {
   :undecided => "Undecided"
 }
 
-pub fn reason(lot: Inspection, verdict: Verdict) -> Text {
-  (good, bad) = (rate(lot.plan.acceptable), rate(lot.plan.unacceptable))
+pub fn reason(inspection: Inspection, verdict: Verdict) -> Text {
+  (good, bad) = (rate(inspection.plan.acceptable), rate(inspection.plan.unacceptable))
   match verdict {
-    :keep => "Every part was sampled, and {rot_found(lot)} points to {good} rot rather than {bad}."
-    :ship => "Finding {rot_found(lot)} points to {bad} rot rather than {good}."
-    :undecided => "The limit is reached, and {rot_found(lot)} can't tell {good} rot from {bad}."
+    :keep =>
+      "Every part was sampled, and {rot_found(inspection)} points to {good} rot rather than {bad}."
+    :ship => "Finding {rot_found(inspection)} points to {bad} rot rather than {good}."
+    :undecided =>
+      "The limit is reached, and {rot_found(inspection)} can't tell {good} rot from {bad}."
   }
 }

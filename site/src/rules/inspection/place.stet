@@ -26,11 +26,13 @@ pub fn Inspection.urgent_parts(self) -> List<Part> {
 }
 
 // All that the lot still needs is out of reach. A mark never excuses a part from being sampled.
-spec fn needs_only_marked_parts(lot: Inspection) -> Bool {
-  lot.verdict() is none
-    and (lot.zone() != :between or lot.cuts.size + lot.unsampled().size == lot.plan.limit)
-    and every part in lot.unsampled() {
-      lot.out_of_reach.has(part) or (lot.zone() == :ship and has_a_cut(part.bin, lot.cuts))
+spec fn needs_only_marked_parts(inspection: Inspection) -> Bool {
+  inspection.verdict() is none
+    and (inspection.zone() != :between
+      or inspection.cuts.size + inspection.unsampled().size == inspection.plan.limit)
+    and every part in inspection.unsampled() {
+      inspection.out_of_reach.has(part)
+        or (inspection.zone() == :ship and has_a_cut(part.bin, inspection.cuts))
     }
 }
 

@@ -42,22 +42,22 @@ pub fn Inspection.verdict(self) -> Verdict? {
 // Take two lots that were cut in the same parts, where the second was rotten wherever the first
 // was. The second never gets the kinder verdict. So if they differ only in bruises, they get the
 // same.
-pub proof fn more_rot_never_helps(lot: Inspection, worse: Inspection) {
-  require worse.plan == lot.plan and worse.bins.size == lot.bins.size
-  require worse.cuts.size == lot.cuts.size
-  require every i, cut in lot.cuts {
+pub proof fn more_rot_never_helps(inspection: Inspection, worse: Inspection) {
+  require worse.plan == inspection.plan and worse.bins.size == inspection.bins.size
+  require worse.cuts.size == inspection.cuts.size
+  require every i, cut in inspection.cuts {
     worse.cuts[i].part == cut.part and (cut.finding != :rotten or worse.cuts[i].finding == :rotten)
   }
 
-  claim if lot.verdict() == some(:ship) { worse.verdict() == some(:ship) }
-  claim if worse.verdict() == some(:keep) { lot.verdict() == some(:keep) }
+  claim if inspection.verdict() == some(:ship) { worse.verdict() == some(:ship) }
+  claim if worse.verdict() == some(:keep) { inspection.verdict() == some(:keep) }
   claim if (every i, cut in worse.cuts {
-    cut.finding != :rotten or lot.cuts[i].finding == :rotten
+    cut.finding != :rotten or inspection.cuts[i].finding == :rotten
   }) {
-    worse.verdict() == lot.verdict()
+    worse.verdict() == inspection.verdict()
   }
 
-  prove lot.evidence() <= worse.evidence()
+  prove inspection.evidence() <= worse.evidence()
 }
 
 pub fn Inspection.state(self) -> State {
