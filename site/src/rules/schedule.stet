@@ -1,10 +1,15 @@
-// When a lot that stays in the shed should be checked again.
+// When a lot that stays in the shed falls due.
 import time { Date }
 import ./clusters { cluster_in }
 import ./inspection { Inspection }
 
-// An undated inspection could be any age, so its next check is at once.
-pub type NextCheck = at_once | from(Date)
+pub type Due =
+  // An inspection with no date could be any age.
+  | at_once
+  // A kept or undecided lot is checked again on this day.
+  | next_check(Date)
+  // An unfinished lot has no next check, since that would suggest that it can wait until then.
+  | if_still_unfinished(Date)
 
 fn has_rot_cluster(inspection: Inspection) -> Bool {
   claim result
@@ -17,7 +22,8 @@ fn has_rot_cluster(inspection: Inspection) -> Bool {
   false
 }
 
-pub fn next_check(inspection: Inspection) -> NextCheck? {
+// Returns none for a lot that's never due.
+pub fn when_due(inspection: Inspection) -> Due? {
   spec stays = inspection.verdict() != some(:ship)
   claim if not stays { result is none }
   claim (result == some(:at_once)) == (stays and inspection.date is none)
@@ -28,26 +34,34 @@ pub fn next_check(inspection: Inspection) -> NextCheck? {
       7
     }
 
-    result is some(:from(day)) and day.day_number() == date.day_number() + days
+    if inspection.verdict() is none {
+      result is some(:if_still_unfinished(day)) and day.day_number() == date.day_number() + days
+    } else {
+      result is some(:next_check(day)) and day.day_number() == date.day_number() + days
+    }
   }
 
-  days = match inspection.verdict() {
+  verdict = inspection.verdict()
+  days = match verdict {
     some(:keep) => if has_rot_cluster(inspection) { 7 } else { 28 }
     some(:undecided) | none => 7
     some(:ship) => return none
   }
 
   date = inspection.date else return :at_once
-  :from(try date.plus_days(days))
+  day = try date.plus_days(days)
+  if verdict is none { :if_still_unfinished(day) } else { :next_check(day) }
 }
 
-pub fn NextCheck.is_due(self, today: Date) -> Bool {
+pub fn Due.has_come(self, today: Date) -> Bool {
   claim result
-    == (self is not :from(_) or self is :from(day) and today.day_number() >= day.day_number())
+    == (self is :at_once
+      or self is :next_check(day) | :if_still_unfinished(day)
+        and today.day_number() >= day.day_number())
 
   match self {
     :at_once => true
-    :from(day) => today.day_number() >= day.day_number()
+    :next_check(day) | :if_still_unfinished(day) => today.day_number() >= day.day_number()
   }
 }
 
@@ -56,5 +70,5 @@ pub proof fn no_lot_is_forgotten(inspection: Inspection, today: Date) {
   require inspection.verdict() != some(:ship)
   require inspection.date is none
     or inspection.date is some(date) and today.day_number() >= date.day_number() + 28
-  claim next_check(inspection) is some(check) and check.is_due(today)
+  claim when_due(inspection) is some(due) and due.has_come(today)
 }

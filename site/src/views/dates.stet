@@ -1,7 +1,7 @@
-// When an inspection began, and when the lot's next check is.
+// When an inspection began, when the lot's next check is, and whether it's due.
 import ../calendar
 import ../rules/inspection { Inspection }
-import ../rules/schedule { next_check }
+import ../rules/schedule { when_due }
 import ./words
 
 pub view Dates(inspection: Inspection) {
@@ -11,12 +11,9 @@ pub view Dates(inspection: Inspection) {
         if inspection.date is some(date) { "Dated {words.day(date)}" } else { "Undated" }
       </span>
     }
-    if next_check(inspection) is some(check) {
-      // An unfinished lot falls due too, but a date would suggest that it can wait until then.
-      if check is :from(day) and inspection.verdict() is not none {
-        <span>"Next check {words.day(day)}"</span>
-      }
-      if check.is_due(calendar.today) { <strong class="due">"Due"</strong> }
+    if when_due(inspection) is some(due) {
+      if due is :next_check(day) { <span>"Next check {words.day(day)}"</span> }
+      if due.has_come(calendar.today) { <strong class="due">"Due"</strong> }
     }
   </p>
 }
