@@ -44,6 +44,7 @@ button:not([class], [role]), .button:not(.primary) { box-shadow: inset 0 0 0 1px
 .alert { overflow-wrap: anywhere }
 .heading { display: flex; flex-wrap: wrap; align-items: center; justify-content: space-between; gap: 0.5rem 1rem }
 .note { color: var(--muted-foreground); font-size: 0.875rem }
+.eyebrow { color: var(--muted-foreground); font-size: 0.75rem; font-weight: 700; letter-spacing: 0.06em; text-transform: uppercase }
 
 /* A tone colors whatever inside it uses --tone. */
 .tone-open, .tone-held-up { --tone: var(--muted-foreground) }

@@ -8,31 +8,16 @@
   height: var(--stage-height);
 }
 
-.place, .held-up, .outcome { max-height: 100%; overflow: hidden auto }
+.place, .stage :global(.held-up), .outcome { max-height: 100%; overflow: hidden auto }
 
 /* Or the browser would scroll to follow these as they shift. */
 .stage, .finding { overflow-anchor: none }
-
-.eyebrow { color: var(--muted-foreground); font-size: 0.75rem; font-weight: 700; letter-spacing: 0.06em; text-transform: uppercase }
 
 .place { flex: 1; min-width: 0 }
 .place h2 { margin-block: 0.3rem 0.6rem; font-size: clamp(2rem, 5vw, 3rem); line-height: 1 }
 .place h2.long { font-size: min(1.5rem, 6vw) }
 .layer, .spot { font-size: clamp(1.25rem, 3vw, 1.6rem); line-height: 1.25 }
 .layer { font-weight: 700 }
-
-.reach {
-  display: grid;
-  flex: none;
-  grid-template: minmax(0, 1fr) auto / minmax(0, 1fr);
-  place-items: center;
-  gap: 0.25rem;
-  width: 54%;
-  height: var(--stage-height);
-}
-
-.reach button { min-height: 2.75rem; touch-action: manipulation }
-.held-up { display: grid; gap: 0.4rem; overflow-wrap: anywhere }
 
 .outcome {
   display: grid;
@@ -102,7 +87,7 @@
   .bench { gap: 0.5rem; padding: 0.6rem }
   .stage { --stage-height: clamp(14rem, 100svh - 25rem, 16rem) }
   .place h2.long { font-size: min(1.5rem, 5.5vw, 4.5svh) }
-  .held-up { font-size: 0.875rem; line-height: 1.3 }
+  .stage :global(.held-up) { font-size: 0.875rem; line-height: 1.3 }
   .outcome { gap: 0.6rem; padding: 0.4rem; font-size: 0.875rem }
   .outcome h2 { padding-block: 0; font-size: clamp(1.25rem, 3.4svh, 1.7rem) }
   .outcome .row { flex-wrap: nowrap; gap: 0.4rem }

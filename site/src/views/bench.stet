@@ -4,13 +4,12 @@ import widgets/shortcuts
 import ../keys
 import ../rules/cuts { Finding }
 import ../rules/inspection { Inspection, Place, Verdict }
-import ../rules/plan { Zone, max_limit }
+import ../rules/plan { max_limit }
 import ../rules/shed { Lot }
 import ../saved
-import ./crate { Crate }
 import ./dates { Dates }
-import ./held_up { WaitingFor }
-import ./out_of_reach { ReachWarning }
+import ./held_up { HeldUp }
+import ./out_of_reach { Reach, ReachWarning }
 import ./potato { Potato }
 import ./words
 
@@ -70,41 +69,6 @@ view NextPlace(inspection: Inspection, place: Place) {
     <h2 class.long={name.char_count() > 8}>{name}</h2>
     <p class="layer">"{place.part.layer.label} layer"</p>
     <p class="spot">{place.spot.words}</p>
-  </div>
-}
-
-// A refusal takes the picture's room, since a toast could cover the buttons on a phone.
-view Reach(lot: Lot, current: Inspection, place: Place) {
-  var refused: Inspection? = none
-
-  fn pass_over() {
-    is_last = current.is_last_in_reach(place.part)
-    if saved.pass_over(lot) and is_last { @refused = current }
-  }
-
-  <div class="reach">
-    if @refused == current {
-      <p class="alert warning">"This is the lot's last layer in reach, so it can't be marked."</p>
-    } else {
-      <Crate layer={place.part.layer} spot={place.spot}/>
-    }
-    <button on.click={pass_over()}>"Can't reach it"</button>
-  </div>
-}
-
-table why_held_up(zone: Zone) -> Str {
-  :keep    => "A lot isn't kept until every part has been sampled."
-  :ship    => "A lot isn't shipped until every bin has given a potato."
-  :between => "The last cuts before the limit go to unsampled parts."
-}
-
-view HeldUp(inspection: Inspection) {
-  <div class="held-up">
-    <p class="eyebrow">"No verdict yet"</p>
-    <h2>{words.status(:held_up)}</h2>
-    <p>{why_held_up(inspection.zone())}</p>
-    <WaitingFor inspection={inspection}/>
-    <p class="note">"When you can get there, choose Back in reach under Bins."</p>
   </div>
 }
 
