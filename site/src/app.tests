@@ -1,5 +1,5 @@
 import test_tabs { css, open_tab }
-import ./helpers { after_filing, mark_bins, open_lot, open_saved, shed_text }
+import ./helpers { after_filing, choose_fates, open_lot, open_saved, shed_text }
 import ./rules/example { inspected }
 import ./rules/plan { Plan, usual_plan }
 
@@ -84,7 +84,7 @@ test "on a phone, a refusal and the buttons are in view however many bins there 
   set_time_limit(120s)
   tab = open_lot(inspected(List.filled(30, 20), "r".repeat(32)))
   tab.resize(360, 700)
-  mark_bins(tab, [("Bin 1", "Split off")])
+  choose_fates(tab, [("Bin 1", "Split off")])
   tab.click("Confirm")
   expect not tab.overflows_horizontally(css("dialog[open]"))
   for target in [css("dialog .alert"), "Name of the new lot", "Confirm"] {

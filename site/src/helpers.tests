@@ -50,7 +50,7 @@ pub fn open_wet_corner() -> BrowserTab {
 }
 
 // Opens the choices, and makes these for the bins that don't stay. It doesn't confirm them.
-pub fn mark_bins(tab: BrowserTab, choices: [(Str, Str)], new_name: Str? = none) {
+pub fn choose_fates(tab: BrowserTab, choices: [(Str, Str)], new_name: Str? = none) {
   tab.click("Inspect again")
   for (bin, fate) in choices { tab.click(in_row(bin, fate)) }
   if new_name is some(name) { tab.type("Name of the new lot", name) }

@@ -77,7 +77,7 @@ pub fn record(seen: Lot, finding: Finding) {
 pub fn undo(seen: Lot) { change(seen, it => it.undo()) }
 
 // Returns false if another tab has changed the lot.
-pub fn pass_over(seen: Lot) -> Bool { change(seen, it => it.pass_over()) }
+pub fn mark_out_of_reach(seen: Lot) -> Bool { change(seen, it => it.mark_out_of_reach()) }
 
 pub fn bring_back(seen: Lot, part: Part) { change(seen, it => it.bring_back(part)) }
 pub fn start_over(seen: Lot) { change(seen, it => it.start_over()) }

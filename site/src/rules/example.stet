@@ -21,7 +21,11 @@ pub fn inspected(
   bins = List.filled_by(loads.size, i => Bin { name: "Bin {first_bin + i}", tonnes: loads[i] })
   var inspection = Inspection(plan, bins)
   for letter in findings.replace(" ", "").bytes {
-    if letter == 'x' { inspection.pass_over() } else { inspection.record(finding_for(letter), day) }
+    if letter == 'x' {
+      inspection.mark_out_of_reach()
+    } else {
+      inspection.record(finding_for(letter), day)
+    }
   }
 
   inspection

@@ -217,7 +217,7 @@ fn wander(seed: u16, has_marks: Bool, check: fn(Inspection, [Part])) {
           marks.push(part)
         }
 
-        inspection.pass_over()
+        inspection.mark_out_of_reach()
       }
     }
 

@@ -1,8 +1,5 @@
 import test_tabs { BrowserTab, css, open_blank_tab, open_tab, wait }
-import ../helpers {
-  after_filing, choose, click_times, earlier_shed, mark_bins, open_lot, open_saved, open_wet_corner,
-  shed_text,
-}
+import ../helpers { after_filing, choose, choose_fates, click_times, earlier_shed, open_lot, open_saved, open_wet_corner, shed_text }
 import ../rules/example { inspected }
 
 with test_tabs
@@ -94,7 +91,7 @@ test "a kept lot falls due at midnight on an open page, and is still held" {
 test "both halves of a lot that was split are due until they're cut, with no next check" {
   set_time_limit(120s)
   tab = open_wet_corner()
-  mark_bins(tab, [("Bin 9", "Split off")], new_name: "Wet Nine")
+  choose_fates(tab, [("Bin 9", "Split off")], new_name: "Wet Nine")
   tab.click("Confirm")
   expect dates(tab) == ["Due"]
   tab.click("Report")

@@ -1,8 +1,5 @@
 import test_tabs { BrowserTab, css, open_tab, wait }
-import ../helpers {
-  after_filing, choose, click_times, download_rows, earlier_shed, mark_bins, open_lot, open_saved,
-  open_wet_corner,
-}
+import ../helpers { after_filing, choose, choose_fates, click_times, download_rows, earlier_shed, open_lot, open_saved, open_wet_corner }
 import ../rules/example { inspected }
 
 with test_tabs
@@ -12,7 +9,7 @@ fn history(tab: BrowserTab) -> List<Text> { tab.texts(css(".history :is(h3, .tag
 test "an entry gives what was found and where the bins went, whatever becomes of the new lot" {
   tab = open_wet_corner()
   expect not tab.is_visible("History")
-  mark_bins(tab, [("Bin 9", "Split off")], new_name: "Wet Nine")
+  choose_fates(tab, [("Bin 9", "Split off")], new_name: "Wet Nine")
   tab.click("Confirm")
   entry: List<Text> = [
     "1 March 2027",
@@ -38,7 +35,7 @@ test "an entry gives what was found and where the bins went, whatever becomes of
 
 test "a closed lot's history names the bins that left" {
   tab = open_wet_corner()
-  mark_bins(tab, ["Bin 7", "Bin 8", "Bin 9", "Bin 10"].map(bin => (bin, "Has left the shed")))
+  choose_fates(tab, ["Bin 7", "Bin 8", "Bin 9", "Bin 10"].map(bin => (bin, "Has left the shed")))
   tab.click("Confirm")
   expect history(tab).last() == "Bin 7, Bin 8, Bin 9, and Bin 10 left the shed"
 }

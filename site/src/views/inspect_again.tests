@@ -1,6 +1,6 @@
 import test_tabs { BrowserTab, css, in_row, open_tab }
 import ../helpers {
-  after_filing, click_times, download_rows, earlier_shed, mark_bins, open_lot, open_saved,
+  after_filing, choose_fates, click_times, download_rows, earlier_shed, open_lot, open_saved,
   open_wet_corner, shed_text,
 }
 import ../rules/example { inspected }
@@ -19,7 +19,7 @@ fn expect_refused(tab: BrowserTab, reason: Str) {
 test "the choices show each bin's counts and cluster, and cancelling changes nothing" {
   tab = open_wet_corner()
   before = tab.stored(:unsent, "shed")
-  mark_bins(tab, [("Bin 9", "Split off"), ("Bin 7", "Has left the shed")], new_name: "Wet Nine")
+  choose_fates(tab, [("Bin 9", "Split off"), ("Bin 7", "Has left the shed")], new_name: "Wet Nine")
   expect tab.texts(css(".choice :is(h3, .tag, .note)")) == [
     "Bin 7",
     "18 t · 6 sound, 0 bruised and 0 rotten",
@@ -51,7 +51,7 @@ test "keys neither undo a cut behind the choices, nor confirm them" {
 test "a bad bin that's split off is shipped alone, and its neighbors are kept" {
   set_time_limit(120s)
   tab = open_wet_corner()
-  mark_bins(tab, [("Bin 9", "Split off")], new_name: "Wet Nine")
+  choose_fates(tab, [("Bin 9", "Split off")], new_name: "Wet Nine")
   tab.click("Confirm")
   expect tab.is_visible("3 bins · 54 t · 3% rot is acceptable, 12% is not")
   expect tab.texts(css(".bin h3")) == ["Bin 7", "Bin 8", "Bin 10"]
@@ -78,7 +78,7 @@ test "a bad bin that's split off is shipped alone, and its neighbors are kept" {
 
 test "a lot whose bins have all left is closed, and keeps its name" {
   tab = open_wet_corner()
-  mark_bins(tab, ["Bin 7", "Bin 8", "Bin 9", "Bin 10"].map(bin => (bin, "Has left the shed")))
+  choose_fates(tab, ["Bin 7", "Bin 8", "Bin 9", "Bin 10"].map(bin => (bin, "Has left the shed")))
   expect tab.is_visible("No bin stays, so this lot will be closed. This can't be undone.")
   tab.click("Confirm")
   expect tab.is_visible("Closed") and download_rows(tab).size == 21
@@ -97,7 +97,7 @@ test "a lot whose bins have all left is closed, and keeps its name" {
 
 test "a blank name, a name in use and a stale lot are each refused, and her choices stay" {
   tab = open_wet_corner()
-  mark_bins(tab, [("Bin 9", "Split off")])
+  choose_fates(tab, [("Bin 9", "Split off")])
   expect_refused(tab, "Give the new lot a name.")
   tab.type("Name of the new lot", "Stony Field Desiree")
   expect_refused(tab, "There's already a lot called Stony Field Desiree.")
@@ -116,7 +116,7 @@ test "a blank name, a name in use and a stale lot are each refused, and her choi
 test "of two tabs that inspect a lot again, only the first does" {
   text = shed_text([inspected([5, 5], "rrr.")])
   tab = open_saved(text, "/?lot=1")
-  mark_bins(tab, [("Bin 1", "Split off")], new_name: "Door")
+  choose_fates(tab, [("Bin 1", "Split off")], new_name: "Door")
   theirs = after_filing(text, each([:stays, :stays], [:split_off, :stays], [:left, :left]))
   tab.store(:unsent, "shed", theirs, is_heard: each(true, false))
   expect_refused(tab, has_changed)
@@ -125,7 +125,7 @@ test "of two tabs that inspect a lot again, only the first does" {
 
 test "another tab's work on other lots is kept, and its new names count" {
   tab = open_lot(inspected([5, 5], "rrr."))
-  mark_bins(tab, [("Bin 1", "Split off")], new_name: "south")
+  choose_fates(tab, [("Bin 1", "Split off")], new_name: "south")
   theirs = shed_text([inspected([5, 5], "rrr."), inspected([5], "b")])
   tab.store(:unsent, "shed", theirs, is_heard: false)
   expect_refused(tab, "There's already a lot called south.")
@@ -137,7 +137,7 @@ test "another tab's work on other lots is kept, and its new names count" {
 test "if storage is full, neither half is saved until both can be" {
   text = shed_text([inspected([5, 5], "rrr.")])
   tab = open_saved(text, "/?lot=1")
-  mark_bins(tab, [("Bin 1", "Split off")], new_name: "Hill")
+  choose_fates(tab, [("Bin 1", "Split off")], new_name: "Hill")
   tab.set_storage_full(true)
   tab.click("Confirm")
   expect tab.stored(:unsent, "shed") == text

@@ -9,9 +9,9 @@ import ./words
 pub view Reach(lot: Lot, current: Inspection, place: Place) {
   var refused: Inspection? = none
 
-  fn pass_over() {
+  fn mark() {
     is_last = current.is_last_in_reach(place.part)
-    if saved.pass_over(lot) and is_last { @refused = current }
+    if saved.mark_out_of_reach(lot) and is_last { @refused = current }
   }
 
   <div class="reach">
@@ -20,7 +20,7 @@ pub view Reach(lot: Lot, current: Inspection, place: Place) {
     } else {
       <Crate layer={place.part.layer} spot={place.spot}/>
     }
-    <button on.click={pass_over()}>"Can't reach it"</button>
+    <button on.click={mark()}>"Can't reach it"</button>
   </div>
 }
 

@@ -1,6 +1,6 @@
 import random
 import test_tabs { BrowserTab, css }
-import ../helpers { after_filing, choose, click_times, mark_bins, open_lot, open_saved, shed_text }
+import ../helpers { after_filing, choose, choose_fates, click_times, open_lot, open_saved, shed_text }
 import ../rules/example { first_of_march, inspected }
 import ../rules/inspection { Inspection, Verdict }
 import ../rules/plan { Plan, usual_plan }
@@ -137,7 +137,7 @@ test "the warning outlasts a new name, but not starting over" {
 test "a closed lot has the warning in its history, and not on its card" {
   set_time_limit(120s)
   tab = ship_with_warning()
-  mark_bins(tab, ["Bin 1", "Bin 2", "Bin 3"].map(bin => (bin, "Has left the shed")))
+  choose_fates(tab, ["Bin 1", "Bin 2", "Bin 3"].map(bin => (bin, "Has left the shed")))
   tab.click("Confirm")
   expect tab.texts(css(".history :is(.tag, .alert)")) == ["Ship", warning]
   tab.click("Shed")
@@ -154,7 +154,7 @@ fn wander_to_verdict(seed: u16) -> (Inspection, Bool) {
   while inspection.verdict() is none {
     match rng.below(40) {
       0 => inspection.start_over()
-      1..=3 => inspection.pass_over()
+      1..=3 => inspection.mark_out_of_reach()
       4..=12 => inspection.undo()
       13..=24 => if inspection.out_of_reach.first() is some(part) { inspection.bring_back(part) }
       else => {

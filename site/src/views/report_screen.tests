@@ -1,9 +1,6 @@
 import random
 import test_tabs { BrowserTab, css, open_tab, wait }
-import ../helpers {
-  after_filing, click_times, earlier_shed, mark_bins, open_lot, open_saved, open_wet_corner,
-  shed_text,
-}
+import ../helpers { after_filing, choose_fates, click_times, earlier_shed, open_lot, open_saved, open_wet_corner, shed_text }
 import ../rules/clusters { cluster_in }
 import ../rules/example { inspected }
 import ../rules/plan { Plan, usual_plan }
@@ -117,7 +114,7 @@ test "the shipping order fits a tablet, and a sheet of paper" {
 
 test "the report lists every unfinished lot with its last inspection, outside the figures" {
   tab = open_wet_corner()
-  mark_bins(tab, [("Bin 9", "Split off")], new_name: "Wet Nine")
+  choose_fates(tab, [("Bin 9", "Split off")], new_name: "Wet Nine")
   tab.click("Confirm")
   tab.click("Report")
   tab.set_printing(each(false, true))

@@ -1,6 +1,6 @@
 import json
 import test_tabs { BrowserTab, css, open_tab }
-import ../helpers { mark_bins, open_saved }
+import ../helpers { choose_fates, open_saved }
 
 with test_tabs
 
@@ -37,7 +37,7 @@ test "every screen has the notice once: above its title, or after the bench if i
   set_time_limit(120s)
   tab = open_spoiled_example()
   tab.click("Wet Corner King Edward")
-  mark_bins(tab, ["Bin 7", "Bin 8", "Bin 9", "Bin 10"].map(bin => (bin, "Has left the shed")))
+  choose_fates(tab, ["Bin 7", "Bin 8", "Bin 9", "Bin 10"].map(bin => (bin, "Has left the shed")))
   tab.click("Confirm")
   landmarks = css("h1, .bench > .dates, [role=alert] p")
   for (address, title) in [

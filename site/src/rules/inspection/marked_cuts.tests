@@ -15,7 +15,7 @@ test "the saved count follows the cuts until one is made with a mark, and starti
   inspection.bring_back(Part { bin: 0, layer: :bottom })
   inspection.add_cut(:sound)
   expect saved_count(inspection) == 3
-  inspection.pass_over()
+  inspection.mark_out_of_reach()
   inspection.add_cut(:sound)
   expect saved_count(inspection) == 3 and inspection.has_marked_cut()
   for _ in 0..2 { inspection.undo() }

@@ -10,7 +10,7 @@ pub fn Inspection.is_last_in_reach(self, part: Part) -> Bool {
 }
 
 // Marks the layer that's named as out of reach, unless it's the last in reach.
-pub fn Inspection.pass_over(edit self) {
+pub fn Inspection.mark_out_of_reach(edit self) {
   claim if old @next_place() is some(place) and not old @is_last_in_reach(place.part) {
     @out_of_reach == old @out_of_reach + [place.part]
   } else {
