@@ -1,4 +1,5 @@
 @import "stet/look";
+@import "./steady_buttons.css";
 
 @palette { color: #7a4a21; gray: warm }
 

@@ -61,13 +61,13 @@ task start_each_screen_at_its_top {
 view Page() {
   on_bench = if screens.current is :lot(id) { lot_to_draw(id) } else { none }
 
-  // No warning goes above the cutting buttons, since it would move them.
+  // steady_buttons.css lays out the screen that has the cutting buttons.
   is_cutting = on_bench is some(lot) and not lot.is_closed()
 
   <div class.cutting={is_cutting} on.keydown={keys.press(event, on_bench)}>
     <TopBar/>
     <main id="screen" tabindex="-1">
-      if saved.is_unsaved { <Unsaved is_at_foot={is_cutting}/> }
+      if saved.is_unsaved { <Unsaved/> }
       if not is_cutting { <SetAside pieces={saved.set_aside}/> }
       <CurrentScreen/>
     </main>

@@ -1,5 +1,8 @@
 import test_tabs { BrowserTab, css, open_blank_tab, open_tab, wait }
-import ../helpers { after_filing, choose, choose_fates, click_times, earlier_shed, open_lot, open_saved, open_wet_corner, shed_text }
+import ../helpers {
+  after_filing, choose, choose_fates, click_times, earlier_shed, open_lot, open_saved,
+  open_wet_corner, shed_text,
+}
 import ../rules/example { inspected }
 
 with test_tabs

@@ -1,5 +1,8 @@
 import test_tabs { BrowserTab, css, open_tab, wait }
-import ../helpers { after_filing, choose, choose_fates, click_times, download_rows, earlier_shed, open_lot, open_saved, open_wet_corner }
+import ../helpers {
+  after_filing, choose, choose_fates, click_times, download_rows, earlier_shed, open_lot,
+  open_saved, open_wet_corner,
+}
 import ../rules/example { inspected }
 
 with test_tabs

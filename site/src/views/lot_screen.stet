@@ -17,7 +17,7 @@ pub view LotScreen(lot: Lot) {
   var under_review: Lot? = none
 
   <title>"{lot.name} · One More Potato"</title>
-  <div class="heading">
+  <div class="heading lot-heading">
     <hgroup>
       <h1>{lot.name}</h1>
       <p class="note">

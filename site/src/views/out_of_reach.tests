@@ -1,6 +1,8 @@
 import random
 import test_tabs { BrowserTab, css }
-import ../helpers { after_filing, choose, choose_fates, click_times, open_lot, open_saved, shed_text }
+import ../helpers {
+  after_filing, choose, choose_fates, click_times, open_lot, open_saved, shed_text,
+}
 import ../rules/example { first_of_march, inspected }
 import ../rules/inspection { Inspection, Verdict }
 import ../rules/plan { Plan, usual_plan }

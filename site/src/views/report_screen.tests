@@ -1,6 +1,9 @@
 import random
 import test_tabs { BrowserTab, css, open_tab, wait }
-import ../helpers { after_filing, choose_fates, click_times, earlier_shed, open_lot, open_saved, open_wet_corner, shed_text }
+import ../helpers {
+  after_filing, choose_fates, click_times, earlier_shed, open_lot, open_saved, open_wet_corner,
+  shed_text,
+}
 import ../rules/clusters { cluster_in }
 import ../rules/example { inspected }
 import ../rules/plan { Plan, usual_plan }

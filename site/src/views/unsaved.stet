@@ -5,10 +5,9 @@ import ../saved
 // The router's own question would come at every link too, and those lose nothing.
 fn ask_before_closing() { window.on_beforeunload(closing => closing.prevent_default()) }
 
-pub view Unsaved(is_at_foot: Bool) {
+pub view Unsaved() {
   <div
     class="alert danger heading unsaved screen-only"
-    class.at-foot={is_at_foot}
     role="alert"
     on.mount={ask_before_closing()}
   >
