@@ -68,8 +68,7 @@ view Page() {
     <TopBar/>
     <main id="screen" tabindex="-1">
       if saved.is_unsaved { <Unsaved/> }
-      if not is_cutting { <SetAside pieces={saved.set_aside}/> }
-      <CurrentScreen/>
+      <CurrentScreen><SetAside pieces={saved.set_aside}/></CurrentScreen>
     </main>
     <dialog.ConfirmDialog/>
     <toasts.ToastList/>
@@ -90,24 +89,27 @@ view TopBar() {
   </header>
 }
 
-view CurrentScreen() {
+// Returns the lot whose own screen is to be shown. A closed lot has that in place of its form.
+fn lot_with_own_screen() -> Lot? {
   match screens.current {
-    :shed => <ShedScreen/>
-    :report => <ReportScreen/>
-    :new_lot => <LotForm key="new" existing={none}/>
-    :edit_lot(id) => if lot_to_draw(id) is some(lot) {
-      if lot.is_closed() {
-        <LotScreen key={id} lot={lot}/>
-      } else {
-        <LotForm key={id} existing={lot}/>
-      }
-    } else {
-      <NoSuchLot/>
-    }
-    :lot(id) => if lot_to_draw(id) is some(lot) {
-      <LotScreen key={id} lot={lot}/>
-    } else {
-      <NoSuchLot/>
+    :lot(id) => lot_to_draw(id)
+    :edit_lot(id) if lot_to_draw(id) is some(lot) and lot.is_closed() => lot
+    else => none
+  }
+}
+
+// `children` is a notice. It's either handed to a lot's screen to place, or put above the title.
+view CurrentScreen(children: view()) {
+  if lot_with_own_screen() is some(lot) {
+    <LotScreen key={screens.current} lot={lot}>children()</LotScreen>
+  } else {
+    children()
+    match screens.current {
+      :shed => <ShedScreen/>
+      :report => <ReportScreen/>
+      :new_lot => <LotForm key="new" existing={none}/>
+      :edit_lot(id) if lot_to_draw(id) is some(lot) => <LotForm key={id} existing={lot}/>
+      :edit_lot(_) | :lot(_) => <NoSuchLot/>
     }
   }
 }

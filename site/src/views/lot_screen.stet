@@ -7,16 +7,18 @@ import ./evidence { Evidence }
 import ./history { History }
 import ./inspect_again { InspectAgain }
 import ./lot_menu { LotMenu }
-import ./set_aside { SetAside }
 import ./state_tag { StateTag }
 import ./unequal_bins { UnequalBins }
 import ./words
 
-pub view LotScreen(lot: Lot) {
+// `children` is a notice. It follows the bench, since it would move the buttons if it came and went
+// above them. A closed lot has no bench, so there it's above the title.
+pub view LotScreen(lot: Lot, children: view()) {
   // The choices stay open on the lot as she saw it, whatever another tab does to it.
   var under_review: Lot? = none
 
   <title>"{lot.name} · One More Potato"</title>
+  if lot.is_closed() { children() }
   <div class="heading lot-heading">
     <hgroup>
       <h1>{lot.name}</h1>
@@ -35,7 +37,7 @@ pub view LotScreen(lot: Lot) {
     <div class="work">
       <Bench lot={lot} current={current} on.inspect_again={@under_review = lot}/>
       <div class="beside">
-        <SetAside pieces={saved.set_aside}/>
+        children()
         <UnequalBins inspection={current}/>
         <Evidence inspection={current}/>
       </div>
