@@ -1,7 +1,6 @@
 import test_tabs { css, open_tab }
 import ./helpers { after_filing, choose_fates, open_lot, open_saved, shed_text }
 import ./rules/example { inspected }
-import ./rules/plan { Plan, usual_plan }
 
 with test_tabs
 
@@ -39,48 +38,7 @@ test "every screen fits a phone" {
   }
 }
 
-test "on a phone the buttons are in view, and stay put when the verdict comes" {
-  tab = open_lot(inspected([5], ".".repeat(30)))
-  tab.resize(360, 700)
-  before = tab.bounding_box("Sound")
-  expect before.y + before.height < 700.0
-  tab.click("Sound")
-  expect tab.is_visible("Keep it in storage") and tab.bounding_box("Sound") == before
-}
-
-test "nor do they move for the first date, or for an undecided lot's three choices" {
-  tab = open_lot(inspected([5], "", plan: Plan { ..usual_plan, limit: 3 }))
-  tab.resize(360, 700)
-  before = tab.bounding_box("Sound")
-  for _ in 0..3 {
-    tab.click("Sound")
-    expect tab.bounding_box("Sound") == before
-  }
-
-  expect tab.is_visible("Allow 20 more") and tab.is_visible("Inspect again")
-}
-
-test "nor for a mark, its refusal or a lot that's held up, even with the longest name" {
-  tab = open_saved(shed_text([inspected([5], "")]).replace("Bin 1", "W".repeat(24)), "/?lot=1")
-  tab.resize(each(320, 360, 430), 700)
-  before = tab.bounding_box("Sound")
-  expect before.y + before.height < 700.0
-  for _ in 0..3 {
-    tab.click("Can't reach it")
-    expect tab.bounding_box("Sound") == before
-  }
-
-  expect tab.has_text(css(".stage"), "last layer in reach")
-  tab.store(
-    :unsent,
-    "shed",
-    shed_text([inspected([5], "xx" + ".".repeat(31))]).replace("Bin 1", "W".repeat(24)),
-  )
-  expect tab.is_visible("Held up") and tab.bounding_box("Sound") == before
-  expect not tab.overflows_horizontally(css("html"))
-}
-
-test "on a phone, a refusal and the buttons are in view however many bins there are" {
+test "on a phone, Inspect again keeps its refusal and Confirm in view however many bins there are" {
   set_time_limit(120s)
   tab = open_lot(inspected(List.filled(30, 20), "r".repeat(32)))
   tab.resize(360, 700)
@@ -103,7 +61,7 @@ test "a history fits a phone, even with the longest names" {
   }
 }
 
-test "so does the report of a lot that's held up or couldn't be compared" {
+test "the report of a lot that's held up or couldn't be compared fits a phone" {
   set_time_limit(120s)
   text = shed_text([inspected([5, 5], "xxx rrr"), inspected([5, 5], "rrr.")])
   tab = open_saved(

@@ -1,4 +1,5 @@
-// On a phone, the cutting buttons begin in view and stay under her thumb.
+// On a phone, the cutting buttons begin in view and stay under her thumb. Every test of that
+// rule is here, and site/steady_buttons.css is what keeps it.
 import test_tabs { BoundingBox, BrowserTab, css, open_tab, wait }
 import ./helpers { choose, open_saved, shed_text }
 import ./rules/example { inspected }
@@ -19,6 +20,15 @@ fn long_acre(inspection: Inspection) -> Text {
   shed_text([inspection]).replace("North", "Long Acre Maris Piper")
 }
 
+// These are the longest names that the form takes, in the widest letter.
+fn with_long_bin_name(inspection: Inspection) -> Text {
+  shed_text([inspection]).replace("Bin 1", "W".repeat(24))
+}
+
+fn with_long_names(inspection: Inspection) -> Text {
+  with_long_bin_name(inspection).replace("North", "W".repeat(60))
+}
+
 fn Phone.buttons(self) -> List<BoundingBox> { @tab.bounding_boxes(css(".finding")) }
 
 fn is_inside(box: BoundingBox, outer: BoundingBox) -> Bool {
@@ -31,6 +41,11 @@ fn is_inside(box: BoundingBox, outer: BoundingBox) -> Bool {
 fn Phone.has_in_view(self, selector: Str) -> Bool {
   window = BoundingBox { x: 0.0, y: 0.0, width: F64(@width), height: F64(@height) }
   @tab.bounding_boxes(css(selector)).all(box => is_inside(box, window))
+}
+
+fn Phone.expect_bench_in_view(self) {
+  expect @has_in_view(".place > *, .finding")
+  expect @buttons().all(box => box.y + box.height < F64(@height))
 }
 
 // Her thumb stays where it is, and she's too slow for it to be taken as a double tap.
@@ -51,7 +66,7 @@ test "a second tap on Rotten is counted, though the first brought the warning of
   expect phone.has_in_view(".unsaved")
 }
 
-test "so is one after the first took that warning away" {
+test "a second tap on Rotten is counted, though the first took the warning of unsaved changes away" {
   phone = open_phone(shed_text([inspected([20, 20, 20], ".".repeat(8))]), (375, 667))
   before = phone.buttons()
   phone.tab.set_storage_full(true)
@@ -81,7 +96,7 @@ test "the warning of unsaved changes is at the window's foot only while she's cu
 }
 
 fn Phone.expect_steady_through(self, taps: [(Str, Int)]) {
-  expect @has_in_view(".place > *, .finding")
+  @expect_bench_in_view()
   before = @buttons()
   for (label, times) in taps {
     for _ in 0..times {
@@ -99,14 +114,42 @@ test "on a small or sideways phone, the buttons begin in view and stay put all t
   expect phone.tab.is_visible("Keep it in storage")
 }
 
-test "they stay put on the way to Undecided too" {
+test "on the smallest phone, the buttons stay put all the way to Undecided" {
   inspection = inspected([20, 20, 20], "", plan: Plan { ..usual_plan, limit: 9 })
   phone = open_phone(long_acre(inspection), (320, 568))
   phone.expect_steady_through([("Rotten", 1), ("Sound", 8)])
   expect phone.tab.is_visible("Allow 20 more")
 }
 
-test "once she has scrolled, they stay put from bin to bin, through a hold-up and to a verdict" {
+test "the buttons of a lot with one bin stay put when its verdict comes" {
+  phone = open_phone(shed_text([inspected([5], ".".repeat(30))]), (360, 700))
+  phone.expect_steady_through([("Sound", 1)])
+  expect phone.tab.is_visible("Keep it in storage")
+}
+
+test "the buttons stay put for the first date, and for an undecided lot's three choices" {
+  short = inspected([5], "", plan: Plan { ..usual_plan, limit: 3 })
+  phone = open_phone(shed_text([short]), (360, 700))
+  phone.expect_steady_through([("Sound", 3)])
+  expect phone.tab.is_visible("Allow 20 more") and phone.tab.is_visible("Inspect again")
+}
+
+test "the buttons stay put for a mark, its refusal and a hold-up, in a bin with the longest name" {
+  size = (each(320, 360, 430), 700)
+  phone = open_phone(with_long_bin_name(inspected([5], "")), size)
+  before = phone.buttons()
+  phone.expect_steady_through([("Can't reach it", 3)])
+  expect phone.tab.has_text(css(".stage"), "last layer in reach")
+  phone.tab.store(:unsent, "shed", with_long_bin_name(inspected([5], "xx" + ".".repeat(31))))
+  expect phone.tab.is_visible("Held up") and phone.buttons() == before
+  expect not phone.tab.overflows_horizontally(css("html"))
+}
+
+test "the warning of unequal bins leaves the buttons in view" {
+  open_phone(shed_text([inspected([500, 1], ".")]), (360, 700)).expect_bench_in_view()
+}
+
+test "once she has scrolled, the buttons stay put from bin to bin, and to a hold-up or a verdict" {
   set_time_limit(120s)
   phone = open_phone(long_acre(inspected([20, 20, 20], "")), (320, 568))
   phone.tab.scroll_by(css(".findings"), 0.0, 140.0)
@@ -116,11 +159,6 @@ test "once she has scrolled, they stay put from bin to bin, through a hold-up an
   phone.tab.store(:unsent, "shed", long_acre(inspected([20, 20, 20], "")))
   phone.expect_steady_through([("Sound", 9), ("Undo", 2), ("Rotten", 3)])
   expect phone.tab.is_visible("Ship it early")
-}
-
-// The longest names that the form takes, in the widest letter.
-fn with_long_names(inspection: Inspection) -> Text {
-  shed_text([inspection]).replace("North", "W".repeat(60)).replace("Bin 1", "W".repeat(24))
 }
 
 // A shed for each thing that the bench can show. The bins are unequal enough for their warning.
@@ -152,7 +190,7 @@ test "whatever the lot's screen shows, and however far it's scrolled, the button
   phone = open_phone(sheds[0], size)
   tab = phone.tab
   tab.set_reduced_motion(true)
-  expect phone.has_in_view(".place > *, .finding")
+  phone.expect_bench_in_view()
 
   // She scrolls not at all, into the place, or until the buttons are at the very top.
   top = phone.buttons()[0].y

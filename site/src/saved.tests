@@ -42,7 +42,7 @@ test "a mark is never put on a place that wasn't on screen" {
   expect tab.texts(css(".count")) == ["10", "0", "0"]
 }
 
-test "nor is one taken away from a lot that has changed" {
+test "a mark is never taken away from a lot that has changed" {
   tab = open_lot(inspected([5], "x"))
   expect_refused(tab, [inspected([5], "x.")], () => tab.click("Back in reach: Bin 1, top"))
 }

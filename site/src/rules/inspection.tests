@@ -136,7 +136,7 @@ test "a layer that was never reached holds up a keep, until it's back and has be
   expect inspection.verdict() == :keep
 }
 
-test "such a layer doesn't hold up shipping, but a bin with no cut does" {
+test "a layer that was never reached doesn't hold up shipping, but a bin with no cut does" {
   expect inspected([20, 20], "x rrr r").verdict() == :ship
   inspection = inspected([20, 20, 20], "xxx rrr rrr")
   expect inspection.cuts.map(cut => cut.part.bin) == [1, 1, 1, 2]
@@ -233,7 +233,7 @@ test "places and marks match a slow model" (seed: u16, has_marks: Bool) {
   })
 }
 
-test "with marks too, a run ends when and how it was foretold" (seed: u16, finding: Finding) {
+test "among marks, a run ends when and how it was foretold" (seed: u16, finding: Finding) {
   set_time_limit(120s)
   wander(seed, true, (inspection, _) => {
     var played = copy inspection

@@ -79,7 +79,7 @@ test "Back in reach doesn't lift the warning, even from cuts that an earlier ver
   expect is_warned(tab, ".outcome")
 }
 
-test "undoing every cut that was made with a mark lifts it" {
+test "undoing every cut that was made with a mark lifts the warning" {
   inspection = inspected([20, 20, 20], ".".repeat(9))
   tab = if each(false, true) {
     open_saved(shed_with_bare_marks, "/?lot=3")

@@ -1,5 +1,5 @@
 import test_tabs { css }
-import ../helpers { choose, earlier_shed, open_lot, open_saved, shed_text }
+import ../helpers { choose, earlier_shed, open_saved, shed_text }
 import ../rules/example { inspected }
 
 with test_tabs
@@ -21,7 +21,7 @@ test "a saved lot with too light a bin keeps its verdict, with a warning, and ca
   expect tab.texts(css(".verdict:first-of-type :is(h3, .tag, .alert)")) == ["Hill", "Keep", warning]
 }
 
-test "such a lot can be undone, cut and started over" {
+test "a saved lot with too light a bin can be undone, cut and started over" {
   tab = open_saved(earlier_shed, "/?lot=1")
   tab.click("Undo")
   tab.click("Bruised")
@@ -34,18 +34,11 @@ test "such a lot can be undone, cut and started over" {
   expect tab.texts(css(".count")) == ["1", "0", "0"]
 }
 
-test "only such a lot is warned of, whatever its verdict, and on paper too" {
+test "only a lot with too light a bin is warned of, whatever its verdict, and on paper too" {
   tab = open_saved(shed_text([inspected([19, 1], "rrrr"), inspected([19.1, 1], "rrrr")]), "/?lot=1")
   expect not tab.is_visible(warning)
   tab.click("Report")
   tab.set_printing(each(false, true))
   expect tab.texts(css(".verdict h3, .verdict .alert")) == ["North", "South", warning]
   expect tab.is_visible(warning)
-}
-
-test "on a phone the warning leaves the buttons in view" {
-  tab = open_lot(inspected([500, 1], "."))
-  tab.resize(360, 700)
-  box = tab.bounding_box("Sound")
-  expect box.y + box.height < 700.0
 }
