@@ -1,12 +1,14 @@
 import test_tabs { css, open_tab }
-import ./helpers { after_filing, choose_fates, open_lot, open_saved, shed_text }
+import ./helpers {
+  after_filing, choose_fates, open_example, open_lot, open_saved, save_elsewhere, saved_text,
+  shed_text,
+}
 import ./rules/example { inspected }
 
 with test_tabs
 
 test "the example shed has a lot with each outcome, and is there after a reload" {
-  tab = open_tab("/")
-  tab.click("Try an example shed")
+  tab = open_example()
   tab.reload()
   expect tab.is_visible("3 of 4 lots finished")
   expect tab.texts(css(".lot .tag")) == ["In progress", "Ship", "Keep", "Undecided"]
@@ -20,8 +22,8 @@ test "the example shed has a lot with each outcome, and is there after a reload"
 
 test "a saved shed that breaks a rule isn't trusted" {
   tab = open_lot(inspected([5], "."))
-  text = tab.stored(:unsent, "shed") else panic("the shed should be saved")
-  tab.store(:unsent, "shed", text.replace(`"bin":0`, `"bin":4`))
+  text = saved_text(tab)
+  save_elsewhere(tab, text.replace(`"bin":0`, `"bin":4`))
   tab.reload()
   expect tab.is_visible("Saved in this browser but unreadable, and so set aside: North.")
   expect tab.is_visible("That lot isn't in this shed")

@@ -1,5 +1,5 @@
 import json
-import test_tabs { BrowserTab, css, in_row, open_tab }
+import test_tabs { BrowserTab, TabStorageArea, css, in_row, open_tab }
 import ./rules/filing { Fate, Filed }
 import ./rules/inspection { Inspection }
 import ./rules/shed { Shed }
@@ -29,9 +29,24 @@ pub fn after_filing(text: Str, fates: [Fate]) -> Text {
   json.encode(store)
 }
 
+const shed_area = TabStorageArea.unsent
+const shed_key = "shed"
+
+pub fn has_saved(tab: BrowserTab) -> Bool { tab.stored(shed_area, shed_key) is not none }
+
+// Returns the shed as it's saved in the tab's browser.
+pub fn saved_text(tab: BrowserTab) -> Text {
+  tab.stored(shed_area, shed_key) else panic("a shed should be saved")
+}
+
+// Saves a shed as another tab would. A tab that's frozen doesn't hear of it.
+pub fn save_elsewhere(tab: BrowserTab, text: Str, is_heard: Bool = true) {
+  tab.store(shed_area, shed_key, text, is_heard: is_heard)
+}
+
 pub fn open_saved(text: Str, address: Str) -> BrowserTab {
   tab = open_tab("/")
-  tab.store(:unsent, "shed", text)
+  save_elsewhere(tab, text)
   tab.visit(address)
   tab
 }
@@ -41,10 +56,15 @@ pub fn open_lot(inspection: Inspection) -> BrowserTab {
   open_saved(shed_text([inspection]), "/?lot=1")
 }
 
-// Adds the example shed, and opens the lot whose rot is all in Bin 9.
-pub fn open_wet_corner() -> BrowserTab {
+pub fn open_example() -> BrowserTab {
   tab = open_tab("/")
   tab.click("Try an example shed")
+  tab
+}
+
+// Opens the example shed's lot whose rot is all in Bin 9.
+pub fn open_wet_corner() -> BrowserTab {
+  tab = open_example()
   tab.click("Wet Corner King Edward")
   tab
 }

@@ -1,7 +1,7 @@
 // On a phone, the cutting buttons begin in view and stay under her thumb. Every test of that
 // rule is here, and site/steady_buttons.css is what keeps it.
 import test_tabs { BoundingBox, BrowserTab, css, open_tab, wait }
-import ./helpers { choose, open_saved, shed_text }
+import ./helpers { choose, open_example, open_saved, save_elsewhere, saved_text, shed_text }
 import ./rules/example { inspected }
 import ./rules/inspection { Inspection }
 import ./rules/plan { Plan, usual_plan }
@@ -74,13 +74,11 @@ test "a second tap on Rotten is counted, though the first took the warning of un
   expect phone.buttons() == before
   phone.tab.set_storage_full(false)
   phone.tap_twice_on_rotten()
-  expect phone.tab.stored(:unsent, "shed")
-    == shed_text([inspected([20, 20, 20], ".".repeat(9) + "rr")])
+  expect saved_text(phone.tab) == shed_text([inspected([20, 20, 20], ".".repeat(9) + "rr")])
 }
 
 test "the warning of unsaved changes is at the window's foot only while she's cutting" {
-  tab = open_tab("/")
-  tab.click("Try an example shed")
+  tab = open_example()
   tab.resize(375, 667)
   tab.click("Long Acre Maris Piper")
   tab.set_storage_full(true)
@@ -140,7 +138,7 @@ test "the buttons stay put for a mark, its refusal and a hold-up, in a bin with 
   before = phone.buttons()
   phone.expect_steady_through([("Can't reach it", 3)])
   expect phone.tab.has_text(css(".stage"), "last layer in reach")
-  phone.tab.store(:unsent, "shed", with_long_bin_name(inspected([5], "xx" + ".".repeat(31))))
+  save_elsewhere(phone.tab, with_long_bin_name(inspected([5], "xx" + ".".repeat(31))))
   expect phone.tab.is_visible("Held up") and phone.buttons() == before
   expect not phone.tab.overflows_horizontally(css("html"))
 }
@@ -156,7 +154,7 @@ test "once she has scrolled, the buttons stay put from bin to bin, and to a hold
   wait(1s)
   phone.expect_steady_through([("Rotten", 4), ("Can't reach it", 3)])
   expect phone.tab.is_visible("Held up")
-  phone.tab.store(:unsent, "shed", long_acre(inspected([20, 20, 20], "")))
+  save_elsewhere(phone.tab, long_acre(inspected([20, 20, 20], "")))
   phone.expect_steady_through([("Sound", 9), ("Undo", 2), ("Rotten", 3)])
   expect phone.tab.is_visible("Ship it early")
 }
@@ -201,7 +199,7 @@ test "whatever the lot's screen shows, and however far it's scrolled, the button
   expect buttons[0].y.is_near(top - distance, 1.0)
 
   for text in sheds {
-    tab.store(:unsent, "shed", text)
+    save_elsewhere(tab, text)
     expect phone.buttons() == buttons
     stage = tab.bounding_box(css(".stage"))
     expect tab.bounding_boxes(css(".stage > * > *")).all(box => is_inside(box, stage))
@@ -209,7 +207,7 @@ test "whatever the lot's screen shows, and however far it's scrolled, the button
 
   // Another tab keeps getting in first, so each tap is refused with a notice.
   for text in [sheds[1], sheds[0]] {
-    tab.store(:unsent, "shed", text, is_heard: false)
+    save_elsewhere(tab, text, is_heard: false)
     tab.click("Sound")
     phone.expect_uncovered(buttons, ".toast")
   }

@@ -1,5 +1,5 @@
 import test_tabs { BrowserTab, css, open_tab }
-import ./helpers { choose, open_lot, open_saved, shed_text }
+import ./helpers { choose, open_lot, open_saved, save_elsewhere, saved_text, shed_text }
 import ./rules/example { inspected }
 import ./rules/plan { Plan, usual_plan }
 
@@ -7,17 +7,17 @@ with test_tabs
 
 // Another tab saves these lots while this one is frozen, so this one still shows the old ones when
 // the grower takes her steps.
-fn expect_refused(tab: BrowserTab, newest: [Inspection], steps: fn()) {
-  tab.store(:unsent, "shed", shed_text(newest), is_heard: false)
+fn expect_stale_steps_refused(tab: BrowserTab, newest: [Inspection], steps: fn()) {
+  save_elsewhere(tab, shed_text(newest), is_heard: false)
   steps()
   expect tab.has_text(css(".toast"), "had just changed, so nothing was done")
-  expect tab.stored(:unsent, "shed") == shed_text(newest)
+  expect saved_text(tab) == shed_text(newest)
 }
 
 test "a finding is never recorded against a place that wasn't on screen" {
   tab = open_lot(inspected([5], "."))
   uses_key = each(false, true)
-  expect_refused(tab, [inspected([5], ".b")], () => {
+  expect_stale_steps_refused(tab, [inspected([5], ".b")], () => {
     expect tab.is_visible("Middle layer")
     if uses_key { tab.press("r") } else { tab.click("Rotten") }
   })
@@ -25,87 +25,103 @@ test "a finding is never recorded against a place that wasn't on screen" {
   // The refusal brings the screen up to date, so the next tap counts.
   expect tab.is_visible("Bottom layer")
   tab.click("Rotten")
-  expect tab.stored(:unsent, "shed") == shed_text([inspected([5], ".br")])
+  expect saved_text(tab) == shed_text([inspected([5], ".br")])
 }
 
 test "an undo never removes a cut that wasn't on screen" {
   tab = open_lot(inspected([5], ".."))
   uses_key = each(false, true)
-  expect_refused(tab, [inspected([5], ".r")], () => {
+  expect_stale_steps_refused(tab, [inspected([5], ".r")], () => {
     if uses_key { tab.press("u") } else { tab.click("Undo") }
   })
 }
 
 test "a mark is never put on a place that wasn't on screen" {
   tab = open_lot(inspected([20, 20, 20], ".".repeat(9)))
-  expect_refused(tab, [inspected([20, 20, 20], ".".repeat(10))], () => tab.click("Can't reach it"))
+  expect_stale_steps_refused(
+    tab,
+    [inspected([20, 20, 20], ".".repeat(10))],
+    () => tab.click("Can't reach it"),
+  )
   expect tab.texts(css(".count")) == ["10", "0", "0"]
 }
 
 test "a mark is never taken away from a lot that has changed" {
   tab = open_lot(inspected([5], "x"))
-  expect_refused(tab, [inspected([5], "x.")], () => tab.click("Back in reach: Bin 1, top"))
+  expect_stale_steps_refused(
+    tab,
+    [inspected([5], "x.")],
+    () => tab.click("Back in reach: Bin 1, top"),
+  )
 }
 
 test "a cut is refused if another tab has just marked its place" {
   tab = open_lot(inspected([5], "."))
-  expect_refused(tab, [inspected([5], ".x")], () => tab.click("Sound"))
+  expect_stale_steps_refused(tab, [inspected([5], ".x")], () => tab.click("Sound"))
 }
 
 test "a stale screen isn't told that a layer is the last in reach" {
   tab = open_lot(inspected([5], "xx"))
-  expect_refused(tab, [inspected([5], "x")], () => tab.click("Can't reach it"))
+  expect_stale_steps_refused(tab, [inspected([5], "x")], () => tab.click("Can't reach it"))
   expect tab.count(css(".reach .alert")) == 0
 }
 
 test "a stale screen can't raise a limit, or save a form" {
   short = Plan { ..usual_plan, limit: 3 }
   tab = open_lot(inspected([5], "...", plan: short))
-  expect_refused(tab, [inspected([5], "..", plan: short)], () => tab.click("Allow 20 more"))
+  expect_stale_steps_refused(
+    tab,
+    [inspected([5], "..", plan: short)],
+    () => tab.click("Allow 20 more"),
+  )
 
   tab.visit("/?edit=1")
   tab.type("Lot name", "North End")
-  expect_refused(tab, [inspected([5, 5], "")], () => tab.click("Save"))
+  expect_stale_steps_refused(tab, [inspected([5, 5], "")], () => tab.click("Save"))
 }
 
 test "a tap doesn't bring back a lot that has been deleted" {
   tab = open_saved(shed_text([inspected([5], ""), inspected([5], "")]), "/?lot=2")
-  expect_refused(tab, [inspected([5], "")], () => tab.click("Rotten"))
+  expect_stale_steps_refused(tab, [inspected([5], "")], () => tab.click("Rotten"))
   expect tab.is_visible("That lot isn't in this shed")
 }
 
 test "a tap goes to its own lot, and keeps what another tab did to the rest" {
   tab = open_saved(shed_text([inspected([5], ""), inspected([5], "")]), "/?lot=2")
-  tab.store(:unsent, "shed", shed_text([inspected([5], "b"), inspected([5], "")]), is_heard: false)
+  save_elsewhere(tab, shed_text([inspected([5], "b"), inspected([5], "")]), is_heard: false)
   if each(false, true) { tab.press("r") } else { tab.click("Rotten") }
-  expect tab.stored(:unsent, "shed") == shed_text([inspected([5], "b"), inspected([5], "r")])
+  expect saved_text(tab) == shed_text([inspected([5], "b"), inspected([5], "r")])
   expect tab.count(css(".toast")) == 0
 }
 
 test "deleting a lot never erases cuts that weren't on screen" {
   tab = open_lot(inspected([5], ""))
   choose(tab, "Delete lot")
-  expect_refused(tab, [inspected([5], ".br")], () => tab.click("Delete"))
+  expect_stale_steps_refused(tab, [inspected([5], ".br")], () => tab.click("Delete"))
   expect tab.texts(css(".count")) == ["1", "1", "1"]
 }
 
 test "emptying the shed deletes nothing if any of its lots has changed" {
   tab = open_saved(shed_text([inspected([5], ""), inspected([5], "")]), "/")
   tab.click("Empty the shed")
-  expect_refused(tab, [inspected([5], ""), inspected([5], "r")], () => tab.click("Delete all"))
+  expect_stale_steps_refused(
+    tab,
+    [inspected([5], ""), inspected([5], "r")],
+    () => tab.click("Delete all"),
+  )
 }
 
 test "emptying the shed spares a lot that another tab adds during the question" {
   tab = open_saved(shed_text([inspected([5], "")]), "/")
   tab.click("Empty the shed")
-  tab.store(:unsent, "shed", shed_text([inspected([5], ""), inspected([5], "r")]))
+  save_elsewhere(tab, shed_text([inspected([5], ""), inspected([5], "r")]))
   tab.click("Delete all")
   expect tab.texts(css(".lot h2")) == ["South"]
 }
 
 test "the examples never replace a lot that this tab hadn't heard of" {
   tab = open_tab("/")
-  tab.store(:unsent, "shed", shed_text([inspected([5], "r")]), is_heard: false)
+  save_elsewhere(tab, shed_text([inspected([5], "r")]), is_heard: false)
   tab.click("Try an example shed")
   expect tab.is_visible("North") and tab.is_visible("3 of 5 lots finished")
 }
@@ -117,7 +133,7 @@ test "the grower is told of a cut that couldn't be saved, and it's saved with th
   expect tab.has_text(css("body"), "Your changes couldn't be saved on this device.")
   tab.set_storage_full(false)
   tab.click("Sound")
-  expect tab.stored(:unsent, "shed") == shed_text([inspected([5], "r.")])
+  expect saved_text(tab) == shed_text([inspected([5], "r.")])
 }
 
 test "a reload asks before it throws away the cut that ended a test" {
@@ -202,7 +218,7 @@ test "trying again never writes over another tab's cuts, and hers can still be d
   tab.set_storage_full(false)
   open_tab("/?lot=1").click("Bruised")
   tab.click("Try again")
-  expect tab.stored(:unsent, "shed") == shed_text([inspected([5], "b")])
+  expect saved_text(tab) == shed_text([inspected([5], "b")])
   expect tab.has_text(css("body"), "Your changes couldn't be saved on this device.")
   choose(tab, "Download the cuts")
   expect tab.downloads()[0].text().contains("rotten")

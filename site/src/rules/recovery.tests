@@ -14,7 +14,10 @@ test "a shed reads back as it was saved" (store: Shed) {
 }
 
 // A generated shed seldom has a history, so this builds one.
-test "a history reads back with its marks, and when they were made" (steps: List<Bool>, fate: Fate) {
+test "a history reads back with its marks, and when they were made" (
+  steps: List<Bool>,
+  fate: Fate,
+) {
   findings = steps.map(is_mark => if is_mark { "x" } else { "." }).join("")
   var inspection = inspected([20, 20], findings), store = Shed()
   while inspection.verdict() is none {

@@ -1,5 +1,7 @@
 import test_tabs { css, open_tab }
-import ../helpers { click_times, download_rows, named_place, open_lot, open_saved, shed_text }
+import ../helpers {
+  click_times, download_rows, named_place, open_lot, open_saved, saved_text, shed_text,
+}
 import ../rules/example { inspected }
 import ../rules/plan { Plan, usual_plan }
 
@@ -168,7 +170,7 @@ test "a lot that's held up says what it's waiting for, and takes no cut" {
   expect tab.is_visible("Out of reach: Bin 1, top layer{parts}")
   expect tab.is_disabled("Sound") and tab.count(css(".place, .reach, .outcome, .outlook")) == 0
   tab.press("s")
-  expect tab.stored(:unsent, "shed") == shed_text([inspection])
+  expect saved_text(tab) == shed_text([inspection])
   tab.click("Report")
   expect tab.texts(css(".unfinished h3")) == ["North"]
 }

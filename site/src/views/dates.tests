@@ -1,6 +1,6 @@
 import test_tabs { BrowserTab, css, open_blank_tab, open_tab, wait }
 import ../helpers {
-  after_filing, choose, choose_fates, click_times, earlier_shed, open_lot, open_saved,
+  after_filing, choose, choose_fates, click_times, earlier_shed, open_example, open_lot, open_saved,
   open_wet_corner, shed_text,
 }
 import ../rules/example { inspected }
@@ -54,8 +54,7 @@ test "a kept lot that's undated is due at once, on every screen" {
 }
 
 test "only the example's kept and undecided lots have a next check" {
-  tab = open_tab("/")
-  tab.click("Try an example shed")
+  tab = open_example()
   dated = "Dated 1 March 2027"
   finished: List<Text> = [
     dated,

@@ -1,7 +1,7 @@
 import test_tabs { BrowserTab, css, in_row, open_tab }
 import ../helpers {
   after_filing, choose_fates, click_times, download_rows, earlier_shed, open_lot, open_saved,
-  open_wet_corner, shed_text,
+  open_wet_corner, save_elsewhere, saved_text, shed_text,
 }
 import ../rules/example { inspected }
 
@@ -10,15 +10,15 @@ with test_tabs
 const has_changed = "Another tab has changed this lot since you opened these choices, "
   + "so nothing was done. Cancel, and check it."
 
-fn expect_refused(tab: BrowserTab, reason: Str) {
-  before = tab.stored(:unsent, "shed")
+fn expect_confirm_refused(tab: BrowserTab, reason: Str) {
+  before = saved_text(tab)
   tab.click("Confirm")
-  expect tab.texts(css("dialog .alert")) == [reason] and tab.stored(:unsent, "shed") == before
+  expect tab.texts(css("dialog .alert")) == [reason] and saved_text(tab) == before
 }
 
 test "the choices show each bin's counts and cluster, and cancelling changes nothing" {
   tab = open_wet_corner()
-  before = tab.stored(:unsent, "shed")
+  before = saved_text(tab)
   choose_fates(tab, [("Bin 9", "Split off"), ("Bin 7", "Has left the shed")], new_name: "Wet Nine")
   expect tab.texts(css(".choice :is(h3, .tag, .note)")) == [
     "Bin 7",
@@ -33,7 +33,7 @@ test "the choices show each bin's counts and cluster, and cancelling changes not
   ]
   expect tab.is_visible("This can't be undone.")
   if each(true, false) { tab.click("Cancel") } else { tab.press("escape") }
-  expect tab.count(css("dialog[open]")) == 0 and tab.stored(:unsent, "shed") == before
+  expect tab.count(css("dialog[open]")) == 0 and saved_text(tab) == before
 
   tab.click("Inspect again")
   expect [7, 8, 9, 10].all(number => tab.is_checked(in_row("Bin {number}", "Stays")))
@@ -41,11 +41,11 @@ test "the choices show each bin's counts and cluster, and cancelling changes not
 
 test "keys neither undo a cut behind the choices, nor confirm them" {
   tab = open_wet_corner()
-  before = tab.stored(:unsent, "shed")
+  before = saved_text(tab)
   tab.press_in("Inspect again", "enter")
   for key in ["u", "enter"] { tab.press(key) }
   tab.press_in("Cancel", "u")
-  expect tab.is_visible("Confirm") and tab.stored(:unsent, "shed") == before
+  expect tab.is_visible("Confirm") and saved_text(tab) == before
 }
 
 test "a bad bin that's split off is shipped alone, and its neighbors are kept" {
@@ -98,15 +98,15 @@ test "a lot whose bins have all left is closed, and keeps its name" {
 test "a blank name, a name in use and a stale lot are each refused, and her choices stay" {
   tab = open_wet_corner()
   choose_fates(tab, [("Bin 9", "Split off")])
-  expect_refused(tab, "Give the new lot a name.")
+  expect_confirm_refused(tab, "Give the new lot a name.")
   tab.type("Name of the new lot", "Stony Field Desiree")
-  expect_refused(tab, "There's already a lot called Stony Field Desiree.")
+  expect_confirm_refused(tab, "There's already a lot called Stony Field Desiree.")
   tab.type("Name of the new lot", "Wet Nine")
   expect tab.count(css("dialog .alert")) == 0
 
   other = open_tab("/?lot=2")
   other.click("Undo")
-  for _ in 0..2 { expect_refused(tab, has_changed) }
+  for _ in 0..2 { expect_confirm_refused(tab, has_changed) }
   expect tab.is_checked(in_row("Bin 9", "Split off"))
   expect tab.value("Name of the new lot") == "Wet Nine"
   other.click("Shed")
@@ -118,8 +118,8 @@ test "of two tabs that inspect a lot again, only the first does" {
   tab = open_saved(text, "/?lot=1")
   choose_fates(tab, [("Bin 1", "Split off")], new_name: "Door")
   theirs = after_filing(text, each([:stays, :stays], [:split_off, :stays], [:left, :left]))
-  tab.store(:unsent, "shed", theirs, is_heard: each(true, false))
-  expect_refused(tab, has_changed)
+  save_elsewhere(tab, theirs, is_heard: each(true, false))
+  expect_confirm_refused(tab, has_changed)
   expect tab.is_checked(in_row("Bin 1", "Split off"))
 }
 
@@ -127,11 +127,11 @@ test "another tab's work on other lots is kept, and its new names count" {
   tab = open_lot(inspected([5, 5], "rrr."))
   choose_fates(tab, [("Bin 1", "Split off")], new_name: "south")
   theirs = shed_text([inspected([5, 5], "rrr."), inspected([5], "b")])
-  tab.store(:unsent, "shed", theirs, is_heard: false)
-  expect_refused(tab, "There's already a lot called south.")
+  save_elsewhere(tab, theirs, is_heard: false)
+  expect_confirm_refused(tab, "There's already a lot called south.")
   tab.type("Name of the new lot", "Hill")
   tab.press("enter")
-  expect tab.stored(:unsent, "shed") == after_filing(theirs, [:split_off, :stays])
+  expect saved_text(tab) == after_filing(theirs, [:split_off, :stays])
 }
 
 test "if storage is full, neither half is saved until both can be" {
@@ -140,10 +140,10 @@ test "if storage is full, neither half is saved until both can be" {
   choose_fates(tab, [("Bin 1", "Split off")], new_name: "Hill")
   tab.set_storage_full(true)
   tab.click("Confirm")
-  expect tab.stored(:unsent, "shed") == text
+  expect saved_text(tab) == text
   tab.set_storage_full(false)
   tab.click("Try again")
-  expect tab.stored(:unsent, "shed") == after_filing(text, [:split_off, :stays])
+  expect saved_text(tab) == after_filing(text, [:split_off, :stays])
 }
 
 test "a saved lot with too light a bin has to be split before it's inspected again" {
@@ -153,10 +153,10 @@ test "a saved lot with too light a bin has to be split before it's inspected aga
   expect rows.size == 90 and rows.all(row => row.ends_with(",1,"))
   advice = "are too unequal: Bin 2 is too light beside Bin 1. Put the light and the heavy bins in different lots."
   tab.click("Inspect again")
-  expect_refused(tab, "The bins that stay {advice}")
+  expect_confirm_refused(tab, "The bins that stay {advice}")
   for bin in ["Bin 1", "Bin 2"] { tab.click(in_row(bin, "Split off")) }
   tab.type("Name of the new lot", "Bulk")
-  expect_refused(tab, "The bins that are split off {advice}")
+  expect_confirm_refused(tab, "The bins that are split off {advice}")
 
   tab.click(in_row("Bin 2", "Stays"))
   tab.click("Confirm")

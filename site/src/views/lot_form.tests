@@ -1,5 +1,7 @@
 import test_tabs { BrowserTab, css, open_tab }
-import ../helpers { after_filing, click_times, open_lot, open_saved, shed_text }
+import ../helpers {
+  after_filing, click_times, has_saved, open_lot, open_saved, save_elsewhere, saved_text, shed_text,
+}
 import ../rules/example { inspected }
 import ../rules/plan { usual_plan }
 
@@ -118,7 +120,7 @@ test "a save that's refused leaves her typing there to save again" {
   tab = open_lot(inspected([5], "."))
   tab.visit("/?edit=1")
   tab.type("Name of bin 1", "Door")
-  tab.store(:unsent, "shed", shed_text([inspected([5], ".r")]), is_heard: false)
+  save_elsewhere(tab, shed_text([inspected([5], ".r")]), is_heard: false)
   tab.click("Save")
   expect tab.address() == "/?edit=1"
   tab.press_in("Lot name", "enter")
@@ -144,10 +146,10 @@ test "whatever another tab does to a lot, what she has typed in its form stays" 
   )
   is_heard = each(true, false)
   tab.type(field, text)
-  tab.store(:unsent, "shed", theirs, is_heard: is_heard)
+  save_elsewhere(tab, theirs, is_heard: is_heard)
   if not is_heard { tab.click("Save") }
   expect tab.value(field) == text
-  expect tab.stored(:unsent, "shed") == theirs
+  expect saved_text(tab) == theirs
 }
 
 test "when two tabs have edited a lot, she chooses whose edit stands" {
@@ -155,15 +157,15 @@ test "when two tabs have edited a lot, she chooses whose edit stands" {
   tab.visit("/?edit=1")
   tab.type("Tonnes in bin 1", "8")
   theirs = shed_text([inspected([6], "")])
-  tab.store(:unsent, "shed", theirs)
+  save_elsewhere(tab, theirs)
   tab.press("enter")
-  expect tab.stored(:unsent, "shed") == theirs
+  expect saved_text(tab) == theirs
 
   (choice, chosen) =
     each(("Keep my version", inspected([8], "")), ("Drop my changes", inspected([6], "")))
   tab.click(choice)
   tab.click("Save")
-  expect tab.stored(:unsent, "shed") == shed_text([chosen])
+  expect saved_text(tab) == shed_text([chosen])
 }
 
 test "a name that another tab has just used is refused, and the form stays" {
@@ -171,9 +173,9 @@ test "a name that another tab has just used is refused, and the form stays" {
   tab.visit(each("/?show=new", "/?edit=1"))
   tab.type("Lot name", "south")
   theirs = shed_text([inspected([5], ""), inspected([5], "rrr")])
-  tab.store(:unsent, "shed", theirs, is_heard: false)
+  save_elsewhere(tab, theirs, is_heard: false)
   tab.press("enter")
-  expect tab.stored(:unsent, "shed") == theirs
+  expect saved_text(tab) == theirs
   expect tab.is_visible("There's already a lot called south.")
 }
 
@@ -225,7 +227,7 @@ test "a large bin with 29 small boxes is refused, and her typing stays" {
   set_time_limit(120s)
   tab = enter_lot(List.filled_by(30, i => if i == 0 { "500" } else { "1" }))
   tab.click("Start cutting")
-  expect tab.stored(:unsent, "shed") is none
+  expect not has_saved(tab)
   expect tab.texts(css(".danger")) == [too_unequal]
   expect ["Lot name", "Tonnes in bin 1", "Tonnes in bin 30"].map(field => tab.value(field))
     == ["North", "500", "1"]
@@ -238,7 +240,7 @@ test "before the first cut, an edit can't make a bin too light" {
   tab.type("Tonnes in bin 2", "1")
   tab.click("Save")
   expect tab.texts(css(".danger")) == [too_unequal] and tab.value("Tonnes in bin 2") == "1"
-  expect tab.stored(:unsent, "shed") == shed_text([inspected([500, 29], "")])
+  expect saved_text(tab) == shed_text([inspected([500, 29], "")])
 }
 
 test "a lot with too light a bin can't be saved once another tab has started it over" {
@@ -246,10 +248,10 @@ test "a lot with too light a bin can't be saved once another tab has started it 
   tab.visit("/?edit=1")
   tab.type("Lot name", "Hill")
   theirs = shed_text([inspected([500, 1], "")])
-  tab.store(:unsent, "shed", theirs, is_heard: each(true, false))
+  save_elsewhere(tab, theirs, is_heard: each(true, false))
   tab.click("Save")
   expect tab.texts(css(".danger")) == [too_unequal]
-  expect tab.stored(:unsent, "shed") == theirs
+  expect saved_text(tab) == theirs
 }
 
 test "a form that was left open can't bring back a bin that another tab has moved out" {
@@ -259,11 +261,11 @@ test "a form that was left open can't bring back a bin that another tab has move
   tab.type("Lot name", "North End")
   theirs = after_filing(text, [each(:split_off, :left), :stays])
   is_heard = each(true, false)
-  tab.store(:unsent, "shed", theirs, is_heard: is_heard)
+  save_elsewhere(tab, theirs, is_heard: is_heard)
   if not is_heard { tab.click("Save") }
   expect tab.is_disabled("Save") and not tab.is_visible("Keep my version")
   expect tab.is_visible("Another tab has moved bins out of this lot, so this form can't be saved.")
-  expect tab.value("Lot name") == "North End" and tab.stored(:unsent, "shed") == theirs
+  expect tab.value("Lot name") == "North End" and saved_text(tab) == theirs
 
   tab.click("Drop my changes")
   tab.type("Lot name", "North End")
@@ -276,7 +278,7 @@ test "a form can still be saved if another tab inspects the lot again with every
   tab = open_saved(text, "/?edit=1")
   tab.type("Lot name", "North End")
   theirs = after_filing(text, [:stays, :stays])
-  tab.store(:unsent, "shed", theirs)
+  save_elsewhere(tab, theirs)
   tab.click("Save")
-  expect tab.stored(:unsent, "shed") == theirs.replace("North", "North End")
+  expect saved_text(tab) == theirs.replace("North", "North End")
 }

@@ -1,5 +1,7 @@
 import test_tabs { css, open_tab }
-import ../helpers { after_filing, choose, download_rows, open_lot, open_saved, shed_text }
+import ../helpers {
+  after_filing, choose, download_rows, open_lot, open_saved, open_wet_corner, saved_text, shed_text,
+}
 import ../rules/example { inspected }
 
 with test_tabs
@@ -21,7 +23,7 @@ test "starting over clears the marks, even with no cuts" {
   choose(tab, "Start over")
   expect tab.has_text(css("dialog"), "Every layer goes back in reach.")
   tab.click(accept)
-  expect tab.stored(:unsent, "shed") == shed_text([inspected([20], "")])
+  expect saved_text(tab) == shed_text([inspected([20], "")])
   tab.click("Lot options")
   expect tab.is_disabled("Start over")
 }
@@ -44,9 +46,7 @@ test "a cut that another tab makes during the question isn't erased" {
 }
 
 test "one lot can be deleted, and then all the rest" {
-  tab = open_tab("/")
-  tab.click("Try an example shed")
-  tab.click("Wet Corner King Edward")
+  tab = open_wet_corner()
   choose(tab, "Delete lot")
   tab.click("Delete")
   expect tab.is_visible("2 of 3 lots finished") and not tab.is_visible("Wet Corner King Edward")

@@ -1,5 +1,5 @@
 import test_tabs { css }
-import ../helpers { after_filing, download_rows, open_saved, shed_text }
+import ../helpers { after_filing, download_rows, open_saved, saved_text, shed_text }
 import ../rules/example { inspected }
 import ../rules/plan { Plan, usual_plan }
 
@@ -10,7 +10,7 @@ test "a closed lot can only be read, downloaded or deleted" {
   tab = open_saved(text, each("/?lot=1", "/?edit=1"))
   for key in ["s", "u"] { tab.press(key) }
   expect tab.texts(css("h1, hgroup .tag")) == ["North", "Closed"]
-  expect tab.count(css(".bench, input, .toast")) == 0 and tab.stored(:unsent, "shed") == text
+  expect tab.count(css(".bench, input, .toast")) == 0 and saved_text(tab) == text
   expect download_rows(tab).size == 3
 
   tab.click("Lot options")

@@ -1,7 +1,7 @@
 import random
 import test_tabs { BrowserTab, css }
 import ../helpers {
-  after_filing, choose, choose_fates, click_times, open_lot, open_saved, shed_text,
+  after_filing, choose, choose_fates, click_times, open_lot, open_saved, save_elsewhere, shed_text,
 }
 import ../rules/example { first_of_march, inspected }
 import ../rules/inspection { Inspection, Verdict }
@@ -189,7 +189,7 @@ test "wherever a verdict is shown, it warns exactly if a cut was made with a mar
     expect is_warned(tab, "main") == had_marks
   }
 
-  tab.store(:unsent, "shed", after_filing(text, [:stays, :stays]))
+  save_elsewhere(tab, after_filing(text, [:stays, :stays]))
   expect is_warned(tab, ".history") == had_marks
   tab.click("Report")
   expect is_warned(tab, ".last-filed") == had_marks

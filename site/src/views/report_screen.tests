@@ -1,8 +1,8 @@
 import random
 import test_tabs { BrowserTab, css, open_tab, wait }
 import ../helpers {
-  after_filing, choose_fates, click_times, earlier_shed, open_lot, open_saved, open_wet_corner,
-  shed_text,
+  after_filing, choose_fates, click_times, earlier_shed, open_example, open_lot, open_saved,
+  open_wet_corner, save_elsewhere, shed_text,
 }
 import ../rules/clusters { cluster_in }
 import ../rules/example { inspected }
@@ -16,8 +16,7 @@ fn order_lines(tab: BrowserTab) -> List<Text> {
 
 // By hand, the chances are C(6,4) / C(21,4) = 15 / 5,985, and (252 × 21 + 210) / C(31,6).
 test "the report gives the example's totals, verdicts and clusters" {
-  tab = open_tab("/")
-  tab.click("Try an example shed")
+  tab = open_example()
   tab.click("Report")
   expect tab.is_visible("Based on 92 potatoes")
   expect tab.has_text(
@@ -106,8 +105,7 @@ test "an undo takes a lot back out of the report" {
 }
 
 test "the shipping order fits a tablet, and a sheet of paper" {
-  tab = open_tab("/")
-  tab.click("Try an example shed")
+  tab = open_example()
   tab.click("Report")
   tab.resize(720, 1000)
   tab.set_printing(each(false, true))
@@ -239,7 +237,7 @@ test "in drawn sheds, the report says which lots couldn't be compared, or else t
 
     is_reported = inspections.any(inspection => inspection.verdict() is not none)
     if is_reported and expected.is_empty() and not has_any_cluster { expected.push(no_bin) }
-    tab.store(:unsent, "shed", shed_text(inspections))
+    save_elsewhere(tab, shed_text(inspections))
     expect tab.texts(css(".pair > :last-child > p:not(.note)")) == expected
   }
 }

@@ -1,16 +1,15 @@
 import json
 import test_tabs { BrowserTab, css, open_tab }
-import ../helpers { choose_fates, open_saved }
+import ../helpers { choose_fates, open_example, open_saved, save_elsewhere, saved_text }
 
 with test_tabs
 
 const warning = "Saved in this browser but unreadable, and so set aside: Church Piece Charlotte."
 
 fn open_spoiled_example() -> BrowserTab {
-  tab = open_tab("/")
-  tab.click("Try an example shed")
-  text = tab.stored(:unsent, "shed") else panic("the shed should be saved")
-  tab.store(:unsent, "shed", text.replace(`"limit":40`, `"limit":4000`))
+  tab = open_example()
+  text = saved_text(tab)
+  save_elsewhere(tab, text.replace(`"limit":40`, `"limit":4000`))
   tab.reload()
   tab
 }
@@ -75,7 +74,7 @@ test "a shed that can't be read at all gets a warning, and the page still works"
 
 test "the download has the whole lot, so it can be mended" {
   tab = open_spoiled_example()
-  spoiled = tab.stored(:unsent, "shed") else panic("the shed should be saved")
+  spoiled = saved_text(tab)
   tab.visit("/?lot=1")
   tab.click("Sound")
   tab.click("Download a copy")
@@ -97,7 +96,7 @@ test "discarding asks first, and leaves the other lots" {
 test "discarding spares what's set aside during the question" {
   tab = open_saved("junk", "/")
   tab.click("Discard it")
-  tab.store(:unsent, "shed", `{"lots":[{"name":"North"}],"set_aside":["junk"]}`)
+  save_elsewhere(tab, `{"lots":[{"name":"North"}],"set_aside":["junk"]}`)
   tab.click("Discard")
   expect tab.is_visible("Saved in this browser but unreadable, and so set aside: North.")
 }
