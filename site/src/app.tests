@@ -3,7 +3,7 @@ import ./helpers {
   after_filing, choose_fates, open_example, open_lot, open_saved, save_elsewhere, saved_text,
   shed_text,
 }
-import ./rules/example { inspected }
+import ./rules/fixtures { inspected }
 
 with test_tabs
 

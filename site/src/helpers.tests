@@ -1,6 +1,8 @@
+// Drives the page for the tests. The lots that they put in it are built by rules/fixtures.tests.
 import json
 import test_tabs { BrowserTab, TabStorageArea, css, in_row, open_tab }
-import ./rules/filing { Fate, Filed }
+import ./rules/filing { Fate }
+import ./rules/fixtures { inspect_first_again, shed_with }
 import ./rules/inspection { Inspection }
 import ./rules/shed { Shed }
 
@@ -8,24 +10,13 @@ import ./rules/shed { Shed }
 // of 1 t, with 2 rotten and then 88 sound. "Corner" is eight bins of 20 t, with 3 rotten.
 pub const earlier_shed: Str = embed "earlier_shed.json"
 
-// Returns a shed as it's saved. Its lots are called "North", "South", "East" and "West".
-pub fn shed_text(inspections: [Inspection]) -> Text {
-  names = ["North", "South", "East", "West"]
-  var store = Shed()
-  for i, inspection in inspections { _ = store.add(names[i], inspection) }
-
-  json.encode(store)
-}
+// Returns a shed of "North", "South" and so on, as it's saved.
+pub fn shed_text(inspections: [Inspection]) -> Text { json.encode(shed_with(inspections)) }
 
 // Returns the saved shed once its first lot has been inspected again. Any new lot is "Hill".
 pub fn after_filing(text: Str, fates: [Fate]) -> Text {
   var store = json.try_decode<Shed>(text) else panic("the shed should be readable")
-  seen = store.lots[0]
-  current = seen.inspection else panic("the lot should be open")
-  if store.inspect_again(seen, Filed(current, fates, "Hill")) is not none {
-    panic("it was refused")
-  }
-
+  expect inspect_first_again(edit store, fates, "Hill") is none
   json.encode(store)
 }
 

@@ -2,7 +2,7 @@
 // rule is here, and site/steady_buttons.css is what keeps it.
 import test_tabs { BoundingBox, BrowserTab, css, open_tab, wait }
 import ./helpers { choose, open_example, open_saved, save_elsewhere, saved_text, shed_text }
-import ./rules/example { inspected }
+import ./rules/fixtures { inspected }
 import ./rules/inspection { Inspection }
 import ./rules/plan { Plan, usual_plan }
 

@@ -1,6 +1,6 @@
 import test_tabs { BrowserTab, css, open_tab }
 import ./helpers { choose, open_lot, open_saved, save_elsewhere, saved_text, shed_text }
-import ./rules/example { inspected }
+import ./rules/fixtures { inspected }
 import ./rules/plan { Plan, usual_plan }
 
 with test_tabs

@@ -1,5 +1,5 @@
 import random
-import ./example { first_of_march, inspected }
+import ./fixtures { first_of_march, inspected }
 import ./plan { Plan }
 
 test "Fisher's lady tasting tea gets three cups or more 17 times in 70" {

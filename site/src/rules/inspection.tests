@@ -1,5 +1,5 @@
 import random
-import ./example { first_of_march, inspected }
+import ./fixtures { first_of_march, inspected }
 import ./plan { usual_plan }
 import ./queue { Load }
 

@@ -1,4 +1,4 @@
-import ./example { first_of_march, inspected }
+import ./fixtures { first_of_march, inspected }
 import ./inspection { Inspection }
 import ./plan { fraction, usual_plan }
 import ./queue { max_bins }

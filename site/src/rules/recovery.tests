@@ -1,6 +1,7 @@
 import ./cuts { Cut, Layer, Part }
-import ./example { first_of_march, inspected }
-import ./filing { Fate, Filed }
+import ./example
+import ./filing { Fate }
+import ./fixtures { first_of_march, inspect_first_again, inspected, shed_with }
 import ./queue { Load }
 
 fn example_shed() -> Shed {
@@ -19,15 +20,14 @@ test "a history reads back with its marks, and when they were made" (
   fate: Fate,
 ) {
   findings = steps.map(is_mark => if is_mark { "x" } else { "." }).join("")
-  var inspection = inspected([20, 20], findings), store = Shed()
+  var inspection = inspected([20, 20], findings)
   while inspection.verdict() is none {
     if inspection.out_of_reach.first() is some(part) { inspection.bring_back(part) }
     inspection.record(:rotten, first_of_march)
   }
 
-  _ = store.add("North", inspection)
-  seen = store.lots[0]
-  expect store.inspect_again(seen, Filed(inspection, [:stays, fate], "Hill")) is none
+  var store = shed_with([inspection])
+  expect inspect_first_again(edit store, [:stays, fate], "Hill") is none
   expect read_shed(json.encode(store)) == store
 }
 

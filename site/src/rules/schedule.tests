@@ -1,4 +1,4 @@
-import ./example { inspected }
+import ./fixtures { inspected }
 import ./plan { Plan, usual_plan }
 
 fn day(text: Str) -> Date { Date.parse(text) else panic("it should be a date") }

@@ -1,20 +1,10 @@
-import ./example { first_of_march, inspected }
+import ./fixtures { inspect_first_again, inspected, shed_with }
 import ./plan { Plan, usual_plan }
 import ./queue { Load }
 import ./recovery { read_shed }
 
-fn shed_with(inspection: Inspection) -> Shed {
-  var store = Shed()
-  _ = store.add("North", inspection)
-  _ = store.add("South", inspected([5], "r"))
-  store
-}
-
-fn inspect_north(edit store: Shed, fates: [Fate], name: Str) -> Refusal? {
-  seen = store.lots[0]
-  current = seen.inspection else panic("the lot should be open")
-  store.inspect_again(seen, Filed(current, fates, name))
-}
+// This is "South", which is there to be left alone and to have its name in use.
+const neighbor = inspected([5], "r")
 
 fn bins_of(lot: Lot) -> List<Text> {
   current = lot.inspection else return []
@@ -25,8 +15,8 @@ test "each bin goes where it's sent, in order, under the plan as it stood" {
   terms = Plan { ..usual_plan, acceptable: 2, limit: 15 }
   var before = inspected([5, 6, 7, 8, 9], "rrr....", plan: terms)
   before.raise_limit(35)
-  var store = shed_with(before)
-  expect inspect_north(edit store, [:split_off, :stays, :left, :stays, :split_off], " Hill ")
+  var store = shed_with([before, neighbor])
+  expect inspect_first_again(edit store, [:split_off, :stays, :left, :stays, :split_off], " Hill ")
     is none
 
   [north, south, hill] = store.lots else panic("there should be three lots")
@@ -38,26 +28,26 @@ test "each bin goes where it's sent, in order, under the plan as it stood" {
 }
 
 test "a lot closes if no bin stays, and its name is still in use" {
-  var store = shed_with(inspected([5, 5], "rrr."))
-  expect inspect_north(edit store, [:split_off, :split_off], "north") == :name_in_use
-  expect inspect_north(edit store, [:left, :split_off], "Hill") is none
+  var store = shed_with([inspected([5, 5], "rrr."), neighbor])
+  expect inspect_first_again(edit store, [:split_off, :split_off], "north") == :name_in_use
+  expect inspect_first_again(edit store, [:left, :split_off], "Hill") is none
   expect store.lots[0].inspection is none and store.lots[0].state() == :closed
   expect store.add("North", inspected([5], "")) is none
 }
 
 test "a name matters only if a bin is split off, and then it can't be blank" {
-  var store = shed_with(inspected([5, 5], "rrr."))
-  expect inspect_north(edit store, [:stays, :split_off], each("", "  ", "\u{a0}")) == :no_name
-  expect inspect_north(edit store, [:stays, :left], "South") is none
+  var store = shed_with([inspected([5, 5], "rrr."), neighbor])
+  expect inspect_first_again(edit store, [:stays, :split_off], each("", "  ", "\u{a0}")) == :no_name
+  expect inspect_first_again(edit store, [:stays, :left], "South") is none
   expect store.lots.size == 2 and store.lots[0].history[0].split_to is none
 }
 
 test "bins that have left can be as unequal as they like" {
-  var store = shed_with(inspected([500, 1, 5], "rrr.."))
-  expect inspect_north(edit store, [:stays, :stays, :left], "") is some(:light_bin(:stays, _))
-  expect inspect_north(edit store, [:split_off, :split_off, :stays], "Hill")
+  var store = shed_with([inspected([500, 1, 5], "rrr.."), neighbor])
+  expect inspect_first_again(edit store, [:stays, :stays, :left], "") is some(:light_bin(:stays, _))
+  expect inspect_first_again(edit store, [:split_off, :split_off, :stays], "Hill")
     is some(:light_bin(:split_off, _))
-  expect inspect_north(edit store, [:left, :left, :stays], "") is none
+  expect inspect_first_again(edit store, [:left, :left, :stays], "") is none
 }
 
 type Choices = List<(Load, Fate)> where 1 <= it.size <= 12
@@ -65,9 +55,9 @@ type Choices = List<(Load, Fate)> where 1 <= it.size <= 12
 test "whatever she chooses, no crop is lost or made up, and the shed reads back" (
   choices: Choices,
 ) {
-  before = shed_with(inspected(choices.map(choice => choice.0), "r".repeat(20)))
+  before = shed_with([inspected(choices.map(choice => choice.0), "r".repeat(20)), neighbor])
   var store = copy before
-  if inspect_north(edit store, choices.map(choice => choice.1), "Hill") is not none {
+  if inspect_first_again(edit store, choices.map(choice => choice.1), "Hill") is not none {
     expect store == before
     return
   }
@@ -80,8 +70,8 @@ test "whatever she chooses, no crop is lost or made up, and the shed reads back"
 fn tenths_in(store: Shed) -> Int { store.lots.sum(lot => lot.inspection?.tonnes().units else 0) }
 
 test "a lot whose history is spoiled is set aside whole" {
-  var store = shed_with(inspected([5, 5], "rrr."))
-  expect inspect_north(edit store, [:stays, :split_off], "Hill") is none
+  var store = shed_with([inspected([5, 5], "rrr."), neighbor])
+  expect inspect_first_again(edit store, [:stays, :split_off], "Hill") is none
   (good, bad) = each(
     (`["stays","split_off"]`, `["split_off"]`),
     (`["stays","split_off"]`, `["left","split_off"]`),

@@ -1,4 +1,4 @@
-import ./example { inspected }
+import ./fixtures { inspected }
 import ./plan { Plan, usual_plan }
 import ./shed { Shed }
 

@@ -2,7 +2,7 @@ import test_tabs { css, open_tab }
 import ../helpers {
   click_times, download_rows, named_place, open_lot, open_saved, saved_text, shed_text,
 }
-import ../rules/example { inspected }
+import ../rules/fixtures { inspected }
 import ../rules/plan { Plan, usual_plan }
 
 with test_tabs

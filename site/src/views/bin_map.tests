@@ -1,6 +1,6 @@
 import test_tabs { css, role }
 import ../helpers { click_times, named_place, open_lot }
-import ../rules/example { inspected }
+import ../rules/fixtures { inspected }
 
 with test_tabs
 

@@ -1,6 +1,6 @@
 import test_tabs { css }
 import ../helpers { open_lot }
-import ../rules/example { inspected }
+import ../rules/fixtures { inspected }
 
 test "the drawing picks out the place that the words name" with test_tabs {
   tab = open_lot(inspected([5], "."))

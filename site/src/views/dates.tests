@@ -3,7 +3,7 @@ import ../helpers {
   after_filing, choose, choose_fates, click_times, earlier_shed, open_example, open_lot, open_saved,
   open_wet_corner, shed_text,
 }
-import ../rules/example { inspected }
+import ../rules/fixtures { inspected }
 
 with test_tabs
 

@@ -1,6 +1,6 @@
 import test_tabs { css, open_tab }
 import ../helpers { open_lot }
-import ../rules/example { inspected }
+import ../rules/fixtures { inspected }
 
 with test_tabs
 

@@ -1,6 +1,6 @@
 import test_tabs { css }
 import ../helpers { click_times, named_place, open_lot, open_saved, shed_text }
-import ../rules/example { inspected }
+import ../rules/fixtures { inspected }
 import ../rules/plan { Plan, usual_plan }
 
 with test_tabs

@@ -3,7 +3,7 @@ import ../helpers {
   after_filing, choose_fates, click_times, download_rows, earlier_shed, open_lot, open_saved,
   open_wet_corner, save_elsewhere, saved_text, shed_text,
 }
-import ../rules/example { inspected }
+import ../rules/fixtures { inspected }
 
 with test_tabs
 

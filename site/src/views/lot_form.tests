@@ -2,7 +2,7 @@ import test_tabs { BrowserTab, css, open_tab }
 import ../helpers {
   after_filing, click_times, has_saved, open_lot, open_saved, save_elsewhere, saved_text, shed_text,
 }
-import ../rules/example { inspected }
+import ../rules/fixtures { inspected }
 import ../rules/plan { usual_plan }
 
 with test_tabs

@@ -2,7 +2,7 @@ import test_tabs { css, open_tab }
 import ../helpers {
   after_filing, choose, download_rows, open_lot, open_saved, open_wet_corner, saved_text, shed_text,
 }
-import ../rules/example { inspected }
+import ../rules/fixtures { inspected }
 
 with test_tabs
 

@@ -1,6 +1,6 @@
 import test_tabs { css }
 import ../helpers { after_filing, download_rows, open_saved, saved_text, shed_text }
-import ../rules/example { inspected }
+import ../rules/fixtures { inspected }
 import ../rules/plan { Plan, usual_plan }
 
 with test_tabs

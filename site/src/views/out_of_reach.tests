@@ -3,7 +3,7 @@ import test_tabs { BrowserTab, css }
 import ../helpers {
   after_filing, choose, choose_fates, click_times, open_lot, open_saved, save_elsewhere, shed_text,
 }
-import ../rules/example { first_of_march, inspected }
+import ../rules/fixtures { first_of_march, inspected }
 import ../rules/inspection { Inspection, Verdict }
 import ../rules/plan { Plan, usual_plan }
 

@@ -5,7 +5,7 @@ import ../helpers {
   open_wet_corner, save_elsewhere, shed_text,
 }
 import ../rules/clusters { cluster_in }
-import ../rules/example { inspected }
+import ../rules/fixtures { inspected }
 import ../rules/plan { Plan, usual_plan }
 
 with test_tabs

@@ -1,6 +1,6 @@
 import test_tabs { css }
 import ../helpers { choose, earlier_shed, open_saved, shed_text }
-import ../rules/example { inspected }
+import ../rules/fixtures { inspected }
 
 with test_tabs
 

@@ -1,4 +1,4 @@
-import ../example { inspected }
+import ../fixtures { inspected }
 
 fn saved_count(inspection: Inspection) -> Int? {
   saved = json.parse(json.encode(inspection)) catch _ { panic("it should be JSON") }
