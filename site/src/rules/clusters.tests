@@ -1,5 +1,5 @@
 import random
-import ./fixtures { first_of_march, inspected }
+import ./fixtures { draw, first_of_march, inspected }
 import ./plan { Plan }
 
 test "Fisher's lady tasting tea gets three cups or more 17 times in 70" {
@@ -32,12 +32,7 @@ test "in evenly troubled lots, fewer than one bin in twenty is named" {
   for _ in 0..200 {
     var inspection = inspected([5, 5, 5, 5, 5], "")
     while inspection.verdict() is none {
-      finding = match rng.below(100) {
-        0..=5 => Finding.rotten
-        6..=20 => :bruised
-        else => :sound
-      }
-
+      finding = draw(edit rng, [(Finding.rotten, 6), (:bruised, 15), (:sound, 79)])
       inspection.record(finding, first_of_march)
     }
 

@@ -1,5 +1,6 @@
 // Builds inspections and sheds for the tests. The helpers that drive a page are in
 // ../helpers.tests.
+import random
 import time { Date }
 import ./example { numbered_bins, record_all }
 import ./filing { Fate, Filed }
@@ -42,4 +43,15 @@ pub fn inspect_first_again(edit store: Shed, fates: [Fate], new_name: Str) -> Re
   seen = store.lots[0]
   current = seen.inspection else panic("the lot should be open")
   store.inspect_again(seen, Filed(current, fates, new_name))
+}
+
+// Picks one of the choices. The number beside each is its share of the draws.
+pub fn draw<T: Copy>(edit rng: random.Rng, shares: [(T, Int)]) -> T {
+  var ticket = rng.below(shares.sum(share => share.1))
+  for (choice, share) in shares {
+    if ticket < share { return choice }
+    ticket -= share
+  }
+
+  panic("every ticket is in some share")
 }

@@ -1,5 +1,5 @@
 import random
-import ./fixtures { first_of_march, inspected }
+import ./fixtures { draw, first_of_march, inspected }
 import ./plan { usual_plan }
 import ./queue { Load }
 
@@ -194,6 +194,11 @@ fn modeled_part(inspection: Inspection, marks: [Part]) -> Part? {
   missed.first_where(it => not marks.has(it))
 }
 
+type Step = cut(Finding) | undo | bring_back | mark
+
+const cutting_steps: List<(Step, Int)> = [(:cut(:rotten), 1), (:undo, 1), (:cut(:sound), 10)]
+const marking_steps: List<(Step, Int)> = [(:bring_back, 1), (:mark, 3)]
+
 // Generated lists are too short to reach the lines, so the steps are drawn from a seed.
 fn wander(seed: u16, has_marks: Bool, check: fn(Inspection, [Part])) {
   var rng = random.new(seed), loads = List<Load>(), marks = List<Part>()
@@ -202,17 +207,17 @@ fn wander(seed: u16, has_marks: Bool, check: fn(Inspection, [Part])) {
 
   limit = 3 * loads.size + rng.below(20)
   var inspection = inspected(loads, "", plan: Plan { ..usual_plan, unacceptable: 25, limit })
+  steps = if has_marks { cutting_steps + marking_steps } else { cutting_steps }
   for _ in 0..50 {
-    match rng.below(if has_marks { 16 } else { 12 }) {
-      0 => inspection.record(:rotten, first_of_march)
-      1 => inspection.undo()
-      2..=11 => inspection.record(:sound, first_of_march)
-      12 => {
+    match draw(edit rng, steps) {
+      :cut(finding) => inspection.record(finding, first_of_march)
+      :undo => inspection.undo()
+      :bring_back => {
         part = Part { bin: rng.below(loads.size), layer: Layer.all[rng.below(3)] }
         if inspection.verdict() is none { marks.retain(it => it != part) }
         inspection.bring_back(part)
       }
-      else => {
+      :mark => {
         if modeled_part(inspection, marks) is some(part) and marks.size < 3 * loads.size - 1 {
           marks.push(part)
         }

@@ -3,7 +3,8 @@ import test_tabs { BrowserTab, css }
 import ../helpers {
   after_filing, choose, choose_fates, click_times, open_lot, open_saved, save_elsewhere, shed_text,
 }
-import ../rules/fixtures { first_of_march, inspected }
+import ../rules/cuts { Finding }
+import ../rules/fixtures { draw, first_of_march, inspected }
 import ../rules/inspection { Inspection, Verdict }
 import ../rules/plan { Plan, usual_plan }
 
@@ -148,20 +149,28 @@ test "a closed lot has the warning in its history, and not on its card" {
   expect tab.is_disabled("Print")
 }
 
+type Step = start_over | mark | undo | bring_back | cut
+
+const steps: List<(Step, Int)> = [
+  (:start_over, 1), (:mark, 3), (:undo, 9), (:bring_back, 12), (:cut, 15),
+]
+
 // Takes steps at random until there's a verdict. As a slow model, it notes for each cut whether a
 // part was out of reach, and returns whether any cut that's left was made so.
 fn wander_to_verdict(seed: u16) -> (Inspection, Bool) {
   var rng = random.new(seed), had_marks = List<Bool>()
   var inspection = inspected([20, 20], "", plan: Plan { ..usual_plan, unacceptable: 40, limit: 8 })
   while inspection.verdict() is none {
-    match rng.below(40) {
-      0 => inspection.start_over()
-      1..=3 => inspection.mark_out_of_reach()
-      4..=12 => inspection.undo()
-      13..=24 => if inspection.out_of_reach.first() is some(part) { inspection.bring_back(part) }
-      else => {
+    match draw(edit rng, steps) {
+      :start_over => inspection.start_over()
+      :mark => inspection.mark_out_of_reach()
+      :undo => inspection.undo()
+      :bring_back => if inspection.out_of_reach.first() is some(part) {
+        inspection.bring_back(part)
+      }
+      :cut => {
         had_marks.push(not inspection.out_of_reach.is_empty())
-        inspection.record(if rng.below(8) == 0 { :rotten } else { :sound }, first_of_march)
+        inspection.record(draw(edit rng, [(Finding.rotten, 1), (:sound, 7)]), first_of_march)
       }
     }
 
