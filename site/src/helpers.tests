@@ -6,10 +6,6 @@ import ./rules/fixtures { inspect_first_again, shed_with }
 import ./rules/inspection { Inspection }
 import ./rules/shed { Shed }
 
-// An earlier version of the page saved this, so don't regenerate it. "Boxes" is a 500 t bin and 29
-// of 1 t, with 2 rotten and then 88 sound. "Corner" is eight bins of 20 t, with 3 rotten.
-pub const earlier_shed: Str = embed "earlier_shed.json"
-
 // Returns a shed of "North", "South" and so on, as it's saved.
 pub fn shed_text(inspections: [Inspection]) -> Text { json.encode(shed_with(inspections)) }
 

@@ -1,3 +1,4 @@
+import ../old_saves/sheds { shed_before_marks }
 import ./cuts { Cut, Layer, Part }
 import ./example
 import ./filing { Fate }
@@ -121,9 +122,6 @@ test "later damage doesn't push out what was set aside before" {
   expect again.lots == store.lots[..3] and again.set_aside[0] == "junk"
   expect again.set_aside.map(piece => name_in(piece)) == [none, "Church Piece Charlotte"]
 }
-
-// The page saved this before it knew of marks, so don't regenerate it.
-const shed_before_marks: Str = embed "shed_before_marks.json"
 
 test "a history that was saved before there were marks still opens" {
   store = read_shed(shed_before_marks)

@@ -1,8 +1,9 @@
 import test_tabs { BrowserTab, css, open_blank_tab, open_tab, wait }
 import ../helpers {
-  after_filing, choose, choose_fates, click_times, earlier_shed, open_example, open_lot, open_saved,
+  after_filing, choose, choose_fates, click_times, open_example, open_lot, open_saved,
   open_wet_corner, shed_text,
 }
+import ../old_saves/sheds { shed_before_dates }
 import ../rules/fixtures { inspected }
 
 with test_tabs
@@ -41,13 +42,13 @@ test "the example lots are dated the day they're added" {
 }
 
 test "an inspection that an earlier version began stays undated as the cutting goes on" {
-  tab = open_saved(earlier_shed, "/?lot=2")
+  tab = open_saved(shed_before_dates, "/?lot=2")
   click_times(tab, "Sound", 7)
   expect tab.is_visible("Ship it early") and dates(tab) == ["Undated"]
 }
 
 test "a kept lot that's undated is due at once, on every screen" {
-  tab = open_saved(earlier_shed, each("/?lot=1", "/?show=report"))
+  tab = open_saved(shed_before_dates, each("/?lot=1", "/?show=report"))
   expect tab.texts(css(".bench .dates > *, .verdict .dates > *")) == ["Undated", "Due"]
   tab.click("Shed")
   expect dates(tab) == ["Undated", "Due", "Undated", "Due"]

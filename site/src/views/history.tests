@@ -1,8 +1,9 @@
 import test_tabs { BrowserTab, css, open_tab, wait }
 import ../helpers {
-  after_filing, choose, choose_fates, click_times, download_rows, earlier_shed, open_lot,
-  open_saved, open_wet_corner,
+  after_filing, choose, choose_fates, click_times, download_rows, open_lot, open_saved,
+  open_wet_corner,
 }
+import ../old_saves/sheds { shed_before_dates }
 import ../rules/fixtures { inspected }
 
 with test_tabs
@@ -45,7 +46,7 @@ test "a closed lot's history names the bins that left" {
 
 test "an inspection that an earlier version began is filed as undated" {
   fates = List.filled_by(30, i => if i == 0 { Fate.split_off } else { :stays })
-  tab = open_saved(after_filing(earlier_shed, fates), "/?lot=1")
+  tab = open_saved(after_filing(shed_before_dates, fates), "/?lot=1")
   tab.click("Sound")
   expect history(tab)[..2] == ["Undated", "Keep"] and tab.is_visible("Dated 1 March 2027")
 }

@@ -1,8 +1,9 @@
 import test_tabs { BrowserTab, css, in_row, open_tab }
 import ../helpers {
-  after_filing, choose_fates, click_times, download_rows, earlier_shed, open_lot, open_saved,
-  open_wet_corner, save_elsewhere, saved_text, shed_text,
+  after_filing, choose_fates, click_times, download_rows, open_lot, open_saved, open_wet_corner,
+  save_elsewhere, saved_text, shed_text,
 }
+import ../old_saves/sheds { shed_before_dates }
 import ../rules/fixtures { inspected }
 
 with test_tabs
@@ -148,7 +149,7 @@ test "if storage is full, neither half is saved until both can be" {
 
 test "a saved lot with too light a bin has to be split before it's inspected again" {
   set_time_limit(120s)
-  tab = open_saved(earlier_shed, "/?lot=1")
+  tab = open_saved(shed_before_dates, "/?lot=1")
   rows = download_rows(tab)
   expect rows.size == 90 and rows.all(row => row.ends_with(",1,"))
   advice = "are too unequal: Bin 2 is too light beside Bin 1. Put the light and the heavy bins in different lots."

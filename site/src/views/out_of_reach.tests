@@ -3,6 +3,7 @@ import test_tabs { BrowserTab, css }
 import ../helpers {
   after_filing, choose, choose_fates, click_times, open_lot, open_saved, save_elsewhere, shed_text,
 }
+import ../old_saves/sheds { shed_before_marked_cuts }
 import ../rules/cuts { Finding }
 import ../rules/fixtures { draw, first_of_march, inspected }
 import ../rules/inspection { Inspection, Verdict }
@@ -12,11 +13,6 @@ with test_tabs
 
 const warning =
   "Some places were out of reach, so the stated risks don't hold. Rot there may have been missed."
-
-// The page saved this before it kept when the marks were made, so don't regenerate it. "North" was
-// kept with Bin 1 passed over. "South" has 9 sound, Bin 1's three marks and 21 more sound. "East"
-// has 9 sound and no mark.
-const shed_with_bare_marks: Str = embed "shed_with_bare_marks.json"
 
 fn is_warned(tab: BrowserTab, within: Str) -> Bool { tab.has_text(css(within), warning) }
 
@@ -40,7 +36,12 @@ fn keep_without_first_bin() -> BrowserTab {
 test "a Keep that passed over a bin has a warning, even if an earlier version saved it" {
   set_time_limit(120s)
   is_old = each(false, true)
-  tab = if is_old { open_saved(shed_with_bare_marks, "/?lot=1") } else { keep_without_first_bin() }
+  tab = if is_old {
+    open_saved(shed_before_marked_cuts, "/?lot=1")
+  } else {
+    keep_without_first_bin()
+  }
+
   expect tab.is_visible("Keep it in storage") and cuts_by_bin(tab) == [3, 22, 21]
   expect is_warned(tab, ".outcome")
   tab.click("Report")
@@ -52,7 +53,12 @@ test "a Keep that passed over a bin has a warning, even if an earlier version sa
 test "the warning is filed with its verdict, and isn't passed on to the next" {
   set_time_limit(120s)
   is_old = each(false, true)
-  tab = if is_old { open_saved(shed_with_bare_marks, "/?lot=1") } else { keep_without_first_bin() }
+  tab = if is_old {
+    open_saved(shed_before_marked_cuts, "/?lot=1")
+  } else {
+    keep_without_first_bin()
+  }
+
   tab.click("Inspect again")
   tab.click("Confirm")
   click_times(tab, "Sound", 31)
@@ -67,7 +73,7 @@ test "the warning is filed with its verdict, and isn't passed on to the next" {
 test "Back in reach doesn't lift the warning, even from cuts that an earlier version saved" {
   inspection = inspected([20, 20, 20], ".".repeat(9) + "xxx" + ".".repeat(21))
   tab = if each(false, true) {
-    open_saved(shed_with_bare_marks, "/?lot=2")
+    open_saved(shed_before_marked_cuts, "/?lot=2")
   } else {
     open_lot(inspection)
   }
@@ -83,7 +89,7 @@ test "Back in reach doesn't lift the warning, even from cuts that an earlier ver
 test "undoing every cut that was made with a mark lifts the warning" {
   inspection = inspected([20, 20, 20], ".".repeat(9))
   tab = if each(false, true) {
-    open_saved(shed_with_bare_marks, "/?lot=3")
+    open_saved(shed_before_marked_cuts, "/?lot=3")
   } else {
     open_lot(inspection)
   }

@@ -1,9 +1,10 @@
 import random
 import test_tabs { BrowserTab, css, open_tab, wait }
 import ../helpers {
-  after_filing, choose_fates, click_times, earlier_shed, open_example, open_lot, open_saved,
-  open_wet_corner, save_elsewhere, shed_text,
+  after_filing, choose_fates, click_times, open_example, open_lot, open_saved, open_wet_corner,
+  save_elsewhere, shed_text,
 }
+import ../old_saves/sheds { shed_before_dates }
 import ../rules/clusters { cluster_in }
 import ../rules/fixtures { inspected }
 import ../rules/plan { Plan, usual_plan }
@@ -85,7 +86,7 @@ test "a lot with one bad bin in twenty is kept, and that bin is pulled early" {
 }
 
 test "a saved lot that was shipped with bins unsampled is unfinished, and has its cuts" {
-  tab = open_saved(earlier_shed, "/?lot=2")
+  tab = open_saved(shed_before_dates, "/?lot=2")
   expect tab.texts(css(".outcome, .place h2, .layer, .count"))
     == ["Bin 2", "Top layer", "0", "0", "3"]
   tab.click("Report")

@@ -1,5 +1,6 @@
 import test_tabs { css }
-import ../helpers { choose, earlier_shed, open_saved, shed_text }
+import ../helpers { choose, open_saved, shed_text }
+import ../old_saves/sheds { shed_before_dates }
 import ../rules/fixtures { inspected }
 
 with test_tabs
@@ -7,7 +8,7 @@ with test_tabs
 const warning = "This lot's bins are too unequal for the stated risks."
 
 test "a saved lot with too light a bin keeps its verdict, with a warning, and can be renamed" {
-  tab = open_saved(earlier_shed, "/?lot=1")
+  tab = open_saved(shed_before_dates, "/?lot=1")
   expect tab.texts(css(".outcome h2, .count")) == ["Keep it in storage", "88", "0", "2"]
   expect tab.texts(css(".alert")) == [warning]
 
@@ -22,7 +23,7 @@ test "a saved lot with too light a bin keeps its verdict, with a warning, and ca
 }
 
 test "a saved lot with too light a bin can be undone, cut and started over" {
-  tab = open_saved(earlier_shed, "/?lot=1")
+  tab = open_saved(shed_before_dates, "/?lot=1")
   tab.click("Undo")
   tab.click("Bruised")
   tab.reload()
