@@ -2,65 +2,37 @@
 import icons { Icon }
 import router
 import ../rules/draft { Draft }
+import ../rules/editing { Editing, Obstacle, Standing, Version, version_of }
 import ../rules/plan { Plan }
 import ../rules/queue { max_bins }
 import ../rules/shed { Lot }
 import ../saved
 import ./forecast { Forecast }
 
-fn first_draft(existing: Lot?) -> Draft {
-  if existing is some(lot) and lot.inspection is some(current) {
-    Draft.of(lot.name, current.bins, current.plan)
-  } else {
-    Draft.after(saved.lots)
-  }
-}
-
-fn bins_moved_out(existing: Lot?) -> Int {
-  lot = existing else return 0
-  lot.history.sum(filed => filed.fates.count(fate => fate != :stays))
-}
-
 pub view LotForm(existing: Lot?) {
-  var untouched = first_draft(existing)
-  var entry = @untouched
-  var moved_before = bins_moved_out(existing)
+  var form = Editing(version_of(existing) else Version { draft: Draft.after(saved.lots) })
   var has_tried = false
+
+  // No other tab can change a lot that hasn't been added yet.
+  live newest = version_of(existing) else @form.seen
+  live standing = @form.standing(@newest)
+  live is_locked = @newest.has_cuts
   live others = saved.lots.filter(lot => lot.id != existing?.id)
-  live is_locked = existing?.inspection is some(current) and not current.cuts.is_empty()
-  live newest = if existing is none { @untouched } else { first_draft(existing) }
-  live moved_now = bins_moved_out(existing)
-
-  // Another tab may have edited the lot since she began, and some edits can't be replaced. Her
-  // version would put a bin that has moved out in two places.
-  live why_too_late: Text? = if @moved_now != @moved_before {
-    "Another tab has moved bins out of this lot"
-  } else if @is_locked and @entry.terms() != @newest.terms() {
-    "Another tab is cutting this lot on different terms"
-  } else {
-    none
-  }
-
-  live has_conflict = @why_too_late is not none or @newest != @untouched
-
-  fn start_again() {
-    (@untouched, @entry, @moved_before) = (@newest, @newest, @moved_now)
-  }
 
   task follow_other_tabs {
-    restart on @newest, @moved_now, @entry == @untouched
+    restart on @newest, @form.has_typing()
 
-    if @entry == @untouched { start_again() }
+    if not @form.has_typing() { @form = Editing(@newest) }
   }
 
   task protect_typing {
-    run while @entry != @untouched
+    run while @form.has_typing()
 
     await router.ask_before_leaving("Leave without saving this lot?")
   }
 
   fn save() {
-    (name, inspection) = @entry.finish(@others, has_cuts: @is_locked) catch _ { return }
+    (name, inspection) = @form.entry.finish(@others, has_cuts: @is_locked) catch _ { return }
     id = if existing is some(lot) {
       if not saved.revise(lot, name, inspection) { return }
       lot.id
@@ -82,20 +54,20 @@ pub view LotForm(existing: Lot?) {
     </p>
   }
   <form on.submit={save()}>
-    <BinFields entry={edit @entry} is_locked={@is_locked}/>
-    <PlanFields entry={edit @entry} is_locked={@is_locked}/>
+    <BinFields entry={edit @form.entry} is_locked={@is_locked}/>
+    <PlanFields entry={edit @form.entry} is_locked={@is_locked}/>
     <footer>
-      if @has_conflict {
+      if @standing != :can_save {
         <Conflict
-          why_too_late={@why_too_late}
-          on.keep={@untouched = @newest}
-          on.give_up={start_again()}
+          standing={@standing}
+          on.keep={@form.keep_over(@newest)}
+          on.give_up={@form = Editing(@newest)}
         />
-      } else if @has_tried and @entry.problem(@others, has_cuts: @is_locked) is some(message) {
+      } else if @has_tried and @form.entry.problem(@others, has_cuts: @is_locked) is some(message) {
         <p class="alert danger" role="alert">{message}</p>
       }
       // A bad number makes the browser stop the submit, but the click still comes, even for Enter.
-      <button class="primary" disabled={@has_conflict} on.click={@has_tried = true}>
+      <button class="primary" disabled={@standing != :can_save} on.click={@has_tried = true}>
         if existing is none { "Start cutting" } else { "Save" }
       </button>
       if existing is some(lot) {
@@ -107,15 +79,20 @@ pub view LotForm(existing: Lot?) {
   </form>
 }
 
-view Conflict(why_too_late: Text?, on.keep, on.give_up) {
+table explain(obstacle: Obstacle) -> Str {
+  :bins_moved_out => "Another tab has moved bins out of this lot"
+  :other_terms    => "Another tab is cutting this lot on different terms"
+}
+
+view Conflict(standing: Standing, on.keep, on.give_up) {
   <div class="alert warning heading" role="alert">
-    if why_too_late is some(reason) {
-      <p>"{reason}, so this form can't be saved."</p>
+    if standing is :cannot_save(obstacle) {
+      <p>"{explain(obstacle)}, so this form can't be saved."</p>
     } else {
       <p>"Another tab has edited this lot. Saving this form would replace that edit."</p>
     }
     <div class="row">
-      if why_too_late is none {
+      if standing == :must_choose {
         <button type="button" on.click={on.keep()}>"Keep my version"</button>
       }
       <button type="button" on.click={on.give_up()}>"Drop my changes"</button>
