@@ -3,7 +3,7 @@ import ./draft { Draft }
 import ./shed { Lot }
 
 // A lot at one moment, as far as its form is concerned.
-pub data Version { draft: Draft, has_cuts: Bool = false, bins_moved_out: Int = 0 }
+pub data Version { draft: Draft, bins_moved_out: Int = 0 }
 
 // Returns none if there's no open lot to edit.
 pub fn version_of(existing: Lot?) -> Version? {
@@ -11,7 +11,6 @@ pub fn version_of(existing: Lot?) -> Version? {
   current = try lot.inspection
   Version {
     draft: Draft.of(lot.name, current.bins, current.plan),
-    has_cuts: not current.cuts.is_empty(),
     bins_moved_out: lot.history.sum(filed => filed.fates.count(fate => fate != :stays)),
   }
 }
@@ -36,11 +35,10 @@ pub fn Editing.new(version: Version) -> Editing { Editing { entry: version.draft
 
 pub fn Editing.has_typing(self) -> Bool { @entry != @seen.draft }
 
-pub fn Editing.standing(self, newest: Version) -> Standing {
+// A lot is locked once it has a cut.
+pub fn Editing.standing(self, newest: Version, is_locked: Bool) -> Standing {
   if newest.bins_moved_out != @seen.bins_moved_out { return :cannot_save(:bins_moved_out) }
-  if newest.has_cuts and @entry.terms() != newest.draft.terms() {
-    return :cannot_save(:other_terms)
-  }
+  if is_locked and @entry.terms() != newest.draft.terms() { return :cannot_save(:other_terms) }
 
   if newest.draft != @seen.draft { :must_choose } else { :can_save }
 }

@@ -15,24 +15,24 @@ fn renaming(version: Version) -> Editing {
   form
 }
 
-test "a new name can be saved, whatever another tab has cut on the same terms" {
+test "a new name can be saved, though another tab has begun cutting on the same terms" {
   form = renaming(north(inspected([5], "")))
-  expect form.standing(north(inspected([5], each("", "r.")))) == :can_save
+  expect form.standing(north(inspected([5], "r.")), true) == :can_save
 }
 
 test "after another tab's edit, a form can be saved once she keeps her version" {
   var form = renaming(north(inspected([5], "")))
   theirs = north(inspected([6], ""))
-  expect form.standing(theirs) == :must_choose
+  expect form.standing(theirs, false) == :must_choose
   form.keep_over(theirs)
-  expect form.standing(theirs) == :can_save and form.entry.name == "Hill"
+  expect form.standing(theirs, false) == :can_save and form.entry.name == "Hill"
 }
 
 test "a form can't be saved over a lot that's being cut on other terms, even if she'd keep it" {
   var form = renaming(north(inspected([5], "")))
   theirs = north(inspected([6], "r"))
   if each(false, true) { form.keep_over(theirs) }
-  expect form.standing(theirs) == :cannot_save(:other_terms)
+  expect form.standing(theirs, true) == :cannot_save(:other_terms)
 }
 
 test "a form can't be saved once a bin has moved out, even if she'd keep it" {
@@ -40,5 +40,5 @@ test "a form can't be saved once a bin has moved out, even if she'd keep it" {
   var form = renaming(north_in(store))
   expect inspect_first_again(edit store, [:stays, each(Fate.split_off, :left)], "Door") is none
   if each(false, true) { form.keep_over(north_in(store)) }
-  expect form.standing(north_in(store)) == :cannot_save(:bins_moved_out)
+  expect form.standing(north_in(store), false) == :cannot_save(:bins_moved_out)
 }

@@ -15,8 +15,8 @@ pub view LotForm(existing: Lot?) {
 
   // No other tab can change a lot that hasn't been added yet.
   live newest = version_of(existing) else @form.seen
-  live standing = @form.standing(@newest)
-  live is_locked = @newest.has_cuts
+  live is_locked = existing?.inspection is some(current) and not current.cuts.is_empty()
+  live standing = @form.standing(@newest, @is_locked)
   live others = saved.lots.filter(lot => lot.id != existing?.id)
 
   task follow_other_tabs {
