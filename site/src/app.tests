@@ -7,6 +7,33 @@ import ./rules/fixtures { inspected }
 
 with test_tabs
 
+test "README.md's example runs as it's shown, tap for tap" {
+  tab = open_tab("/")
+  tab.click("Add your first lot")
+  tab.type("Lot name", "North")
+  tab.click("Start cutting")
+  expect tab.is_visible("3 bins · 60 t · 3% rot is acceptable, 12% is not")
+  for (place, finding) in [
+    ("Bin 1, Top layer, front center", "Sound"),
+    ("Bin 1, Middle layer, left side", "Sound"),
+    ("Bin 1, Bottom layer, front right", "Sound"),
+    ("Bin 2, Top layer, back left", "Rotten"),
+    ("Bin 2, Middle layer, right side", "Rotten"),
+    ("Bin 2, Bottom layer, back center", "Rotten"),
+    ("Bin 3, Top layer, back right", "Sound"),
+  ] {
+    expect tab.texts(css(".place h2, .layer, .spot")).join(", ") == place
+    tab.click(finding)
+  }
+
+  expect tab.is_visible("Ship it early")
+  expect tab.is_visible("Finding 3 rotten in 7 potatoes points to 12% rot rather than 3%.")
+  tab.click("See the report")
+  expect tab.texts(css(".totals dt, .totals dd")) == ["Ship now", "60 t"]
+  expect tab.texts(css(".cluster :is(h3, .tag)")) == ["Bin 2, North", "Rot cluster"]
+  expect tab.texts(css("tbody strong")) == ["1. Bin 2", "2. Bin 1", "3. Bin 3"]
+}
+
 test "the example shed has a lot with each outcome, and is there after a reload" {
   tab = open_example()
   tab.reload()
